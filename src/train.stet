@@ -1,0 +1,109 @@
+// How one train moves and brakes. Distances are measured along its own direction of travel, from
+// the near edge of the crossing, and speeds are distances per tick.
+
+// The distance that one column of the screen shows.
+pub const column = 32
+pub const crossing_width = 16 * column
+
+// How far the keeper can see along the line on either side of the crossing.
+pub const sight = 32 * column
+
+// A train enters the keeper's section this many ticks before it would reach the crossing.
+pub const approach_ticks = 60
+
+// The speed that the emergency brake takes off in a tick.
+const emergency_braking = 2
+
+// How long a train has to stand after an emergency stop, while its brakes recharge.
+const recharge_ticks = 30
+
+pub type Speed = Int where 0 <= it <= 48
+
+pub table Kind | title: Str | top_speed: Speed | length: Int {
+  goods        | "Goods"    | 20               | 28 * column
+  local        | "Local"    | 32               | 16 * column
+  express      | "Express"  | 48               | 26 * column
+}
+
+// Once the emergency brake is on, it stays on until the train has stopped.
+pub type Brake = released | emergency | halted(recharge: Size)
+
+pub type Train {
+  pub readonly kind: Kind,
+  pub readonly nose: Int,
+  pub readonly speed: Speed,
+  pub readonly brake: Brake = :released,
+}
+  claim @speed <= @kind.top_speed
+  claim if @brake is :halted(_) { @speed == 0 }
+
+  // The emergency brake is never put on too late.
+  claim if @brake is not :released { @can_stop() }
+
+// Returns a train that will put its nose on the crossing in `approach_ticks`, unless it's slowed.
+pub fn Train.new(kind: Kind) -> Train {
+  claim result.can_stop() and result.kind == kind
+
+  Train { kind, nose: 1 - kind.top_speed * approach_ticks, speed: kind.top_speed }
+}
+
+// How far a train rolls under the emergency brake, added up a tick at a time.
+spec fn distance_rolled(speed: Int) -> Int {
+  slower = speed - emergency_braking
+  if slower <= 0 { 0 } else { slower + distance_rolled(slower) }
+}
+
+pub fn stopping_distance(speed: Speed) -> Int {
+  claim result == distance_rolled(speed)
+
+  (speed - 1) * (speed - 1) / 4
+}
+
+// Whether the emergency brake, put on now, would stop it short of the crossing.
+pub fn Train.can_stop(self) -> Bool { @nose + stopping_distance(@speed) <= 0 }
+
+pub fn Train.tail(self) -> Int { @nose - @kind.length }
+
+pub fn Train.has_reached_crossing(self) -> Bool { @nose > 0 }
+
+pub fn Train.has_passed(self) -> Bool { @tail() >= crossing_width }
+
+pub fn Train.has_left(self) -> Bool { @tail() >= crossing_width + sight }
+
+// Whether the crossing belongs to this train, because it's too late to stop and it isn't yet past.
+pub fn Train.is_committed(self) -> Bool { not @can_stop() and not @has_passed() }
+
+// Moves the train on by one tick. The driver leaves the emergency brake to the last safe moment,
+// which gives the keeper as long as possible to clear the way.
+pub fn Train.drive(edit self, is_obstructed: Bool) {
+  // A train that could stop for an obstruction still can.
+  claim if is_obstructed and (old self).can_stop() { @can_stop() }
+
+  // It doesn't manage that by jumping, or by stopping harder than its brakes allow.
+  claim @kind == old @kind and @nose == old @nose + @speed
+  claim old @speed - emergency_braking <= @speed <= old @speed + 1
+
+  // Nor does it brake for nothing.
+  claim if old @brake is :released and not is_obstructed { @brake is :released }
+
+  match @brake {
+    :released => {
+      wanted = min(@speed + 1, @kind.top_speed)
+      is_last_chance = @can_stop() and @nose + wanted + stopping_distance(wanted) > 0
+      if is_obstructed and is_last_chance { return @brake_hard() }
+      @speed = wanted
+      @nose += wanted
+    }
+    :emergency => @brake_hard()
+    :halted(0) => if not is_obstructed { @brake = :released }
+    :halted(recharge) => @brake = :halted(recharge - 1)
+  }
+}
+
+fn Train.brake_hard(edit self) {
+  require @can_stop()
+
+  @speed = max(@speed - emergency_braking, 0)
+  @nose += @speed
+  @brake = if @speed == 0 { :halted(recharge_ticks) } else { :emergency }
+}

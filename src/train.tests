@@ -1,0 +1,45 @@
+fn Train.drive_for(edit self, ticks: Int, is_obstructed: Bool) {
+  for _ in 0..ticks { @drive(is_obstructed) }
+}
+
+expect [0, 2, 3, 6, 48].map(speed => stopping_distance(speed)) == [0, 0, 1, 6, 552]
+
+test "a train comes from out of sight, and reaches a clear crossing on time" {
+  var train = Train.new(each(Kind.all))
+  expect train.nose < -sight
+  train.drive_for(approach_ticks - 1, false)
+  expect not train.has_reached_crossing()
+  train.drive(false)
+  expect train.has_reached_crossing() and train.speed == train.kind.top_speed
+}
+
+test "an obstruction that appears at any tick stops the train, unless it's committed" {
+  var train = Train.new(each(Kind.all))
+  train.drive_for(each(0..approach_ticks), false)
+  was_committed = train.is_committed()
+  train.drive_for(200, true)
+  if was_committed {
+    expect train.has_left()
+  } else {
+    expect train.brake == :halted(0) and -2 * column < train.nose <= 0
+  }
+}
+
+test "an obstruction that clears before the last safe moment costs nothing" {
+  var train = Train.new(:express)
+  train.drive_for(48, true)
+  train.drive_for(12, false)
+  expect train.nose == 1 and train.speed == 48
+}
+
+test "an emergency stop goes on after the way clears, and the brakes then recharge" {
+  var train = Train.new(:express)
+  train.drive_for(49, true)
+  expect train.brake is :emergency
+  train.drive_for(23, false)
+  expect train.brake == :halted(30)
+  train.drive_for(31, false)
+  expect train.speed == 0
+  train.drive(false)
+  expect train.speed == 1
+}
