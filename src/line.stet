@@ -1,0 +1,102 @@
+// One of the three tracks, with its gate and its timetable. It holds one train at a time, so a
+// train that's held up keeps the next one waiting outside the section.
+import ./clock { Tick }
+import ./train { Kind, Train }
+
+// A line of the timetable. The train is due when its nose should reach the crossing.
+pub data Booking { kind: Kind, due: Tick }
+
+// A booking, and how it has gone so far.
+pub data Service { kind: Kind, due: Tick, arrival: Tick? = none, late_ticks: Size = 0 }
+
+pub type Line {
+  pub readonly now: Tick = 0,
+  pub readonly services: List<Service>,
+  // How many services have entered the section. `train` is the latest of them, until it leaves.
+  pub readonly entered: Size = 0,
+  pub readonly train: Train? = none,
+  pub readonly is_gate_open: Bool = false,
+}
+  // The gate is never open in front of a train that can't stop.
+  claim not (@is_gate_open and @is_locked())
+
+  // A train has been charged once for each tick between its due time and its arrival, or the
+  // present if it hasn't arrived.
+  claim every service in @services {
+    service.late_ticks == max((service.arrival else @now) - service.due, 0)
+  }
+
+  // The services that count as arrived are just those whose trains have reached the crossing.
+  claim @entered <= @services.size and (@train is none or @entered > 0)
+  claim every index, service in @services { (service.arrival is not none) == (index < @arrivals()) }
+
+// The bookings are in the order that their trains will run.
+pub fn Line.new(bookings: [Booking]) -> Line {
+  claim result.now == 0 and not result.is_locked()
+
+  Line { services: bookings.map(booking => Service { kind: booking.kind, due: booking.due }) }
+}
+
+// How many trains have reached the crossing.
+pub fn Line.arrivals(self) -> Int {
+  if @train is some(current) and not current.has_reached_crossing() {
+    @entered - 1
+  } else {
+    @entered
+  }
+}
+
+pub fn Line.late_ticks(self) -> Int { @services.sum(service => service.late_ticks) }
+
+pub fn Line.is_locked(self) -> Bool { @train is some(current) and current.is_committed() }
+
+pub data GateLocked {}
+
+pub fn Line.open_gate(edit self) {
+  claim fails
+    == (old @train is some(current) and not current.can_stop() and not current.has_passed())
+  claim identical(self, Line { ..old self, is_gate_open: succeeds })
+
+  if @is_locked() { fail GateLocked {} }
+  @is_gate_open = true
+}
+
+// Tortoises that are already on the track can still push their way out.
+pub fn Line.shut_gate(edit self) { @is_gate_open = false }
+
+// `is_occupied` says whether a tortoise is on this track.
+pub fn Line.tick(edit self, is_occupied: Bool) {
+  require @now < clock.nightfall
+
+  claim @now == old @now + 1 and @is_gate_open == old @is_gate_open
+  claim if is_occupied and not (old self).is_locked() { not @is_locked() }
+
+  // The timetable isn't rewritten, and an arrival is recorded at the tick when it happens.
+  claim @services.size == old @services.size
+  claim every index, service in @services {
+    before = (old @services)[index]
+    service.kind == before.kind
+      and service.due == before.due
+      and (service.arrival == before.arrival
+        or (before.arrival is none and service.arrival == some(@now)))
+  }
+
+  @now += 1
+  for edit service in @services {
+    if service.arrival is none and @now > service.due { service.late_ticks += 1 }
+  }
+
+  if edit @train is some(current) {
+    had_arrived = current.has_reached_crossing()
+    current.drive(is_occupied or @is_gate_open)
+    if current.has_reached_crossing() and not had_arrived { @services[@entered - 1].arrival = @now }
+    if current.has_left() { @train = none }
+  }
+
+  if @train is none
+      and @services.get(@entered) is some(next)
+      and @now >= next.due - train.approach_ticks {
+    @train = Train.new(next.kind)
+    @entered += 1
+  }
+}
