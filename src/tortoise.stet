@@ -1,0 +1,76 @@
+// How one tortoise walks, waits and gives up.
+import ./clock { Tick }
+import ./route { Heading, Row, Track }
+
+// `pace` is the ticks that it takes over each row, and `patience` the ticks that it will wait.
+pub table Age | pace: Size | patience: Size {
+  young       | 6          | 200
+  grown       | 8          | 280
+  ancient     | 11         | 400
+}
+
+// The last two are final, and say when it happened.
+pub type Place = expected | at(Row) | across(Tick) | gave_up(Tick)
+
+// Who is coming to the crossing, and when.
+pub data Visit { name: Text, age: Age, heading: Heading, time: Tick }
+
+pub type Tortoise {
+  pub readonly visit: Visit,
+  pub readonly place: Place = :expected,
+  // The ticks that it has spent on its next step.
+  stride: Size = 0,
+  // The ticks that it has stood on verges, ready to go on and unable to.
+  pub readonly waited: Size = 0,
+}
+  claim if @place is :at(row) { row != @visit.heading.goal }
+  claim if @place is :gave_up(_) { @waited >= @visit.age.patience }
+
+pub fn Tortoise.new(visit: Visit) -> Tortoise { Tortoise { visit } }
+
+pub fn Tortoise.track(self) -> Track? {
+  if @place is :at(row) { route.track_at(row) } else { none }
+}
+
+pub fn Tortoise.next_row(self) -> Row? {
+  if @place is :at(row) { row + @visit.heading.step } else { none }
+}
+
+// `is_way_clear` says whether it may step to its next row.
+pub fn Tortoise.tick(edit self, now: Tick, is_way_clear: Bool) {
+  claim @visit == old @visit and @waited <= old @waited + 1
+
+  // It only ever goes forward, a row at a time, and never gives up on a track.
+  claim @place == old @place or match old @place {
+    :expected => @place == :at(@visit.heading.start)
+    :at(row) => match @place {
+      :at(next) => is_way_clear and next == row + @visit.heading.step
+      :across(_) => is_way_clear and row + @visit.heading.step == @visit.heading.goal
+      :gave_up(_) => not is_way_clear and route.track_at(row) is none
+      :expected => false
+    }
+    :across(_) | :gave_up(_) => false
+  }
+
+  match @place {
+    :expected => if now >= @visit.time { @place = :at(@visit.heading.start) }
+    :at(row) => @walk(row, now, is_way_clear)
+    :across(_) | :gave_up(_) => {}
+  }
+}
+
+fn Tortoise.walk(edit self, row: Row, now: Tick, is_way_clear: Bool) {
+  require @place == :at(row)
+
+  @stride = min(@stride + 1, @visit.age.pace)
+  if @stride < @visit.age.pace { return }
+
+  if is_way_clear {
+    next = row + @visit.heading.step
+    @place = if next == @visit.heading.goal { :across(now) } else { :at(next) }
+    @stride = 0
+  } else if route.track_at(row) is none {
+    @waited += 1
+    if @waited >= @visit.age.patience { @place = :gave_up(now) }
+  }
+}
