@@ -17,6 +17,8 @@ pub type Line {
   pub readonly train: Train? = none,
   pub readonly is_gate_open: Bool = false,
 }
+  claim if @train is some(current) { not current.has_left() }
+
   // The gate is never open in front of a train that can't stop.
   claim not (@is_gate_open and @is_locked())
 

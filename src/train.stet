@@ -17,7 +17,8 @@ const emergency_braking = 2
 // How long a train has to stand after an emergency stop, while its brakes recharge.
 const recharge_ticks = 30
 
-pub type Speed = Int where 0 <= it <= 48
+const highest_speed = 48
+pub type Speed = Int where 0 <= it <= highest_speed
 
 pub table Kind | title: Str | top_speed: Speed | length: Int {
   goods        | "Goods"    | 20               | 28 * column
@@ -34,6 +35,10 @@ pub type Train {
   pub readonly speed: Speed,
   pub readonly brake: Brake = :released,
 }
+  // It's within the section, or has only just left it.
+  claim -highest_speed * approach_ticks < @nose
+  claim @nose < crossing_width + sight + @kind.length + highest_speed
+
   claim @speed <= @kind.top_speed
   claim if @brake is :halted(_) { @speed == 0 }
 
@@ -76,6 +81,8 @@ pub fn Train.is_committed(self) -> Bool { not @can_stop() and not @has_passed() 
 // Moves the train on by one tick. The driver leaves the emergency brake to the last safe moment,
 // which gives the keeper as long as possible to clear the way.
 pub fn Train.drive(edit self, is_obstructed: Bool) {
+  require not @has_left()
+
   // A train that could stop for an obstruction still can.
   claim if is_obstructed and (old self).can_stop() { @can_stop() }
 

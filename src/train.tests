@@ -1,5 +1,7 @@
 fn Train.drive_for(edit self, ticks: Int, is_obstructed: Bool) {
-  for _ in 0..ticks { @drive(is_obstructed) }
+  for _ in 0..ticks {
+    if not @has_left() { @drive(is_obstructed) }
+  }
 }
 
 expect [0, 2, 3, 6, 48].map(speed => stopping_distance(speed)) == [0, 0, 1, 6, 552]

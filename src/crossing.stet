@@ -1,0 +1,92 @@
+// The whole crossing over one day: three tracks, and the tortoises who want to get over them.
+import ./clock { Tick }
+import ./line { Booking, Line }
+import ./route { Heading, Row, Track, track_count }
+import ./tortoise { Tortoise, Visit }
+import ./train
+
+// All that's coming in a day. The visits are in order of time.
+pub data Plan { bookings: [List<Booking>; track_count], visits: List<Visit> }
+
+pub type Crossing {
+  pub readonly now: Tick = 0,
+  pub readonly lines: [Line; track_count],
+  // Everyone who visits today, including those yet to come and those who have gone.
+  pub readonly tortoises: List<Tortoise>,
+}
+  claim every each_line in @lines { each_line.now == @now }
+
+  // Any train that's coming can still stop for a tortoise on its track.
+  claim every walker in @tortoises {
+    if walker.track() is some(track) { not @lines[track].is_locked() }
+  }
+
+// The harm that the rule above prevents, said without any talk of brakes or gates.
+pub proof fn nobody_is_run_over(crossing: Crossing, index: Size, track: Track) {
+  require index < crossing.tortoises.size
+
+  claim if crossing.tortoises[index].place is :at(row)
+      and 5 * track < row < 5 * track + 5
+      and crossing.lines[track].train is some(current) {
+    current.nose <= 0 or current.nose - current.kind.length >= train.crossing_width
+  }
+}
+
+pub fn Crossing.new(plan: Plan) -> Crossing {
+  Crossing {
+    lines: [Line.new(plan.bookings[0]), Line.new(plan.bookings[1]), Line.new(plan.bookings[2])],
+    tortoises: plan.visits.map(visit => Tortoise.new(visit)),
+  }
+}
+
+pub fn Crossing.is_over(self) -> Bool { @now == clock.nightfall }
+
+pub fn Crossing.is_occupied(self, track: Track) -> Bool {
+  @tortoises.any(walker => walker.track() == some(track))
+}
+
+// Opens a gate that's shut, or shuts one that's open.
+pub fn Crossing.work_gate(edit self, track: Track) {
+  claim fails == (old @lines)[track].is_locked()
+  claim @lines[track].is_gate_open == (succeeds and not (old @lines)[track].is_gate_open)
+
+  if @lines[track].is_gate_open { @lines[track].shut_gate() } else { @lines[track].open_gate() }
+}
+
+pub fn Crossing.tick(edit self) {
+  require not @is_over()
+
+  claim @now == old @now + 1
+
+  occupied = [@is_occupied(0), @is_occupied(1), @is_occupied(2)]
+  @now += 1
+  for track in 0..track_count { @lines[track].tick(occupied[track]) }
+  move_tortoises(edit @tortoises, @lines, @now)
+}
+
+// Those who came first move first, so they have first claim on a gate.
+fn move_tortoises(edit tortoises: [Tortoise], lines: [Line; track_count], now: Tick) {
+  // A tortoise gets onto a track only through an open gate.
+  claim every index, walker in tortoises {
+    if walker.track() is some(track) {
+      (old tortoises)[index].track() == some(track) or lines[track].is_gate_open
+    }
+  }
+
+  for index in 0..tortoises.size {
+    is_clear = is_way_clear(tortoises[index], tortoises, lines)
+    tortoises[index].tick(now, is_clear)
+  }
+}
+
+// A verge has room for everyone, but on a track they go in single file.
+fn is_way_clear(walker: Tortoise, everyone: [Tortoise], lines: [Line; track_count]) -> Bool {
+  next = walker.next_row() else return false
+  track = route.track_at(next) else return true
+  is_let_in = walker.track() == some(track) or lines[track].is_gate_open
+  is_let_in and not is_taken(next, walker.visit.heading, everyone)
+}
+
+fn is_taken(row: Row, lane: Heading, everyone: [Tortoise]) -> Bool {
+  everyone.any(other => other.place == :at(row) and other.visit.heading == lane)
+}

@@ -1,0 +1,57 @@
+import ./samples { crossing_with, run_until, visit }
+import ./tortoise { Place }
+
+fn Crossing.places(self) -> List<Place> { @tortoises.map(walker => walker.place) }
+
+test "a tortoise goes as far as the first gate that's shut" {
+  var day = crossing_with([], [visit(1), visit(1, heading: :north)])
+  day.work_gate(0)
+  run_until(edit day, 100)
+  expect day.places() == [:at(5), :at(15)]
+  day.work_gate(1)
+  day.work_gate(2)
+  run_until(edit day, 250)
+  expect day.places() == [:across(173), :across(213)]
+}
+
+test "a gate that shuts lets out those on the track, and nobody else in" {
+  var day = crossing_with([], [visit(1), visit(1)])
+  day.work_gate(0)
+  run_until(edit day, 10)
+  day.work_gate(0)
+  run_until(edit day, 100)
+  expect day.places() == [:at(5), :at(0)]
+}
+
+test "a quick tortoise can't pass a slow one on a track" {
+  var day = crossing_with([], [visit(1, :ancient), visit(10, :young)])
+  day.work_gate(0)
+  run_until(edit day, 55)
+  expect day.places() == [:at(4), :at(3)]
+}
+
+test "a train halts for a tortoise on its track, though the gate is shut behind it" {
+  var day = crossing_with([(0, :express, 100)], [visit(70, :ancient)])
+  day.work_gate(0)
+  run_until(edit day, 82)
+  day.work_gate(0)
+  run_until(edit day, 115)
+  expect day.is_occupied(0) and day.lines[0].train?.speed == 0
+  run_until(edit day, 300)
+  expect day.lines[0].arrivals() == 1 and day.places() == [:at(5)]
+}
+
+test "a train doesn't halt for a tortoise on another track" {
+  var day = crossing_with([(1, :goods, 100)], [visit(70)])
+  day.work_gate(0)
+  run_until(edit day, 100)
+  expect day.is_occupied(0) and day.lines[1].services[0].arrival == 100
+}
+
+test "only the gate in front of a train is locked" {
+  var day = crossing_with([(1, :express, 100)], [])
+  run_until(edit day, 95)
+  expect day.work_gate(1) fails line.GateLocked {}
+  day.work_gate(0)
+  expect day.lines.map(each_line => each_line.is_gate_open) == [true, false, false]
+}

@@ -1,0 +1,21 @@
+// Small, hand-made days for the tests to share.
+import ./clock { Tick }
+import ./crossing { Crossing, Plan }
+import ./line { Booking }
+import ./route { Heading, Track }
+import ./tortoise { Age, Visit }
+import ./train { Kind }
+
+pub fn visit(time: Tick, age: Age = :grown, heading: Heading = :south) -> Visit {
+  Visit { name: "Doris", age, heading, time }
+}
+
+pub fn crossing_with(trains: [(Track, Kind, Tick)], visits: [Visit]) -> Crossing {
+  var plan = Plan { bookings: [[], [], []], visits: copy visits }
+  for (track, kind, due) in trains { plan.bookings[track].push(Booking { kind, due }) }
+  Crossing.new(plan)
+}
+
+pub fn run_until(edit day: Crossing, until: Tick) {
+  while day.now < until { day.tick() }
+}
