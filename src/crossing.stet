@@ -1,8 +1,9 @@
 // The whole crossing over one day: three tracks, and the tortoises who want to get over them.
 import ./clock { Tick }
+import ./fright
 import ./line { Booking, Line }
 import ./route { Heading, Row, Track, track_count }
-import ./tortoise { Tortoise, Visit }
+import ./tortoise { Surroundings, Tortoise, Visit }
 import ./train
 
 // All that's coming in a day. The visits are in order of time.
@@ -74,9 +75,24 @@ fn move_tortoises(edit tortoises: [Tortoise], lines: [Line; track_count], now: T
   }
 
   for index in 0..tortoises.size {
-    is_clear = is_way_clear(tortoises[index], tortoises, lines)
-    tortoises[index].tick(now, is_clear)
+    walker = tortoises[index]
+    around = Surroundings {
+      is_way_clear: is_way_clear(walker, tortoises, lines),
+      scare: if walker.place is :at(row) { scare_at(row, lines) } else { 0 },
+    }
+
+    tortoises[index].tick(now, around)
   }
+}
+
+fn scare_at(row: Row, lines: [Line; track_count]) -> Size {
+  var worst: Size = 0
+  for track in 0..track_count {
+    passing = lines[track].train else continue
+    worst = max(worst, fright.hiding_ticks(passing.speed, fright.distance(passing, track, row)))
+  }
+
+  worst
 }
 
 // A verge has room for everyone, but on a track they go in single file.

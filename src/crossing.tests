@@ -55,3 +55,26 @@ test "only the gate in front of a train is locked" {
   day.work_gate(0)
   expect day.lines.map(each_line => each_line.is_gate_open) == [true, false, false]
 }
+
+// Lets one tortoise onto the first track, and shuts the gate behind it.
+fn Crossing.admit_one(edit self) {
+  @work_gate(0)
+  while not @is_occupied(0) { @tick() }
+  @work_gate(0)
+}
+
+test "an express frightens a tortoise on the next track, which then holds up another express" {
+  (neighbor, is_held_up) = each((train.Kind.express, true), (train.Kind.goods, false))
+  var day = crossing_with([(1, neighbor, 100), (0, :express, 170)], [visit(70)])
+  day.admit_one()
+  run_until(edit day, 400)
+  expect day.lines[1].late_ticks() == 0
+  expect (day.lines[0].late_ticks() > 0) == is_held_up
+}
+
+test "two trains frighten a tortoise as much as the worse of them" {
+  var day =
+    crossing_with([(0, :local, 100), (2, :express, 100)], [visit(1), visit(1, heading: :north)])
+  run_until(edit day, 110)
+  expect day.tortoises.map(walker => Int(walker.hiding)) == [24, 56]
+}

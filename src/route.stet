@@ -24,3 +24,6 @@ pub fn track_at(row: Row) -> Track? {
 
   if row % rows_per_track == 0 { none } else { row / rows_per_track }
 }
+
+// A track's two middle rows hold its rails, and the outer two its gate.
+pub fn north_rail(track: Track) -> Row { track * rows_per_track + 2 }

@@ -1,4 +1,4 @@
-// How one tortoise walks, waits and gives up.
+// How one tortoise walks, hides, waits and gives up.
 import ./clock { Tick }
 import ./route { Heading, Row, Track }
 
@@ -22,6 +22,8 @@ pub type Tortoise {
   stride: Size = 0,
   // The ticks that it has stood on verges, ready to go on and unable to.
   pub readonly waited: Size = 0,
+  // The ticks that it has still to spend in its shell, counting this one.
+  pub readonly hiding: Size = 0,
 }
   claim if @place is :at(row) { row != @visit.heading.goal }
   claim if @place is :gave_up(_) { @waited >= @visit.age.patience }
@@ -36,25 +38,37 @@ pub fn Tortoise.next_row(self) -> Row? {
   if @place is :at(row) { row + @visit.heading.step } else { none }
 }
 
-// `is_way_clear` says whether it may step to its next row.
-pub fn Tortoise.tick(edit self, now: Tick, is_way_clear: Bool) {
+// What a tortoise finds around it at one tick.
+pub data Surroundings {
+  // Whether it may step to its next row.
+  is_way_clear: Bool,
+  // The hiding time that the most frightening train calls for.
+  scare: Size = 0,
+}
+
+pub fn Tortoise.tick(edit self, now: Tick, around: Surroundings) {
   claim @visit == old @visit and @waited <= old @waited + 1
+
+  // Scares don't add up, and nothing cuts one short.
+  claim @hiding == max(old @hiding - 1, around.scare)
+  claim if @hiding > 0 and old @place is :at(_) { @place == old @place }
 
   // It only ever goes forward, a row at a time, and never gives up on a track.
   claim @place == old @place or match old @place {
     :expected => @place == :at(@visit.heading.start)
     :at(row) => match @place {
-      :at(next) => is_way_clear and next == row + @visit.heading.step
-      :across(_) => is_way_clear and row + @visit.heading.step == @visit.heading.goal
-      :gave_up(_) => not is_way_clear and route.track_at(row) is none
+      :at(next) => around.is_way_clear and next == row + @visit.heading.step
+      :across(_) => around.is_way_clear and row + @visit.heading.step == @visit.heading.goal
+      :gave_up(_) => not around.is_way_clear and route.track_at(row) is none
       :expected => false
     }
     :across(_) | :gave_up(_) => false
   }
 
+  @hiding = max(@hiding - 1, around.scare)
   match @place {
     :expected => if now >= @visit.time { @place = :at(@visit.heading.start) }
-    :at(row) => @walk(row, now, is_way_clear)
+    :at(row) => if @hiding == 0 { @walk(row, now, around.is_way_clear) }
     :across(_) | :gave_up(_) => {}
   }
 }

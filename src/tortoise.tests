@@ -3,7 +3,7 @@ fn newcomer(age: Age, heading: Heading = :south) -> Tortoise {
 }
 
 fn Tortoise.run(edit self, from: Tick, to: Tick, is_way_clear: Bool) {
-  for now in from..=to { @tick(now, is_way_clear) }
+  for now in from..=to { @tick(now, Surroundings { is_way_clear }) }
 }
 
 test "a tortoise comes at its time, and walks fifteen rows at its own pace" {
@@ -38,4 +38,13 @@ test "a tortoise that's held up on a track doesn't give up there" {
   tortoise.run(1, 16, true)
   tortoise.run(17, 1000, false)
   expect tortoise.place == :at(14) and tortoise.track() == 2
+}
+
+test "a scare holds a tortoise still for its length, and a smaller one adds nothing" {
+  var tortoise = newcomer(:young)
+  tortoise.run(1, 20, true)
+  tortoise.tick(21, Surroundings { is_way_clear: true, scare: 30 })
+  tortoise.tick(22, Surroundings { is_way_clear: true, scare: 20 })
+  tortoise.run(23, 500, true)
+  expect tortoise.place == :across(130) and tortoise.waited == 0
 }
