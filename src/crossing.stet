@@ -54,6 +54,8 @@ pub fn Crossing.work_gate(edit self, track: Track) {
   if @lines[track].is_gate_open { @lines[track].shut_gate() } else { @lines[track].open_gate() }
 }
 
+pub fn Crossing.change_signal(edit self, track: Track) { @lines[track].change_signal() }
+
 pub fn Crossing.tick(edit self) {
   require not @is_over()
 

@@ -78,3 +78,18 @@ test "two trains frighten a tortoise as much as the worse of them" {
   run_until(edit day, 110)
   expect day.tortoises.map(walker => Int(walker.hiding)) == [24, 56]
 }
+
+test "an express on a yellow signal loses a few minutes, and frightens nobody on the other tracks" {
+  var day = crossing_with([(1, :express, 100)], [visit(80)])
+  day.change_signal(1)
+  day.admit_one()
+  while day.is_occupied(0) {
+    day.tick()
+    expect day.tortoises[0].hiding == 0
+  }
+
+  run_until(edit day, 400)
+
+  // It takes 38 ticks at full speed, 33 to slow down and 1 to pass the signal, in place of 60.
+  expect day.lines[1].late_ticks() == 12
+}

@@ -1,20 +1,17 @@
 // How long a train makes a tortoise hide in its shell.
 import ./route { Row, Track }
-import ./train { Speed, Train }
-
-// A train at this speed or less frightens nobody.
-pub const calm_speed = 16
+import ./train { Speed, Train, caution_speed }
 
 const ticks_per_excess_speed = 2
 const ticks_per_row = 4
 
 // `distance` is in rows.
 pub fn hiding_ticks(speed: Speed, distance: Size) -> Size {
-  // A train that's waiting for a tortoise can't be what keeps it hidden.
-  claim if speed <= calm_speed { result == 0 }
+  // A train that's crawling or standing frightens nobody.
+  claim if speed <= caution_speed { result == 0 }
   claim result <= 64
 
-  max((speed - calm_speed) * ticks_per_excess_speed - distance * ticks_per_row, 0)
+  max((speed - caution_speed) * ticks_per_excess_speed - distance * ticks_per_row, 0)
 }
 
 pub proof fn faster_or_nearer_is_worse(slow: Speed, fast: Speed, near: Size, far: Size) {

@@ -3,7 +3,7 @@ expect [48, 32, 20, 16, 0].map(speed => Int(hiding_ticks(speed, 1))) == [60, 28,
 
 fn express_after(ticks: Int) -> Train {
   var express = Train.new(:express)
-  for _ in 0..ticks { express.drive(false) }
+  for _ in 0..ticks { express.drive(:green, false) }
   express
 }
 

@@ -1,7 +1,7 @@
-// One of the three tracks, with its gate and its timetable. It holds one train at a time, so a
-// train that's held up keeps the next one waiting outside the section.
+// One of the three tracks, with its gate, its signal and its timetable. It holds one train at a
+// time, so a train that's held up keeps the next one waiting outside the section.
 import ./clock { Tick }
-import ./train { Kind, Train }
+import ./train { Aspect, Kind, Train }
 
 // A line of the timetable. The train is due when its nose should reach the crossing.
 pub data Booking { kind: Kind, due: Tick }
@@ -16,6 +16,7 @@ pub type Line {
   pub readonly entered: Size = 0,
   pub readonly train: Train? = none,
   pub readonly is_gate_open: Bool = false,
+  pub readonly signal: Aspect = :green,
 }
   claim if @train is some(current) { not current.has_left() }
 
@@ -66,6 +67,8 @@ pub fn Line.open_gate(edit self) {
 // Tortoises that are already on the track can still push their way out.
 pub fn Line.shut_gate(edit self) { @is_gate_open = false }
 
+pub fn Line.change_signal(edit self) { @signal = @signal.next }
+
 // `is_occupied` says whether a tortoise is on this track.
 pub fn Line.tick(edit self, is_occupied: Bool) {
   require @now < clock.nightfall
@@ -90,7 +93,7 @@ pub fn Line.tick(edit self, is_occupied: Bool) {
 
   if edit @train is some(current) {
     had_arrived = current.has_reached_crossing()
-    current.drive(is_occupied or @is_gate_open)
+    current.drive(@signal, is_occupied or @is_gate_open)
     if current.has_reached_crossing() and not had_arrived { @services[@entered - 1].arrival = @now }
     if current.has_left() { @train = none }
   }

@@ -26,6 +26,17 @@ pub table Kind | title: Str | top_speed: Speed | length: Int {
   express      | "Express"  | 48               | 26 * column
 }
 
+// The speed that a yellow signal allows over the crossing.
+pub const caution_speed = 16
+
+// What a signal shows. It stands at the near edge of the crossing, and can be seen from anywhere in
+// the section.
+pub table Aspect | next: Aspect {
+  green          | :yellow
+  yellow         | :red
+  red            | :green
+}
+
 // Once the emergency brake is on, it stays on until the train has stopped.
 pub type Brake = released | emergency | halted(recharge: Size)
 
@@ -78,9 +89,39 @@ pub fn Train.has_left(self) -> Bool { @tail() >= crossing_width + sight }
 // Whether the crossing belongs to this train, because it's too late to stop and it isn't yet past.
 pub fn Train.is_committed(self) -> Bool { not @can_stop() and not @has_passed() }
 
+// How far a train goes while its ordinary brake, which takes off 1 a tick, slows it to `target`.
+fn slowing_distance(speed: Speed, target: Speed) -> Int {
+  (speed * (speed - 1) - target * (target - 1)) / 2
+}
+
+// Whether the ordinary brake can have the train down to this speed by the signal.
+pub fn Train.can_slow_to(self, target: Speed) -> Bool {
+  @nose + slowing_distance(@speed, target) <= 0
+}
+
+// A train that's already past a red signal goes on as for a yellow one, to clear the crossing.
+fn Train.speed_limit(self, signal: Aspect) -> Speed {
+  match signal {
+    :red if not @has_reached_crossing() => 0
+    :red | :yellow if not @has_passed() => caution_speed
+    else => @kind.top_speed
+  }
+}
+
+// The highest speed for the next tick that still lets it obey the signal. If the signal has changed
+// too late for that, the driver brakes anyway.
+fn Train.signaled_speed(self, signal: Aspect) -> Speed {
+  limit = @speed_limit(signal)
+  for speed in [min(@speed + 1, @kind.top_speed), @speed] {
+    if speed <= limit or @nose + speed + slowing_distance(speed, limit) <= 0 { return speed }
+  }
+
+  @speed - 1
+}
+
 // Moves the train on by one tick. The driver leaves the emergency brake to the last safe moment,
 // which gives the keeper as long as possible to clear the way.
-pub fn Train.drive(edit self, is_obstructed: Bool) {
+pub fn Train.drive(edit self, signal: Aspect, is_obstructed: Bool) {
   require not @has_left()
 
   // A train that could stop for an obstruction still can.
@@ -93,16 +134,22 @@ pub fn Train.drive(edit self, is_obstructed: Bool) {
   // Nor does it brake for nothing.
   claim if old @brake is :released and not is_obstructed { @brake is :released }
 
+  // A red signal that's shown in time stops it, with no need for the emergency brake.
+  claim if signal is :red and (old self).can_slow_to(0) {
+    @can_slow_to(0) and @nose <= 0 and (@brake is :released or old @brake is not :released)
+  }
+
   match @brake {
     :released => {
-      wanted = min(@speed + 1, @kind.top_speed)
+      if @speed == 0 and is_obstructed { return }
+      wanted = @signaled_speed(signal)
       is_last_chance = @can_stop() and @nose + wanted + stopping_distance(wanted) > 0
       if is_obstructed and is_last_chance { return @brake_hard() }
       @speed = wanted
       @nose += wanted
     }
     :emergency => @brake_hard()
-    :halted(0) => if not is_obstructed { @brake = :released }
+    :halted(0) => @brake = :released
     :halted(recharge) => @brake = :halted(recharge - 1)
   }
 }

@@ -1,6 +1,6 @@
-fn Train.drive_for(edit self, ticks: Int, is_obstructed: Bool) {
+fn Train.drive_for(edit self, ticks: Int, is_obstructed: Bool, signal: Aspect = :green) {
   for _ in 0..ticks {
-    if not @has_left() { @drive(is_obstructed) }
+    if not @has_left() { @drive(signal, is_obstructed) }
   }
 }
 
@@ -11,7 +11,7 @@ test "a train comes from out of sight, and reaches a clear crossing on time" {
   expect train.nose < -sight
   train.drive_for(approach_ticks - 1, false)
   expect not train.has_reached_crossing()
-  train.drive(false)
+  train.drive(:green, false)
   expect train.has_reached_crossing() and train.speed == train.kind.top_speed
 }
 
@@ -23,7 +23,7 @@ test "an obstruction that appears at any tick stops the train, unless it's commi
   if was_committed {
     expect train.has_left()
   } else {
-    expect train.brake == :halted(0) and -2 * column < train.nose <= 0
+    expect train.speed == 0 and -2 * column < train.nose <= 0
   }
 }
 
@@ -42,6 +42,45 @@ test "an emergency stop goes on after the way clears, and the brakes then rechar
   expect train.brake == :halted(30)
   train.drive_for(31, false)
   expect train.speed == 0
-  train.drive(false)
+  train.drive(:green, false)
   expect train.speed == 1
+}
+
+test "a train stops at a red signal without its emergency brake, and starts at once on green" {
+  var train = Train.new(each(Kind.all))
+  is_obstructed = each(false, true)
+  for _ in 0..200 {
+    train.drive(:red, is_obstructed)
+    expect train.brake is :released
+  }
+
+  expect train.speed == 0 and train.nose == 0
+  train.drive(:green, false)
+  expect train.has_reached_crossing()
+}
+
+test "a standing train doesn't start toward an obstruction" {
+  var train = Train.new(:local)
+  train.drive_for(200, true, :red)
+  train.drive_for(5, true, :green)
+  expect train.nose == 0 and train.brake is :released
+}
+
+test "a yellow signal takes a train over the crossing at a crawl, and then lets it go" {
+  var train = Train.new(each(Kind.all))
+  for _ in 0..400 {
+    train.drive_for(1, false, :yellow)
+    if train.has_reached_crossing() and not train.has_passed() {
+      expect train.speed == caution_speed
+    }
+  }
+
+  expect train.has_left() and train.speed == train.kind.top_speed
+}
+
+test "a train overruns a signal that turns red too late, and doesn't stop on the crossing" {
+  var train = Train.new(:express)
+  train.drive_for(55, false)
+  train.drive_for(300, false, :red)
+  expect train.has_left()
 }
