@@ -1,8 +1,9 @@
 // The whole crossing over one day: three tracks, and the tortoises who want to get over them.
 import ./clock { Tick }
 import ./fright
+import ./lettuce { Lettuce }
 import ./line { Booking, Line }
-import ./route { Heading, Row, Track, track_count }
+import ./route { Heading, Row, Track, Verge, track_count }
 import ./tortoise { Surroundings, Tortoise, Visit }
 import ./train
 
@@ -14,6 +15,7 @@ pub type Crossing {
   pub readonly lines: [Line; track_count],
   // Everyone who visits today, including those yet to come and those who have gone.
   pub readonly tortoises: List<Tortoise>,
+  pub readonly lettuce: Lettuce,
 }
   claim every each_line in @lines { each_line.now == @now }
 
@@ -37,6 +39,7 @@ pub fn Crossing.new(plan: Plan) -> Crossing {
   Crossing {
     lines: [Line.new(plan.bookings[0]), Line.new(plan.bookings[1]), Line.new(plan.bookings[2])],
     tortoises: plan.visits.map(visit => Tortoise.new(visit)),
+    lettuce: Lettuce.new(),
   }
 }
 
@@ -56,6 +59,8 @@ pub fn Crossing.work_gate(edit self, track: Track) {
 
 pub fn Crossing.change_signal(edit self, track: Track) { @lines[track].change_signal() }
 
+pub fn Crossing.drop_lettuce(edit self, verge: Verge) { @lettuce.drop_on(verge) }
+
 pub fn Crossing.tick(edit self) {
   require not @is_over()
 
@@ -64,11 +69,17 @@ pub fn Crossing.tick(edit self) {
   occupied = [@is_occupied(0), @is_occupied(1), @is_occupied(2)]
   @now += 1
   for track in 0..track_count { @lines[track].tick(occupied[track]) }
-  move_tortoises(edit @tortoises, @lines, @now)
+  move_tortoises(edit @tortoises, @lines, @lettuce, @now)
+  @lettuce.tick()
 }
 
 // Those who came first move first, so they have first claim on a gate.
-fn move_tortoises(edit tortoises: [Tortoise], lines: [Line; track_count], now: Tick) {
+fn move_tortoises(
+  edit tortoises: [Tortoise],
+  lines: [Line; track_count],
+  food: Lettuce,
+  now: Tick,
+) {
   // A tortoise gets onto a track only through an open gate.
   claim every index, walker in tortoises {
     if walker.track() is some(track) {
@@ -81,6 +92,7 @@ fn move_tortoises(edit tortoises: [Tortoise], lines: [Line; track_count], now: T
     around = Surroundings {
       is_way_clear: is_way_clear(walker, tortoises, lines),
       scare: if walker.place is :at(row) { scare_at(row, lines) } else { 0 },
+      has_lettuce: walker.verge_ahead() is some(verge) and food.is_on(verge),
     }
 
     tortoises[index].tick(now, around)

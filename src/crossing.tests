@@ -93,3 +93,21 @@ test "an express on a yellow signal loses a few minutes, and frightens nobody on
   // It takes 38 ticks at full speed, 33 to slow down and 1 to pass the signal, in place of 60.
   expect day.lines[1].late_ticks() == 12
 }
+
+test "lettuce restores the patience of those on its verge, and nobody else's" {
+  var day = crossing_with([], [visit(1), visit(1, heading: :north)])
+  run_until(edit day, 250)
+  day.drop_lettuce(0)
+  run_until(edit day, 1000)
+  expect day.places() == [:gave_up(649), :gave_up(288)]
+}
+
+test "only lettuce on the verge ahead lures a basking tortoise off the rails" {
+  verge = each(0..=3)
+  var day = crossing_with([], [Visit { ..visit(1), basks_at: 2 }])
+  day.admit_one()
+  run_until(edit day, 30)
+  day.drop_lettuce(verge)
+  run_until(edit day, 60)
+  expect day.places() == [:at(if verge == 1 { 5 } else { 2 })]
+}

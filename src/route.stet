@@ -8,6 +8,7 @@ pub const rows_per_track = 5
 pub const last_row = track_count * rows_per_track
 
 pub type Track = Int where 0 <= it < track_count
+pub type Verge = Int where 0 <= it <= track_count
 pub type Row = Int where 0 <= it <= last_row
 
 // Each heading has a lane of its own, so tortoises never meet head on.
@@ -27,3 +28,14 @@ pub fn track_at(row: Row) -> Track? {
 
 // A track's two middle rows hold its rails, and the outer two its gate.
 pub fn north_rail(track: Track) -> Row { track * rows_per_track + 2 }
+
+// The verge at this row, or else the next one that a tortoise will come to.
+pub fn verge_ahead(row: Row, heading: Heading) -> Verge {
+  match heading {
+    :south => row.ceil_div(rows_per_track)
+    :north => row / rows_per_track
+  }
+}
+
+expect [0, 1, 4, 5, 14].map(row => Int(verge_ahead(row, :south))) == [0, 1, 1, 1, 3]
+expect [15, 14, 11, 10, 1].map(row => Int(verge_ahead(row, :north))) == [3, 2, 2, 2, 0]

@@ -1,6 +1,6 @@
-// How one tortoise walks, hides, waits and gives up.
+// How one tortoise walks, hides, basks, waits and gives up.
 import ./clock { Tick }
-import ./route { Heading, Row, Track }
+import ./route { Heading, Row, Track, Verge }
 
 // `pace` is the ticks that it takes over each row, and `patience` the ticks that it will wait.
 pub table Age | pace: Size | patience: Size {
@@ -9,21 +9,26 @@ pub table Age | pace: Size | patience: Size {
   ancient     | 11         | 400
 }
 
+// How long a tortoise lies on a warm rail, unless it's lured off.
+const basking_ticks = 100
+
 // The last two are final, and say when it happened.
 pub type Place = expected | at(Row) | across(Tick) | gave_up(Tick)
 
-// Who is coming to the crossing, and when.
-pub data Visit { name: Text, age: Age, heading: Heading, time: Tick }
+// Who is coming to the crossing and when, and the row where it will stop to bask, if any.
+pub data Visit { name: Text, age: Age, heading: Heading, time: Tick, basks_at: Row? = none }
 
 pub type Tortoise {
   pub readonly visit: Visit,
   pub readonly place: Place = :expected,
   // The ticks that it has spent on its next step.
   stride: Size = 0,
-  // The ticks that it has stood on verges, ready to go on and unable to.
+  // The ticks that it has stood on verges, ready to go on and unable to, since it last ate.
   pub readonly waited: Size = 0,
   // The ticks that it has still to spend in its shell, counting this one.
   pub readonly hiding: Size = 0,
+  // The ticks that it means to go on basking.
+  pub readonly basking: Size = 0,
 }
   claim if @place is :at(row) { row != @visit.heading.goal }
   claim if @place is :gave_up(_) { @waited >= @visit.age.patience }
@@ -38,12 +43,18 @@ pub fn Tortoise.next_row(self) -> Row? {
   if @place is :at(row) { row + @visit.heading.step } else { none }
 }
 
+pub fn Tortoise.verge_ahead(self) -> Verge? {
+  if @place is :at(row) { route.verge_ahead(row, @visit.heading) } else { none }
+}
+
 // What a tortoise finds around it at one tick.
 pub data Surroundings {
   // Whether it may step to its next row.
   is_way_clear: Bool,
   // The hiding time that the most frightening train calls for.
   scare: Size = 0,
+  // Whether there's lettuce on its verge or, if it's on a track, on the verge ahead.
+  has_lettuce: Bool = false,
 }
 
 pub fn Tortoise.tick(edit self, now: Tick, around: Surroundings) {
@@ -52,6 +63,9 @@ pub fn Tortoise.tick(edit self, now: Tick, around: Surroundings) {
   // Scares don't add up, and nothing cuts one short.
   claim @hiding == max(old @hiding - 1, around.scare)
   claim if @hiding > 0 and old @place is :at(_) { @place == old @place }
+
+  // It never gives up with lettuce beside it.
+  claim if around.has_lettuce and @place is :gave_up(_) { old @place is :gave_up(_) }
 
   // It only ever goes forward, a row at a time, and never gives up on a track.
   claim @place == old @place or match old @place {
@@ -68,22 +82,34 @@ pub fn Tortoise.tick(edit self, now: Tick, around: Surroundings) {
   @hiding = max(@hiding - 1, around.scare)
   match @place {
     :expected => if now >= @visit.time { @place = :at(@visit.heading.start) }
-    :at(row) => if @hiding == 0 { @walk(row, now, around.is_way_clear) }
+    :at(row) => if @hiding == 0 { @walk(row, now, around) }
     :across(_) | :gave_up(_) => {}
   }
 }
 
-fn Tortoise.walk(edit self, row: Row, now: Tick, is_way_clear: Bool) {
+fn Tortoise.walk(edit self, row: Row, now: Tick, around: Surroundings) {
   require @place == :at(row)
+
+  is_on_verge = route.track_at(row) is none
+  if around.has_lettuce {
+    @basking = 0
+    if is_on_verge { @waited = 0 }
+  }
+
+  if @basking > 0 {
+    @basking -= 1
+    return
+  }
 
   @stride = min(@stride + 1, @visit.age.pace)
   if @stride < @visit.age.pace { return }
 
-  if is_way_clear {
+  if around.is_way_clear {
     next = row + @visit.heading.step
     @place = if next == @visit.heading.goal { :across(now) } else { :at(next) }
     @stride = 0
-  } else if route.track_at(row) is none {
+    if @visit.basks_at == some(next) { @basking = basking_ticks }
+  } else if is_on_verge {
     @waited += 1
     if @waited >= @visit.age.patience { @place = :gave_up(now) }
   }

@@ -48,3 +48,18 @@ test "a scare holds a tortoise still for its length, and a smaller one adds noth
   tortoise.run(23, 500, true)
   expect tortoise.place == :across(130) and tortoise.waited == 0
 }
+
+test "lettuce doesn't make a tortoise hurry" {
+  var tortoise = newcomer(:young)
+  for now in 1..500 {
+    tortoise.tick(now, Surroundings { is_way_clear: true, has_lettuce: true })
+  }
+
+  expect tortoise.place == :across(100)
+}
+
+test "a tortoise that basks is a hundred ticks later" {
+  var tortoise = Tortoise.new(Visit { ..newcomer(:young).visit, basks_at: 7 })
+  tortoise.run(1, 500, true)
+  expect tortoise.place == :across(200)
+}
