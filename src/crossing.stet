@@ -66,6 +66,10 @@ pub fn Crossing.tick(edit self) {
 
   claim @now == old @now + 1
 
+  // No tortoise is lost, added or swapped for another.
+  claim @tortoises.size == old @tortoises.size
+  claim every index, walker in @tortoises { walker.visit == (old @tortoises)[index].visit }
+
   occupied = [@is_occupied(0), @is_occupied(1), @is_occupied(2)]
   @now += 1
   for track in 0..track_count { @lines[track].tick(occupied[track]) }
