@@ -26,6 +26,9 @@ pub table Kind | title: Str | top_speed: Speed | length: Int {
   express      | "Express"  | 48               | 26 * column
 }
 
+// How long a train at full speed takes from reaching the crossing to being out of sight.
+pub fn Kind.ticks_to_leave(self) -> Int { (crossing_width + sight + @length).ceil_div(@top_speed) }
+
 // The speed that a yellow signal allows over the crossing.
 pub const caution_speed = 16
 

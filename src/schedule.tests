@@ -1,0 +1,25 @@
+import ./crossing { Crossing }
+import ./report { Report }
+import ./samples { run_until }
+
+test "a seed repeats its day, and other seeds and weekdays differ" {
+  expect plan(7, :monday) == plan(7, :monday)
+  expect plan(7, :monday) != plan(8, :monday) and plan(7, :monday) != plan(7, :tuesday)
+}
+
+test "every day has trains on each track, and tortoises in order of time" (
+  seed: u64,
+  weekday: Weekday,
+) {
+  day = plan(seed, weekday)
+  expect day.bookings.all(bookings => bookings.size >= 3)
+  expect day.visits.size >= 6 and day.visits.map(visit => Int(visit.time)).is_sorted()
+}
+
+test "with the gates left shut, every train is on time and no tortoise gets across" {
+  var day = Crossing.new(plan(u64(each(0..6)), each(Weekday.all)))
+  run_until(edit day, clock.nightfall)
+  totals = Report.new(day)
+  expect totals.late_ticks == 0 and totals.across == 0
+  expect day.lines.all(each_line => each_line.arrivals() == each_line.services.size)
+}
