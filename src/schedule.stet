@@ -11,11 +11,11 @@ import ./train { Kind }
 // two trains, `expresses` is their share in percent, and `lull` is the usual ticks between one
 // party of tortoises and the next.
 pub table Weekday | title: Str  | spare: Int | expresses: Int | lull: Int {
-  monday          | "Monday"    | 520        | 25             | 190
-  tuesday         | "Tuesday"   | 420        | 30             | 160
-  wednesday       | "Wednesday" | 340        | 35             | 135
-  thursday        | "Thursday"  | 280        | 40             | 115
-  friday          | "Friday"    | 230        | 45             | 100
+  monday          | "Monday"    | 420        | 25             | 150
+  tuesday         | "Tuesday"   | 370        | 30             | 135
+  wednesday       | "Wednesday" | 320        | 35             | 120
+  thursday        | "Thursday"  | 280        | 40             | 110
+  friday          | "Friday"    | 240        | 45             | 100
 }
 
 // The day ends quietly enough that a good keeper can see everyone over by nightfall.

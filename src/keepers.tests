@@ -1,0 +1,139 @@
+// Whole days, played by scripted keepers. They check that skill pays, and that the rules hold when
+// all the parts work together.
+import ./clock
+import ./crossing { Crossing }
+import ./report { Report }
+import ./route { Track, Verge }
+import ./schedule { Weekday }
+import ./train
+
+type Keeper = idle | careless | punctual | careful
+
+// The ticks until the next train is due on this track.
+fn ticks_free(day: Crossing, track: Track) -> Int {
+  next = day.lines[track].services.first_where(service => service.arrival is none)
+  (next?.due else (2 * clock.nightfall)) - day.now
+}
+
+fn set_gate(edit day: Crossing, track: Track, is_open: Bool) {
+  if day.lines[track].is_gate_open != is_open {
+    day.work_gate(track) catch _ {}
+  }
+}
+
+// Slows a train that would frighten a tortoise into the way of another.
+fn mind_signal(edit day: Crossing, track: Track) {
+  is_risky = [0, 1, 2].any(
+    other => day.is_occupied(other)
+      and ticks_free(day, other) < if other == track { 30 } else { 130 }
+  )
+  is_near = ticks_free(day, track) < 40
+  is_fast = day.lines[track].train?.kind == :express or day.is_occupied(track)
+  wanted: train.Aspect = if is_risky and is_near and is_fast { :yellow } else { :green }
+  while day.lines[track].signal != wanted { day.change_signal(track) }
+}
+
+fn mind_lettuce(edit day: Crossing) {
+  for walker in copy day.tortoises {
+    verge = walker.verge_ahead() else continue
+    is_needed = if walker.track() is some(track) {
+      walker.basking > 0 and ticks_free(day, track) < walker.basking + 40
+    } else {
+      walker.waited > walker.visit.age.patience - 30
+    }
+
+    if is_needed {
+      day.drop_lettuce(verge) catch _ {}
+    }
+  }
+}
+
+fn Keeper.act(self, edit day: Crossing) {
+  for track in 0..3 {
+    match self {
+      :idle => {}
+      :careless => set_gate(edit day, track, ticks_free(day, track) > 5)
+      :punctual | :careful => set_gate(edit day, track, ticks_free(day, track) > 65)
+    }
+
+    if self is :careful { mind_signal(edit day, track) }
+  }
+
+  if self is :careful { mind_lettuce(edit day) }
+}
+
+// The keeper acts once a second, as a person might.
+fn play(keeper: Keeper, seed: u64, weekday: Weekday) -> Report {
+  var day = Crossing.new(schedule.plan(seed, weekday))
+  while not day.is_over() {
+    if day.now % 10 == 0 { keeper.act(edit day) }
+    day.tick()
+  }
+
+  Report.new(day)
+}
+
+fn stars_in_six_days(keeper: Keeper, weekday: Weekday) -> Int {
+  List.filled_by(6, seed => play(keeper, u64(seed), weekday).stars()).sum()
+}
+
+test "minding the gates pays, and minding the signals and lettuce too pays more" {
+  weekday = each(Weekday.all)
+  stars = Keeper.all.map(keeper => stars_in_six_days(keeper, weekday))
+  expect stars[0] == 6 and stars[0] <= stars[1] < stars[2] < stars[3]
+}
+
+test "Friday is harder than Monday, and a careful keeper does well on both" {
+  expect 3 * 6 <= stars_in_six_days(:careful, :friday) < stars_in_six_days(:careful, :monday)
+}
+
+type Move = gate(Track) | signal(Track) | lettuce(Verge) | wait(u8)
+
+// Runs a tick, checks what an onlooker could see, and returns how many trains it made later.
+fn watch_tick(edit day: Crossing) -> Int {
+  before = copy day
+  day.tick()
+  for index, walker in day.tortoises {
+    :at(row) = walker.place else continue
+    if row % 5 == 0 { continue }
+
+    // It's on a track. There's no train on top of it, and no other tortoise.
+    if day.lines[row / 5].train is some(passing) {
+      expect passing.nose <= 0 or passing.tail() >= train.crossing_width
+    }
+
+    expect day.tortoises.count(
+      other => other.place == :at(row) and other.visit.heading == walker.visit.heading
+    ) == 1
+    if walker.hiding > 0 { expect before.tortoises[index].place == :at(row) }
+  }
+
+  before.lines.sum(
+    track => track.services[track.arrivals()..].count(service => service.due <= before.now)
+  )
+}
+
+test "whatever the keeper does, nobody is hit and each late tick is charged once" (
+  seed: u64,
+  weekday: Weekday,
+  moves: List<Move>,
+) {
+  set_time_limit(120s)
+  var day = Crossing.new(schedule.plan(seed, weekday)), late_ticks = 0
+
+  // The moves are repeated all day, so that even a short list meets many trains.
+  while not day.is_over() {
+    for move in moves + [Move.wait(7)] {
+      match move {
+        :gate(track) => day.work_gate(track) catch _ {}
+        :signal(track) => day.change_signal(track)
+        :lettuce(verge) => day.drop_lettuce(verge) catch _ {}
+        :wait(ticks) => for _ in 0..min(Int(ticks), clock.nightfall - day.now) {
+          late_ticks += watch_tick(edit day)
+        }
+      }
+    }
+  }
+
+  expect Report.new(day).late_ticks == late_ticks
+}
