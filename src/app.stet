@@ -1,10 +1,11 @@
 // What the player is doing, apart from how it's drawn.
-import ./clock { Tick }
+import ./crossing { Crossing }
+import ./schedule
 
-pub type App { pub readonly now: Tick = 0 }
+pub type App { pub readonly day: Crossing }
 
-pub fn App.new() -> App { App {} }
+pub fn App.new() -> App { App { day: Crossing.new(schedule.plan(1, :monday)) } }
 
 pub fn App.tick(edit self) {
-  if @now < clock.nightfall { @now += 1 }
+  if not @day.is_over() { @day.tick() }
 }

@@ -47,6 +47,16 @@ pub fn Tortoise.verge_ahead(self) -> Verge? {
   if @place is :at(row) { route.verge_ahead(row, @visit.heading) } else { none }
 }
 
+pub type Mood = content | restless | fed_up
+
+pub fn Tortoise.mood(self) -> Mood {
+  match @visit.age.patience - @waited {
+    left if left <= 60 => :fed_up
+    left if left <= 120 => :restless
+    else => :content
+  }
+}
+
 // What a tortoise finds around it at one tick.
 pub data Surroundings {
   // Whether it may step to its next row.

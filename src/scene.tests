@@ -1,0 +1,30 @@
+import ./samples { crossing_with, run_until, visit }
+
+fn lines_of(day: Crossing) -> List<Text> { draw(day).text().lines().map(text => "{text}") }
+
+test "an express locks its gate, and a tortoise pulls in its head before one who is farther off" {
+  var day = crossing_with([(0, :express, 100)], [visit(1), visit(1, heading: :north)])
+  run_until(edit day, 50)
+  expect lines_of(day)[1].contains("▄▆▄o") and lines_of(day)[2].contains("[1] gate SHUT")
+  run_until(edit day, 92)
+  expect not lines_of(day)[1].contains("o") and lines_of(day)[1].contains("▄▆▄")
+  expect lines_of(day)[2].contains("[1] gate LOCKED") and lines_of(day)[16].contains("o▄▆▄")
+}
+
+test "a halted train is drawn just short of the crossing, from either side" {
+  var day = crossing_with([(0, :local, 100), (1, :local, 100)], [])
+  for track in [0, 0, 1, 1] { day.change_signal(track) }
+  run_until(edit day, 200)
+  expect lines_of(day)[3].contains("█▀█▀██▀▙{"═".repeat(16)}═╪")
+  expect lines_of(day)[8].contains("╪══{"═".repeat(16)}▟▀██▀█▀█")
+  expect lines_of(day)[2].contains("[a] signal ● RED")
+}
+
+test "a long queue is counted, and shows its impatience until it's fed" {
+  var day = crossing_with([], List.filled(8, visit(1)))
+  run_until(edit day, 250)
+  expect lines_of(day)[1].count("!▄▆▄o") == 5 and lines_of(day)[1].contains("+3")
+  day.drop_lettuce(0)
+  day.tick()
+  expect lines_of(day)[1].contains("@@@@") and not lines_of(day)[1].contains("!")
+}
