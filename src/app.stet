@@ -1,11 +1,39 @@
 // What the player is doing, apart from how it's drawn.
+import ./clock { Tick }
 import ./crossing { Crossing }
-import ./schedule
+import ./lettuce
+import ./route { Track, Verge }
 
-pub type App { pub readonly day: Crossing }
+pub type Action = gate(Track) | signal(Track) | lettuce(Verge)
 
-pub fn App.new() -> App { App { day: Crossing.new(schedule.plan(1, :monday)) } }
+pub type Refusal = gate_locked(Track) | no_lettuce(lettuce.Refusal)
+
+const refusal_ticks = 25
+
+pub type App { pub readonly day: Crossing, last_refusal: (Refusal, Tick)? = none }
+
+pub fn App.new(day: Crossing) -> App { App { day } }
 
 pub fn App.tick(edit self) {
   if not @day.is_over() { @day.tick() }
+}
+
+pub fn App.act(edit self, action: Action) {
+  @last_refusal = none
+  match action {
+    :gate(track) => @day.work_gate(track) catch _ {
+      @last_refusal = (:gate_locked(track), @day.now)
+    }
+    :signal(track) => @day.change_signal(track)
+    :lettuce(verge) => @day.drop_lettuce(verge) catch why {
+      @last_refusal = (:no_lettuce(why), @day.now)
+    }
+  }
+}
+
+// Why the player's last action was refused, if that was a moment ago and is still of use to know.
+pub fn App.refusal(self) -> Refusal? {
+  (why, when) = try @last_refusal
+  if why is :gate_locked(track) and not @day.lines[track].is_locked() { return none }
+  if @day.now < when + refusal_ticks { why } else { none }
 }

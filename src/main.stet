@@ -7,6 +7,8 @@ import screen_io { ScreenIo }
 import terminal
 import extra/term_ui as ui
 import ./app { App }
+import ./crossing { Crossing }
+import ./schedule
 import ./view
 
 // Work the gates and signals where tortoises cross a railroad.
@@ -30,7 +32,7 @@ fn run_on_screen(edit app: App) -> ui.Ending {
 
 fn main() -> u8 {
   _ = cli.read<Options>("tortoise-crossing") catch e { return cli.report(e) }
-  var app = App.new()
+  var app = App.new(Crossing.new(schedule.plan(1, :monday)))
   ending = run_on_screen(edit app) catch e {
     return io.report(1, "tortoise-crossing: can't use the terminal: {e}")
   }

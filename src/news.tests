@@ -1,0 +1,42 @@
+import ./samples { crossing_with, visit }
+import ./tortoise { Visit }
+
+fn App.news_at(edit self, until: Int) -> Text {
+  while @day.now < until { @tick() }
+  latest(self).text
+}
+
+test "a refused gate is explained, until it would open" {
+  var app = App.new(crossing_with([(1, :express, 100)], []))
+  _ = app.news_at(120)
+  app.act(:gate(1))
+  expect app.news_at(127) == "Gate 2 won't open: it's too late for the train to stop."
+  expect app.news_at(128).starts_with("Open a gate")
+}
+
+test "the news follows a train through an emergency stop" {
+  var app = App.new(crossing_with([(0, :local, 100)], []))
+  app.act(:gate(0))
+  expect app.news_at(95) == "The local train on track 1 is making an emergency stop!"
+  expect app.news_at(115).ends_with("is waiting for you to shut the gate: [1]")
+  app.act(:gate(0))
+  expect app.news_at(116).ends_with("is recharging its brakes.")
+  for _ in 0..2 { app.act(:signal(0)) }
+  expect app.news_at(200).ends_with("is waiting at your red signal: [a]")
+}
+
+test "the news says which lettuce a basker needs, even once it has stopped a train" {
+  var app =
+    App.new(crossing_with([(2, :local, 80)], [Visit { ..visit(1, heading: :north), basks_at: 12 }]))
+  app.act(:gate(2))
+  expect app.news_at(50) == "Doris is basking on track 3. Lettuce would help: [c]"
+  app.act(:gate(2))
+  expect app.news_at(110) == "Doris is basking on track 3. Lettuce would help: [c]"
+}
+
+test "the news warns before a tortoise gives up, and says when it has" {
+  var app = App.new(crossing_with([], [visit(1)]))
+  expect app.news_at(250) == "Doris is about to give up. Lettuce would help: [z]"
+  expect app.news_at(290) == "Doris gave up waiting and went home."
+  expect app.news_at(330).starts_with("Open a gate")
+}
