@@ -8,6 +8,7 @@ import ./news { Tone }
 import ./palette { bold, ink }
 import ./report { Report }
 import ./scene
+import ./timeline
 
 const columns = scene.columns
 const rows = 24
@@ -39,6 +40,7 @@ fn draw(app: App) -> Frame {
   for y in 0..rows { frame.put(0, y, " ".repeat(columns), ink(palette.gray)) }
   draw_header(edit frame, app)
   frame.put_frame(0, 1, scene.draw(app.day))
+  frame.put_frame(0, 1 + scene.rows, timeline.draw(app.day, columns))
   latest = news.latest(app)
   frame.put(1, rows - 2, latest.text, ink(tone_color(latest.tone)))
   frame.put(
