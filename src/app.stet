@@ -8,14 +8,21 @@ pub type Action = gate(Track) | signal(Track) | lettuce(Verge)
 
 pub type Refusal = gate_locked(Track) | no_lettuce(lettuce.Refusal)
 
+// The clock runs only while playing. The controls work in a pause too.
+pub type Phase = help | playing | paused
+
 const refusal_ticks = 25
 
-pub type App { pub readonly day: Crossing, last_refusal: (Refusal, Tick)? = none }
+pub data App { day: Crossing, phase: Phase = :help, last_refusal: (Refusal, Tick)? = none }
 
 pub fn App.new(day: Crossing) -> App { App { day } }
 
 pub fn App.tick(edit self) {
-  if not @day.is_over() { @day.tick() }
+  if @phase is :playing and not @day.is_over() { @day.tick() }
+}
+
+pub fn App.play_or_pause(edit self) {
+  @phase = if @phase is :playing { :paused } else { :playing }
 }
 
 pub fn App.act(edit self, action: Action) {

@@ -2,6 +2,7 @@ import ./samples { crossing_with, visit }
 import ./tortoise { Visit }
 
 fn App.news_at(edit self, until: Int) -> Text {
+  @phase = :playing
   while @day.now < until { @tick() }
   latest(self).text
 }

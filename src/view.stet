@@ -5,6 +5,7 @@ import ./app { App }
 import ./clock
 import ./keys
 import ./news { Tone }
+import ./pages
 import ./palette { bold, ink }
 import ./report { Report }
 import ./scene
@@ -15,13 +16,34 @@ const rows = 24
 
 // This runs again after every key or timer, so it changes the state only inside a handler.
 pub fn show(edit app: App) {
-  ui.canvas((edit frame) => frame.put_frame(0, 0, draw(app)))
-  play(edit app)
+  ui.with_size((width, height) => {
+    if width < columns or height < rows { return wait_for_room() }
+    (left, top) = ((width - columns) / 2, (height - rows) / 2)
+    ui.canvas((edit frame) => frame.put_frame(left, top, draw(app)))
+    if ui.every("tick", clock.tick_length) { app.tick() }
+    read_keys(edit app)
+  })
+}
+
+// No time passes while the player can't see the crossing.
+fn wait_for_room() {
+  ui.text("The game needs {columns} columns and {rows} rows. Enlarge the window, or press q.")
   if ui.is_pressed(:char('q')) { ui.quit() }
 }
 
-fn play(edit app: App) {
-  if ui.every("tick", clock.tick_length) { app.tick() }
+fn read_keys(edit app: App) {
+  if ui.is_pressed(:char(' ')) { app.play_or_pause() }
+  if ui.is_pressed(:char('?')) { app.phase = :help }
+
+  // q is next to two of the controls, so a single slip mustn't end the day.
+  if ui.is_pressed(:char('q')) {
+    if app.phase is :playing { app.phase = :paused } else { ui.quit() }
+  }
+
+  if app.phase is not :help { read_controls(edit app) }
+}
+
+fn read_controls(edit app: App) {
   for track, key in keys.gates {
     if ui.is_pressed(:char(key)) { app.act(:gate(track)) }
   }
@@ -36,20 +58,23 @@ fn play(edit app: App) {
 }
 
 fn draw(app: App) -> Frame {
-  var frame = Frame.new((columns, rows))
-  for y in 0..rows { frame.put(0, y, " ".repeat(columns), ink(palette.gray)) }
+  var frame = pages.blank(columns, rows)
+  if app.phase is :help { pages.draw_help(edit frame) } else { draw_day(edit frame, app) }
+  frame
+}
+
+fn draw_day(edit frame: Frame, app: App) {
   draw_header(edit frame, app)
   frame.put_frame(0, 1, scene.draw(app.day))
   frame.put_frame(0, 1 + scene.rows, timeline.draw(app.day, columns))
   latest = news.latest(app)
   frame.put(1, rows - 2, latest.text, ink(tone_color(latest.tone)))
-  frame.put(
-    1,
-    rows - 1,
-    "1 2 3 gates   a s d signals   z x c v lettuce   q quit",
-    ink(palette.faint),
-  )
-  frame
+  if app.phase is :paused {
+    frame.put(1, rows - 1, "PAUSED   Space to go on   q to quit   ? for help", bold(palette.green))
+  } else {
+    help = "1 2 3 gates   a s d signals   z x c v lettuce   Space pause   ? help   q quit"
+    frame.put(1, rows - 1, help, ink(palette.faint))
+  }
 }
 
 fn draw_header(edit frame: Frame, app: App) {

@@ -26,7 +26,7 @@ fn Player.wait(edit self, ticks: Int) -> Text {
 }
 
 fn small_game() -> Player {
-  Player.new(App.new(crossing_with([(1, :express, 200)], [visit(1)])))
+  Player.new(App { day: crossing_with([(1, :express, 200)], [visit(1)]), phase: :playing })
 }
 
 test "the clock runs" {
@@ -56,4 +56,43 @@ test "the header counts tortoises and lost minutes as they happen" {
   var player = small_game()
   _ = player.press("123")
   expect player.wait(210).contains("Across 1   Gave up 0   Lost 2½ min")
+}
+
+test "the help comes first, and neither time nor the controls work behind it" {
+  var player = Player.new(App { day: crossing_with([], []) })
+  expect player.press("1z").contains("Space to play")
+  _ = player.wait(20)
+  shown = player.press(" ")
+  expect shown.contains("08:00") and shown.contains("[1] gate SHUT") and shown.contains("Lettuce 8")
+  expect player.press("?").contains("Space to play")
+}
+
+test "a pause stops the clock, but not the controls" {
+  var player = small_game()
+  _ = player.press(" 1")
+  shown = player.wait(20)
+  expect shown.contains("PAUSED") and shown.contains("08:00") and shown.contains("[1] gate OPEN")
+  _ = player.press(" ")
+  expect player.wait(4).contains("08:01")
+}
+
+test "it takes a second q to abandon a day" {
+  var player = small_game()
+  expect player.press("q").contains("PAUSED") and not player.session.has_quit()
+  _ = player.press("q")
+  expect player.session.has_quit()
+}
+
+test "the game waits while the window is too small, and is centered in a large one" {
+  var player = small_game()
+  player.session.resize(each((79, 24), (80, 23)))
+  expect player.wait(20).contains("needs 80 columns") and player.app.day.now == 0
+  player.session.resize((100, 30))
+  expect player.wait(4).lines()[3].starts_with("           TORTOISE CROSSING  08:01")
+}
+
+test "a window of any size can be drawn" (width: u8, height: u8) {
+  var player = small_game()
+  player.session.resize((Int(width), Int(height)))
+  expect player.wait(1).contains("[1] gate") == (width >= 80 and height >= 24)
 }
