@@ -3,6 +3,7 @@ import ./clock { Tick }
 import ./crossing { Crossing }
 import ./lettuce
 import ./route { Track, Verge }
+import ./schedule { Shift }
 
 pub type Action = gate(Track) | signal(Track) | lettuce(Verge)
 
@@ -13,9 +14,16 @@ pub type Phase = help | playing | paused
 
 const refusal_ticks = 25
 
-pub data App { day: Crossing, phase: Phase = :help, last_refusal: (Refusal, Tick)? = none }
+pub data App {
+  shift: Shift,
+  day: Crossing,
+  phase: Phase = :help,
+  last_refusal: (Refusal, Tick)? = none,
+}
 
-pub fn App.new(day: Crossing) -> App { App { day } }
+pub fn App.new(shift: Shift, phase: Phase = :help) -> App {
+  App { shift, day: Crossing.new(schedule.plan(shift.seed, shift.weekday)), phase }
+}
 
 pub fn App.tick(edit self) {
   if @phase is :playing and not @day.is_over() { @day.tick() }

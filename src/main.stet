@@ -1,4 +1,4 @@
-// tortoise-crossing
+// tortoise-crossing [--day DAY] [--seed N]
 //
 // Runs the game on the terminal until the player quits.
 import cli
@@ -7,12 +7,19 @@ import screen_io { ScreenIo }
 import terminal
 import extra/term_ui as ui
 import ./app { App }
-import ./crossing { Crossing }
-import ./schedule
+import ./schedule { Shift, Weekday }
 import ./view
 
 // Work the gates and signals where tortoises cross a railroad.
-data Options is cli.Cli {}
+data Options {
+  day: Weekday = :monday,  // the day to start on; each is busier than the last
+  seed: u64?,              // the same seed gives the same trains and tortoises
+}
+
+Options is cli.Cli { day as "--day" }
+
+// A seed that's chosen for the player is short enough to type again.
+const random_seeds = 1_000_000
 
 // How long the program has to finish after a signal such as SIGTERM.
 const time_to_stop = 5s
@@ -31,8 +38,9 @@ fn run_on_screen(edit app: App) -> ui.Ending {
 }
 
 fn main() -> u8 {
-  _ = cli.read<Options>("tortoise-crossing") catch e { return cli.report(e) }
-  var app = App.new(Crossing.new(schedule.plan(1, :monday)))
+  options = cli.read<Options>("tortoise-crossing") catch e { return cli.report(e) }
+  seed = options.seed else u64(Random.below(random_seeds))
+  var app = App.new(Shift { seed, weekday: options.day })
   ending = run_on_screen(edit app) catch e {
     return io.report(1, "tortoise-crossing: can't use the terminal: {e}")
   }

@@ -35,3 +35,17 @@ test "it says so if there's no terminal" {
   Terminal.attached = false
   expect main() == 1 and Log.lines.any(line => line.contains("can't use the terminal"))
 }
+
+test "a whole day runs in four minutes, and ends in the report for the day and seed asked for" {
+  set_time_limit(120s)
+  run_as_written()
+  Env.arguments = ["--day", "thursday", "--seed", "42"]
+  Stdin.after(1s, " ")
+  Stdin.after(242s, "q")
+  expect main() == 0 and Stdout.out.contains("--day thursday --seed 42")
+}
+
+test "a wrong option is refused before the screen is taken" {
+  Env.arguments = [each("--day=sunday", "--seed=-1", "--seed=18446744073709551616")]
+  expect main() == 2 and Stdout.out.is_empty()
+}

@@ -1,14 +1,13 @@
-import ./samples { crossing_with, visit }
+import ./samples { crossing_with, playing, visit }
 import ./tortoise { Visit }
 
 fn App.news_at(edit self, until: Int) -> Text {
-  @phase = :playing
   while @day.now < until { @tick() }
   latest(self).text
 }
 
 test "a refused gate is explained, until it would open" {
-  var app = App.new(crossing_with([(1, :express, 100)], []))
+  var app = playing(crossing_with([(1, :express, 100)], []))
   _ = app.news_at(120)
   app.act(:gate(1))
   expect app.news_at(127) == "Gate 2 won't open: it's too late for the train to stop."
@@ -16,7 +15,7 @@ test "a refused gate is explained, until it would open" {
 }
 
 test "the news follows a train through an emergency stop" {
-  var app = App.new(crossing_with([(0, :local, 100)], []))
+  var app = playing(crossing_with([(0, :local, 100)], []))
   app.act(:gate(0))
   expect app.news_at(95) == "The local train on track 1 is making an emergency stop!"
   expect app.news_at(115).ends_with("is waiting for you to shut the gate: [1]")
@@ -28,7 +27,7 @@ test "the news follows a train through an emergency stop" {
 
 test "the news says which lettuce a basker needs, even once it has stopped a train" {
   var app =
-    App.new(crossing_with([(2, :local, 80)], [Visit { ..visit(1, heading: :north), basks_at: 12 }]))
+    playing(crossing_with([(2, :local, 80)], [Visit { ..visit(1, heading: :north), basks_at: 12 }]))
   app.act(:gate(2))
   expect app.news_at(50) == "Doris is basking on track 3. Lettuce would help: [c]"
   app.act(:gate(2))
@@ -36,7 +35,7 @@ test "the news says which lettuce a basker needs, even once it has stopped a tra
 }
 
 test "the news warns before a tortoise gives up, and says when it has" {
-  var app = App.new(crossing_with([], [visit(1)]))
+  var app = playing(crossing_with([], [visit(1)]))
   expect app.news_at(250) == "Doris is about to give up. Lettuce would help: [z]"
   expect app.news_at(290) == "Doris gave up waiting and went home."
   expect app.news_at(330).starts_with("Open a gate")

@@ -1,6 +1,10 @@
 // The pages of text that are shown while no trains run.
 import extra/tui { Frame, Style }
+import ./clock
+import ./crossing { Crossing }
 import ./palette { bold, ink }
+import ./report { Report }
+import ./schedule { Shift }
 
 // Returns a frame that's filled with the background color.
 pub fn blank(columns: Size, rows: Size) -> Frame {
@@ -50,4 +54,66 @@ pub fn draw_help(edit frame: Frame) {
   frame.put(65, 17, "!▄▆▄o fed up", ink(palette.red))
   put_centered(edit frame, 19, "The timeline at the bottom shows what's due.", ink(palette.white))
   put_centered(edit frame, 22, "Space to play   q to quit", bold(palette.green))
+}
+
+table verdict(stars: Int) -> Str {
+  5    => "Slow and steady, and right on time."
+  4    => "A good day's work. Hardly anyone grumbled."
+  3    => "The stationmaster sighs, and so do the tortoises."
+  2    => "There has been talk of building a tunnel."
+  else => "A hare has applied for your job."
+}
+
+pub fn draw_report(edit frame: Frame, shift: Shift, day: Crossing) {
+  totals = Report.new(day)
+  stars = totals.stars()
+  heading = "▄▆▄o   THE KEEPER'S REPORT FOR {shift.weekday.title.upper_ascii()}   o▄▆▄"
+  put_centered(edit frame, 2, heading, bold(palette.shell))
+  rating = "★".repeat(stars) + "☆".repeat(report.most_stars - stars)
+  put_centered(edit frame, 5, rating, bold(palette.yellow))
+  put_centered(edit frame, 6, verdict(stars), ink(palette.white))
+
+  lost = clock.as_minutes(totals.late_ticks)
+  lateness = "{totals.late_trains} of {totals.trains} trains late"
+  put_total(edit frame, 9, "Minutes lost by trains", lost, lateness)
+  put_total(edit frame, 10, "Tortoises who gave up", "{totals.gave_up}", who_gave_up(day))
+  put_total(edit frame, 11, "Stranded at nightfall", "{totals.unfinished}")
+  put_total(edit frame, 12, "Safely across", "{totals.across}")
+  put_centered(edit frame, 15, worst_delay(day), ink(palette.gray))
+  weighing =
+    "Each tortoise who didn't get across counts as {report.minutes_per_tortoise} lost minutes."
+  put_centered(edit frame, 16, weighing, ink(palette.gray))
+
+  choices = "Enter for {shift.next().weekday.title}   r to try again   q to quit"
+  put_centered(edit frame, 20, choices, bold(palette.green))
+  recipe = "This day was --day {shift.weekday.name} --seed {shift.seed}"
+  put_centered(edit frame, 22, recipe, ink(palette.faint))
+}
+
+fn put_total(edit frame: Frame, y: Int, label: Str, total: Str, detail: Str = "") {
+  frame.put(10, y, label, ink(palette.white))
+  frame.put(39 - total.char_count(), y, total, bold(palette.white))
+  frame.put(42, y, detail, ink(palette.gray))
+}
+
+const most_names = 3
+
+fn who_gave_up(day: Crossing) -> Text {
+  leavers = day.tortoises.filter(walker => walker.place is :gave_up(_))
+  names = leavers.first_items(most_names).map(walker => walker.visit.name).join(", ")
+  if leavers.size > most_names { "{names} and {leavers.size - most_names} more" } else { names }
+}
+
+fn worst_delay(day: Crossing) -> Text {
+  var worst_ticks = 0, text = "Every train ran on time."
+  for track, state in day.lines {
+    for service in state.services {
+      if service.late_ticks <= worst_ticks { continue }
+      worst_ticks = service.late_ticks
+      which = "the {clock.time_of_day(service.due)} {service.kind.name} on track {track + 1}"
+      text = "The worst delay was to {which}: {clock.as_minutes(worst_ticks)} min."
+    }
+  }
+
+  text
 }

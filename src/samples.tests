@@ -1,8 +1,10 @@
 // Small, hand-made days for the tests to share.
+import ./app { App }
 import ./clock { Tick }
 import ./crossing { Crossing, Plan }
 import ./line { Booking }
 import ./route { Heading, Track }
+import ./schedule { Shift }
 import ./tortoise { Age, Visit }
 import ./train { Kind }
 
@@ -19,3 +21,7 @@ pub fn crossing_with(trains: [(Track, Kind, Tick)], visits: [Visit]) -> Crossing
 pub fn run_until(edit day: Crossing, until: Tick) {
   while day.now < until { day.tick() }
 }
+
+pub const monday = Shift { seed: 7, weekday: :monday }
+
+pub fn playing(day: Crossing) -> App { App { shift: monday, day, phase: :playing } }

@@ -18,6 +18,16 @@ pub table Weekday | title: Str  | spare: Int | expresses: Int | lull: Int {
   friday          | "Friday"    | 240        | 45             | 100
 }
 
+// One day's work. The same shift always has the same trains and tortoises.
+pub data Shift { seed: u64, weekday: Weekday }
+
+// After Friday comes the Monday of a new week.
+pub fn Shift.next(self) -> Shift {
+  weekday = Weekday.all.get(Int(@weekday) + 1)
+    else return Shift { seed: @seed +% 1, weekday: :monday }
+  Shift { seed: @seed, weekday }
+}
+
 // The day ends quietly enough that a good keeper can see everyone over by nightfall.
 const last_train = clock.nightfall - 120
 const last_party = clock.nightfall - 520

@@ -23,3 +23,8 @@ test "with the gates left shut, every train is on time and no tortoise gets acro
   expect totals.late_ticks == 0 and totals.across == 0
   expect day.lines.all(each_line => each_line.arrivals() == each_line.services.size)
 }
+
+expect Shift { seed: 7, weekday: :monday }.next() == Shift { seed: 7, weekday: :tuesday }
+
+expect Shift { seed: u64.max_value(), weekday: :friday }.next()
+  == Shift { seed: 0, weekday: :monday }

@@ -21,13 +21,19 @@ pub fn show(edit app: App) {
     (left, top) = ((width - columns) / 2, (height - rows) / 2)
     ui.canvas((edit frame) => frame.put_frame(left, top, draw(app)))
     if ui.every("tick", clock.tick_length) { app.tick() }
-    read_keys(edit app)
+    if app.day.is_over() { read_report_keys(edit app) } else { read_keys(edit app) }
   })
 }
 
 // No time passes while the player can't see the crossing.
 fn wait_for_room() {
   ui.text("The game needs {columns} columns and {rows} rows. Enlarge the window, or press q.")
+  if ui.is_pressed(:char('q')) { ui.quit() }
+}
+
+fn read_report_keys(edit app: App) {
+  if ui.is_pressed(:enter) { app = App.new(app.shift.next(), :playing) }
+  if ui.is_pressed(:char('r')) { app = App.new(app.shift, :playing) }
   if ui.is_pressed(:char('q')) { ui.quit() }
 }
 
@@ -59,7 +65,14 @@ fn read_controls(edit app: App) {
 
 fn draw(app: App) -> Frame {
   var frame = pages.blank(columns, rows)
-  if app.phase is :help { pages.draw_help(edit frame) } else { draw_day(edit frame, app) }
+  if app.day.is_over() {
+    pages.draw_report(edit frame, app.shift, app.day)
+  } else if app.phase is :help {
+    pages.draw_help(edit frame)
+  } else {
+    draw_day(edit frame, app)
+  }
+
   frame
 }
 
@@ -79,7 +92,7 @@ fn draw_day(edit frame: Frame, app: App) {
 
 fn draw_header(edit frame: Frame, app: App) {
   totals = Report.new(app.day)
-  frame.put(1, 0, "TORTOISE CROSSING  {clock.time_of_day(app.day.now)}", bold(palette.white))
+  frame.put(1, 0, "{app.shift.weekday.title} {clock.time_of_day(app.day.now)}", bold(palette.white))
   tally = [
     "Across {totals.across}",
     "Gave up {totals.gave_up}",

@@ -1,5 +1,7 @@
 // A Session runs the view with no terminal.
-import ./samples { crossing_with, visit }
+import random
+import ./schedule
+import ./samples { crossing_with, monday, playing, run_until, visit }
 
 type Player { app: App, session: ui.Session }
 
@@ -26,7 +28,7 @@ fn Player.wait(edit self, ticks: Int) -> Text {
 }
 
 fn small_game() -> Player {
-  Player.new(App { day: crossing_with([(1, :express, 200)], [visit(1)]), phase: :playing })
+  Player.new(playing(crossing_with([(1, :express, 200)], [visit(1)])))
 }
 
 test "the clock runs" {
@@ -59,7 +61,7 @@ test "the header counts tortoises and lost minutes as they happen" {
 }
 
 test "the help comes first, and neither time nor the controls work behind it" {
-  var player = Player.new(App { day: crossing_with([], []) })
+  var player = Player.new(App.new(monday))
   expect player.press("1z").contains("Space to play")
   _ = player.wait(20)
   shown = player.press(" ")
@@ -88,11 +90,60 @@ test "the game waits while the window is too small, and is centered in a large o
   player.session.resize(each((79, 24), (80, 23)))
   expect player.wait(20).contains("needs 80 columns") and player.app.day.now == 0
   player.session.resize((100, 30))
-  expect player.wait(4).lines()[3].starts_with("           TORTOISE CROSSING  08:01")
+  expect player.wait(4).lines()[3].starts_with("           Monday 08:01")
 }
 
 test "a window of any size can be drawn" (width: u8, height: u8) {
   var player = small_game()
   player.session.resize((Int(width), Int(height)))
   expect player.wait(1).contains("[1] gate") == (width >= 80 and height >= 24)
+}
+
+// The last gate was left open on an express, and the others were never opened.
+fn game_at_dusk() -> Player {
+  var day = crossing_with([(0, :local, 100), (2, :express, 2359)], [visit(1), visit(2390)])
+  day.work_gate(2)
+  run_until(edit day, clock.nightfall - 1)
+  Player.new(playing(day))
+}
+
+test "nightfall brings the report, which stays as it is" {
+  var player = game_at_dusk()
+  shown = player.wait(1)
+  for text in [
+    "REPORT FOR MONDAY",
+    "★★★★☆",
+    "Minutes lost by trains    10¼   1 of 2 trains late",
+    "Tortoises who gave up       1   Doris",
+    "Stranded at nightfall       1",
+    "Safely across               0",
+    "The worst delay was to the 17:49 express on track 3: 10¼ min.",
+    "--day monday --seed 7",
+  ] {
+    expect shown.contains(text)
+  }
+
+  _ = player.press("3az ?")
+  expect player.wait(10) == shown
+}
+
+test "from the report, the player can go on, try again or quit" {
+  (key, heading) = each(("\r", "Tuesday 08:00"), ("r", "Monday 08:00"), ("q", "REPORT"))
+  var player = game_at_dusk()
+  _ = player.wait(1)
+  expect player.press(key).contains(heading) and player.session.has_quit() == (key == "q")
+}
+
+test "every frame of a day can be drawn, and no news is cut off, whatever is pressed" {
+  set_time_limit(120s)
+  var player = Player.new(App.new(schedule.Shift { seed: 3, weekday: :friday }, :playing))
+  var rng = random.new(each(1, 2))
+  while not player.app.day.is_over() {
+    at = rng.below(100)
+    if at < 10 { _ = player.press("123asdzxcv"[at..at + 1]) }
+    _ = player.wait(1)
+    expect news.latest(player.app).text.char_count() < columns
+  }
+
+  expect player.screen().contains("REPORT FOR FRIDAY")
 }
