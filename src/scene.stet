@@ -34,10 +34,8 @@ pub fn draw(day: Crossing) -> Frame {
         day.tortoises.filter(walker => walker.place == :at(row) and walker.visit.heading == heading)
       draw_queue(edit frame, here, heading, row)
     }
-  }
 
-  for walker in day.tortoises {
-    if walker.place is :across(when) { draw_leaver(edit frame, walker, day.now - when) }
+    draw_leavers(edit frame, day, heading)
   }
 
   frame
@@ -195,11 +193,26 @@ fn tortoise_look(walker: Tortoise) -> (Text, Color) {
   }
 }
 
-// One who is across plods off through the meadow.
-fn draw_leaver(edit frame: Frame, walker: Tortoise, ticks_since: Int) {
-  heading = walker.visit.heading
-  x = lane_end + ticks_since * 2 / walker.visit.age.pace
+const ticks_per_meadow_column = 3
+
+// Those who are across plod off through the meadow, each a little ahead of the next.
+fn draw_leavers(edit frame: Frame, day: Crossing, heading: Heading) {
+  leavers = day.tortoises.filter_map(walker => match walker.place {
+    :across(when) if walker.visit.heading == heading => some((day.now - when, walker.visit.age))
+    else => none
+  })
+
   y = if heading is :south { rows - 1 } else { 0 }
-  picture = "{sprites.shell(walker.visit.age)}o"
-  put_in_lane(edit frame, heading, x, y, picture, ink(palette.shell, palette.grass))
+  var x = lane_end - slot_columns
+  for (ticks_since, age) in leavers.sorted_by(leaver => leaver.0) {
+    x = max(x + slot_columns, lane_end + ticks_since / ticks_per_meadow_column)
+    put_in_lane(
+      edit frame,
+      heading,
+      x,
+      y,
+      "{sprites.shell(age)}o",
+      ink(palette.shell, palette.grass),
+    )
+  }
 }

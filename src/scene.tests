@@ -28,3 +28,10 @@ test "a long queue is counted, and shows its impatience until it's fed" {
   day.tick()
   expect lines_of(day)[1].contains("@@@@") and not lines_of(day)[1].contains("!")
 }
+
+test "tortoises who are across walk off without overlapping" {
+  var day = crossing_with([], List.filled(3, visit(1)))
+  for track in 0..3 { day.work_gate(track) }
+  run_until(edit day, 160)
+  expect lines_of(day)[rows - 1].count("▄▆▄o") == 3
+}
