@@ -64,11 +64,28 @@ pub fn Crossing.drop_lettuce(edit self, verge: Verge) { @lettuce.drop_on(verge) 
 pub fn Crossing.tick(edit self) {
   require not @is_over()
 
+  claim never panics
   claim @now == old @now + 1
 
   // No tortoise is lost, added or swapped for another.
   claim @tortoises.size == old @tortoises.size
   claim every index, walker in @tortoises { walker.visit == (old @tortoises)[index].visit }
+
+  // A tortoise gets onto a track only through an open gate.
+  claim every index, walker in @tortoises {
+    if walker.track() is some(track) {
+      (old @tortoises)[index].track() == some(track) or @lines[track].is_gate_open
+    }
+  }
+
+  // It hides for as long as the trains call for, and stays where it is meanwhile.
+  claim every index, walker in @tortoises {
+    before = (old @tortoises)[index]
+    if before.place is :at(row) {
+      walker.hiding == max(before.hiding - 1, scare_at(row, @lines))
+        and (walker.hiding == 0 or walker.place == before.place)
+    }
+  }
 
   occupied = [@is_occupied(0), @is_occupied(1), @is_occupied(2)]
   @now += 1
@@ -84,13 +101,6 @@ fn move_tortoises(
   food: Lettuce,
   now: Tick,
 ) {
-  // A tortoise gets onto a track only through an open gate.
-  claim every index, walker in tortoises {
-    if walker.track() is some(track) {
-      (old tortoises)[index].track() == some(track) or lines[track].is_gate_open
-    }
-  }
-
   for index in 0..tortoises.size {
     walker = tortoises[index]
     around = Surroundings {
@@ -103,7 +113,16 @@ fn move_tortoises(
   }
 }
 
+spec fn scare_from(passing: train.Train?, track: Track, row: Row) -> Int {
+  current = passing else return 0
+  fright.hiding_ticks(current.speed, fright.distance(current, track, row))
+}
+
+// The most frightening train decides.
 fn scare_at(row: Row, lines: [Line; track_count]) -> Size {
+  claim every track in 0..track_count { result >= scare_from(lines[track].train, track, row) }
+  claim any track in 0..track_count { result == scare_from(lines[track].train, track, row) }
+
   var worst: Size = 0
   for track in 0..track_count {
     passing = lines[track].train else continue

@@ -31,7 +31,10 @@ pub type Tortoise {
   pub readonly basking: Size = 0,
 }
   claim if @place is :at(row) { row != @visit.heading.goal }
-  claim if @place is :gave_up(_) { @waited >= @visit.age.patience }
+
+  // It gives up when its patience has run out, and no sooner.
+  claim @waited <= @visit.age.patience
+  claim (@place is :gave_up(_)) == (@waited == @visit.age.patience)
 
 pub fn Tortoise.new(visit: Visit) -> Tortoise { Tortoise { visit } }
 

@@ -79,7 +79,11 @@ pub fn stopping_distance(speed: Speed) -> Int {
 }
 
 // Whether the emergency brake, put on now, would stop it short of the crossing.
-pub fn Train.can_stop(self) -> Bool { @nose + stopping_distance(@speed) <= 0 }
+pub fn Train.can_stop(self) -> Bool {
+  claim result == (@nose + distance_rolled(@speed) <= 0)
+
+  @nose + stopping_distance(@speed) <= 0
+}
 
 pub fn Train.tail(self) -> Int { @nose - @kind.length }
 
