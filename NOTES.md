@@ -12,3 +12,17 @@
 3. Hiding time is decided by the train's speed and distance alone. A faster or nearer train never frightens less, and a hiding tortoise doesn't move.
 4. Every tick that a train is late is charged once, and no other tick is charged.
 5. The report accounts for every tortoise once, and none gives up before its patience has run out.
+
+## Other rules
+- A tick is a quarter of a minute on the station clock, and the day runs from 08:00 to 18:00.
+- A track holds one train at a time. One that's kept waiting behind another is charged for its own late ticks, and no timetable makes a train late by itself.
+- An emergency stop can't be called off, and the train then stands for 7½ minutes while its brakes recharge.
+- A train that can't stop gently for a red signal slows as much as it can and goes through, provided that the crossing is clear.
+- A gate can always be shut, and lets out those who are already on its track.
+- Tortoises cross a track in single file, with a lane for each direction. The grass has room for everyone.
+- Patience is 50, 70 or 100 minutes, by age. It's spent only by standing at a gate, not by hiding, and it carries over from one gate to the next.
+- Hiding time is 2 ticks for each unit of speed above a crawl, less 4 for each row of distance. Scares don't add up: the longest one counts.
+- About one tortoise in eight basks on a rail for 25 minutes.
+- A head of lettuce lasts 30 minutes, and a second can't be dropped on top of it.
+- A tortoise who is still on the way at nightfall is reported as stranded. For the stars, it counts like one who gave up, as 15 lost minutes. Up to 20 minutes earns five stars, 60 four, 120 three and 240 two.
+- The clock stops while the window is too small. Nothing is saved between runs.
