@@ -62,43 +62,33 @@ fn draw_track(edit frame: Frame, track: Track, state: Line) {
     frame.put(crossing_start, rail, "═".repeat(crossing_columns), ink(palette.gray, palette.boards))
   }
 
-  (gate_word, gate_color, barrier) = gate_look(state.is_gate_open, state.is_locked())
-  for edge in [y - 1, y + 2] {
-    frame.put(0, edge, " ".repeat(columns), ink(palette.faint, palette.ballast))
-    frame.put(
-      crossing_start - 1,
-      edge,
-      "▐{" ".repeat(crossing_columns)}▌",
-      ink(gate_color, palette.ballast),
-    )
-    frame.put(
-      crossing_start,
-      edge,
-      barrier.repeat(crossing_columns),
-      ink(gate_color, palette.boards),
-    )
+  draw_gate(edit frame, track, state)
+  draw_signal(edit frame, track, state.signal)
+  if state.train is some(passing) { draw_train(edit frame, track, passing) }
+}
+
+const label_style = ink(palette.gray, palette.ballast)
+
+// A gate has a barrier on each side of its track.
+fn draw_gate(edit frame: Frame, track: Track, state: Line) {
+  y = frame_row(route.north_rail(track)) - 1
+  (word, color, barrier) = gate_look(state.is_gate_open, state.is_locked())
+  for edge in [y, y + 3] {
+    frame.put(0, edge, " ".repeat(columns), label_style)
+    frame.put(crossing_start - 1, edge, "▐", ink(color, palette.ballast))
+    frame.put(crossing_start, edge, barrier.repeat(crossing_columns), ink(color, palette.boards))
+    frame.put(crossing_end, edge, "▌", ink(color, palette.ballast))
   }
 
-  frame.put(
-    crossing_start - 18,
-    y - 1,
-    "[{keys.gates[track]}] gate",
-    ink(palette.gray, palette.ballast),
-  )
-  frame.put(crossing_start - 9, y - 1, gate_word, bold(gate_color, palette.ballast))
-  frame.put(
-    crossing_end + 3,
-    y - 1,
-    "[{keys.signals[track]}] signal",
-    ink(palette.gray, palette.ballast),
-  )
-  frame.put(
-    crossing_end + 14,
-    y - 1,
-    "● {state.signal.name.upper_ascii()}",
-    bold(lamp_color(state.signal), palette.ballast),
-  )
-  if state.train is some(passing) { draw_train(edit frame, track, passing) }
+  frame.put(crossing_start - 18, y, "[{keys.gates[track]}] gate", label_style)
+  frame.put(crossing_start - 9, y, word, bold(color, palette.ballast))
+}
+
+fn draw_signal(edit frame: Frame, track: Track, signal: Aspect) {
+  y = frame_row(route.north_rail(track)) - 1
+  lamp = "● {signal.name.upper_ascii()}"
+  frame.put(crossing_end + 3, y, "[{keys.signals[track]}] signal", label_style)
+  frame.put(crossing_end + 14, y, lamp, bold(lamp_color(signal), palette.ballast))
 }
 
 table gate_look(is_open: Bool, is_locked: Bool) -> (Str, Color, Str) {
