@@ -24,7 +24,7 @@ Watch the timeline under the tracks, and shut each gate well before its train is
 ## What's proved
 - No train is ever on the crossing while a tortoise is on its track. A train never jumps, or slows faster than its brakes allow.
 - A gate refuses to open exactly when a train on its track can't stop short of the crossing and hasn't yet passed. A tortoise gets onto a track only through an open gate.
-- A red signal that's shown in time stops a train without its emergency brake.
+- A red signal that's shown in time stops a train without its emergency brake. Getting the signal from its key to the train is only tested.
 - A tortoise hides for as long as the most frightening train's speed and distance call for, and stays where it is meanwhile. More speed or less distance never means a shorter time, and a crawling train frightens nobody. Measuring the distance is only tested.
 - The report's lost time is exactly the ticks from when each train was due until it reached the crossing, or until nightfall if it never did. Writing that as minutes is only tested.
 - The report counts every tortoise once. A tortoise gives up only on the grass, and only when its patience has run out.
