@@ -45,7 +45,13 @@ pub fn Crossing.new(plan: Plan) -> Crossing {
 
 pub fn Crossing.is_over(self) -> Bool { @now == clock.nightfall }
 
+pub spec fn Crossing.has_tortoise_on(self, track: Int) -> Bool {
+  any walker in @tortoises { walker.place is :at(row) and 5 * track < row < 5 * track + 5 }
+}
+
 pub fn Crossing.is_occupied(self, track: Track) -> Bool {
+  claim result == @has_tortoise_on(track)
+
   @tortoises.any(walker => walker.track() == some(track))
 }
 
@@ -66,6 +72,11 @@ pub fn Crossing.tick(edit self) {
 
   claim never panics
   claim @now == old @now + 1
+
+  // Each track gets exactly one tick, and is told truly whether a tortoise is on it.
+  claim every track in 0..track_count {
+    @lines[track] == (old @lines)[track].ticked((old self).has_tortoise_on(track))
+  }
 
   // No tortoise is lost, added or swapped for another.
   claim @tortoises.size == old @tortoises.size
@@ -92,6 +103,13 @@ pub fn Crossing.tick(edit self) {
   for track in 0..track_count { @lines[track].tick(occupied[track]) }
   move_tortoises(edit @tortoises, @lines, @lettuce, @now)
   @lettuce.tick()
+}
+
+// The crossing after one call of `tick`, for claims about what a tick does.
+pub spec fn Crossing.ticked(self) -> Crossing {
+  var after = self
+  if not @is_over() { after.tick() }
+  after
 }
 
 // Those who came first move first, so they have first claim on a gate.

@@ -69,12 +69,31 @@ pub fn Line.shut_gate(edit self) { @is_gate_open = false }
 
 pub fn Line.change_signal(edit self) { @signal = @signal.next }
 
+// The train one tick from now, if there's one and it's still in the section by then.
+spec fn Line.staying_train(self, is_occupied: Bool) -> Train? {
+  current = @train else return none
+  moved = current.driven(@signal, is_occupied or @is_gate_open)
+  if moved.has_left() { none } else { moved }
+}
+
 // `is_occupied` says whether a tortoise is on this track.
 pub fn Line.tick(edit self, is_occupied: Bool) {
   require @now < clock.nightfall
 
   claim @now == old @now + 1 and @is_gate_open == old @is_gate_open
   claim if is_occupied and not (old self).is_locked() { not @is_locked() }
+  claim @signal == old @signal
+
+  // The train is driven exactly once, by this track's signal and gate, and stays until it has left.
+  // The next one enters as soon as it's time and the track is free, and no sooner.
+  spec staying = (old self).staying_train(is_occupied)
+  claim if staying is none
+      and (old @services).get(old @entered) is some(next)
+      and @now >= next.due - train.approach_ticks {
+    @entered == old @entered + 1 and @train == some(Train.new(next.kind))
+  } else {
+    @entered == old @entered and @train == staying
+  }
 
   // The timetable isn't rewritten, and an arrival is recorded at the tick when it happens.
   claim @services.size == old @services.size
@@ -104,4 +123,11 @@ pub fn Line.tick(edit self, is_occupied: Bool) {
     @train = Train.new(next.kind)
     @entered += 1
   }
+}
+
+// The line after one call of `tick`, for the claims of those who call it.
+pub spec fn Line.ticked(self, is_occupied: Bool) -> Line {
+  var after = self
+  if @now < clock.nightfall { after.tick(is_occupied) }
+  after
 }

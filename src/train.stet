@@ -62,6 +62,8 @@ pub type Train {
 // Returns a train that will put its nose on the crossing in `approach_ticks`, unless it's slowed.
 pub fn Train.new(kind: Kind) -> Train {
   claim result.can_stop() and result.kind == kind
+  claim result.speed == kind.top_speed and result.brake is :released
+  claim result.nose + approach_ticks * result.speed == 1 and result.nose < -sight
 
   Train { kind, nose: 1 - kind.top_speed * approach_ticks, speed: kind.top_speed }
 }
@@ -159,6 +161,13 @@ pub fn Train.drive(edit self, signal: Aspect, is_obstructed: Bool) {
     :halted(0) => @brake = :released
     :halted(recharge) => @brake = :halted(recharge - 1)
   }
+}
+
+// The train after one call of `drive`, for the claims of those who call it.
+pub spec fn Train.driven(self, signal: Aspect, is_obstructed: Bool) -> Train {
+  var after = self
+  if not @has_left() { after.drive(signal, is_obstructed) }
+  after
 }
 
 fn Train.brake_hard(edit self) {

@@ -1,0 +1,38 @@
+// What the game promises of a whole tick of the crossing, in an onlooker's terms. Nothing here is
+// built into the program. The numbers are written out, so that a slip in a constant can't change a
+// promise along with the code.
+import ./crossing { Crossing }
+import ./route { Track }
+import ./train { Train }
+
+// Whether `after` can be the same train as `before`, one tick later.
+spec fn has_rolled_on(before: Train, after: Train) -> Bool {
+  after.kind == before.kind
+    and after.nose == before.nose + after.speed
+    and before.speed - 2 <= after.speed <= before.speed + 1
+}
+
+// The screen shows 1,024 on either side of the crossing, which is 512 wide.
+pub proof fn no_train_jumps_or_vanishes(day: Crossing, track: Track) {
+  require not day.is_over()
+
+  spec before = day.lines[track]
+  spec after = day.ticked().lines[track]
+  spec is_same_train = after.entered == before.entered and after.train is not none
+
+  claim if is_same_train {
+    before.train is some(was) and after.train is some(current) and has_rolled_on(was, current)
+  }
+
+  // A train goes only if this tick's move can take its tail out of sight.
+  claim if not is_same_train and before.train is some(was) {
+    was.nose + was.speed + 1 - was.kind.length >= 512 + 1024
+  }
+
+  // A new one starts out of sight, and is the next in the timetable.
+  claim if not is_same_train and after.train is some(current) {
+    current.nose < -1024
+      and after.entered == before.entered + 1
+      and current.kind == before.services[before.entered].kind
+  }
+}
