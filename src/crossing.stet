@@ -93,8 +93,10 @@ pub fn Crossing.tick(edit self) {
   claim every index, walker in @tortoises {
     before = (old @tortoises)[index]
     if before.place is :at(row) {
-      walker.hiding == max(before.hiding - 1, scare_at(row, @lines))
+      walker.hiding == max(before.hiding - 1, worst_scare(row, @lines))
         and (walker.hiding == 0 or walker.place == before.place)
+    } else {
+      walker.hiding == max(before.hiding - 1, 0)
     }
   }
 
@@ -131,15 +133,16 @@ fn move_tortoises(
   }
 }
 
-spec fn scare_from(passing: train.Train?, track: Track, row: Row) -> Int {
-  current = passing else return 0
-  fright.hiding_ticks(current.speed, fright.distance(current, track, row))
+pub spec fn worst_scare(row: Int, lines: [Line; track_count]) -> Int {
+  max(
+    fright.scare_from(lines[0].train, 0, row),
+    max(fright.scare_from(lines[1].train, 1, row), fright.scare_from(lines[2].train, 2, row)),
+  )
 }
 
 // The most frightening train decides.
 fn scare_at(row: Row, lines: [Line; track_count]) -> Size {
-  claim every track in 0..track_count { result >= scare_from(lines[track].train, track, row) }
-  claim any track in 0..track_count { result == scare_from(lines[track].train, track, row) }
+  claim result == worst_scare(row, lines)
 
   var worst: Size = 0
   for track in 0..track_count {

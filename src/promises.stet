@@ -36,3 +36,33 @@ pub proof fn no_train_jumps_or_vanishes(day: Crossing, track: Track) {
       and current.kind == before.services[before.entered].kind
   }
 }
+
+spec fn is_unseen_or_crawling(passing: Train?) -> Bool {
+  current = passing else return true
+  current.speed <= 16 or current.nose <= -1024 or current.nose - current.kind.length >= 512 + 1024
+}
+
+// A tortoise is never frightened by a train that the player can't see, or by one that crawls. Its
+// time in its shell then runs down, and one who is out stays out.
+pub proof fn nobody_hides_for_nothing(day: Crossing, index: Size) {
+  require not day.is_over(), index < day.tortoises.size
+
+  spec after = day.ticked()
+  claim if every each_line in after.lines { is_unseen_or_crawling(each_line.train) } {
+    after.tortoises[index].hiding == max(day.tortoises[index].hiding - 1, 0)
+  }
+}
+
+// An express that's on the crossing at full speed stops everyone on the way, on any track.
+pub proof fn an_express_stops_everyone(day: Crossing, index: Size, track: Track) {
+  require not day.is_over(), index < day.tortoises.size
+
+  spec before = day.tortoises[index]
+  spec after = day.ticked()
+  claim if before.place is :at(_)
+      and after.lines[track].train is some(express)
+      and express.speed == 48
+      and 0 < express.nose < 512 + express.kind.length {
+    after.tortoises[index].hiding >= 16 and after.tortoises[index].place == before.place
+  }
+}
