@@ -82,6 +82,14 @@ pub fn Crossing.tick(edit self) {
   claim @tortoises.size == old @tortoises.size
   claim every index, walker in @tortoises { walker.visit == (old @tortoises)[index].visit }
 
+  // Each gets exactly one tick, and is told truly what's around it. It finds those who came before
+  // it where they've just moved to, and the others where they were.
+  claim every index, walker in @tortoises {
+    before = (old @tortoises)[index]
+    everyone = @tortoises[..index] + (old @tortoises)[index..]
+    walker == before.ticked(@now, surroundings_of(before, everyone, @lines, old @lettuce))
+  }
+
   // A tortoise gets onto a track only through an open gate.
   claim every index, walker in @tortoises {
     if walker.track() is some(track) {
@@ -122,6 +130,13 @@ fn move_tortoises(
   now: Tick,
 ) {
   for index in 0..tortoises.size {
+    invariant tortoises[index..] == (old tortoises)[index..]
+    invariant every done in 0..index {
+      before = (old tortoises)[done]
+      everyone = tortoises[..done] + (old tortoises)[done..]
+      tortoises[done] == before.ticked(now, surroundings_of(before, everyone, lines, food))
+    }
+
     walker = tortoises[index]
     around = Surroundings {
       is_way_clear: is_way_clear(walker, tortoises, lines),
@@ -130,6 +145,27 @@ fn move_tortoises(
     }
 
     tortoises[index].tick(now, around)
+  }
+}
+
+spec fn surroundings_of(
+  walker: Tortoise,
+  everyone: [Tortoise],
+  lines: [Line; track_count],
+  food: Lettuce,
+) -> Surroundings {
+  :at(row) = walker.place else return Surroundings { is_way_clear: false }
+  heading = walker.visit.heading
+  next = row + heading.step
+  is_let_in = row % 5 != 0 or lines[next / 5].is_gate_open
+  is_free = every other in everyone {
+    not (other.place is :at(taken) and taken == next and other.visit.heading == heading)
+  }
+
+  Surroundings {
+    is_way_clear: next % 5 == 0 or (is_let_in and is_free),
+    scare: worst_scare(row, lines),
+    has_lettuce: food.is_on(if heading is :south { (row + 4) / 5 } else { row / 5 }),
   }
 }
 

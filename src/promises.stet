@@ -2,7 +2,7 @@
 // built into the program. The numbers are written out, so that a slip in a constant can't change a
 // promise along with the code.
 import ./crossing { Crossing }
-import ./route { Track }
+import ./route { Heading, Row, Track }
 import ./train { Train }
 
 // Whether `after` can be the same train as `before`, one tick later.
@@ -65,4 +65,45 @@ pub proof fn an_express_stops_everyone(day: Crossing, index: Size, track: Track)
       and 0 < express.nose < 512 + express.kind.length {
     after.tortoises[index].hiding >= 16 and after.tortoises[index].place == before.place
   }
+}
+
+// Whether the row is on one of the three tracks, and not on the grass.
+spec fn is_on_track(row: Int) -> Bool { row % 5 != 0 }
+
+// Whether some tortoise is at this row in this lane.
+spec fn is_anyone_at(day: Crossing, row: Int, lane: Heading) -> Bool {
+  any other in day.tortoises {
+    other.place is :at(at) and at == row and other.visit.heading == lane
+  }
+}
+
+// Whether a shut gate, or another tortoise, is in the way at any point of the coming tick.
+spec fn is_held_up(day: Crossing, row: Row, heading: Heading) -> Bool {
+  next = row + heading.step
+  if not 0 <= next <= 15 or not is_on_track(next) { return false }
+  is_shut_out = not is_on_track(row) and not day.lines[next / 5].is_gate_open
+  is_shut_out or is_anyone_at(day, next, heading) or is_anyone_at(day.ticked(), next, heading)
+}
+
+pub proof fn patience_is_spent_only_at_a_gate(day: Crossing, index: Size) {
+  require not day.is_over(), index < day.tortoises.size
+
+  spec before = day.tortoises[index]
+  spec after = day.ticked().tortoises[index]
+  claim if after.waited > before.waited {
+    after.waited == before.waited + 1
+      and after.hiding == 0
+      and before.place is :at(row)
+      and not is_on_track(row)
+      and is_held_up(day, row, before.visit.heading)
+      and (after.place == before.place or after.place is :gave_up(_))
+  }
+
+  // That's 50, 70 or 100 minutes.
+  claim (after.place is :gave_up(_))
+    == (after.waited == match before.visit.age {
+      :young => 200
+      :grown => 280
+      :ancient => 400
+    })
 }

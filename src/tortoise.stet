@@ -31,12 +31,18 @@ pub type Tortoise {
   pub readonly basking: Size = 0,
 }
   claim if @place is :at(row) { row != @visit.heading.goal }
+  claim @stride <= @visit.age.pace
 
   // It gives up when its patience has run out, and no sooner.
   claim @waited <= @visit.age.patience
   claim (@place is :gave_up(_)) == (@waited == @visit.age.patience)
 
-pub fn Tortoise.new(visit: Visit) -> Tortoise { Tortoise { visit } }
+pub fn Tortoise.new(visit: Visit) -> Tortoise {
+  claim result.visit == visit and result.place is :expected
+  claim result.waited == 0 and result.hiding == 0 and result.basking == 0
+
+  Tortoise { visit }
+}
 
 pub fn Tortoise.track(self) -> Track? {
   if @place is :at(row) { route.track_at(row) } else { none }
@@ -70,8 +76,26 @@ pub data Surroundings {
   has_lettuce: Bool = false,
 }
 
+// How many ticks out of its shell it needs until it tries its next step, counting the one in which
+// it tries. Lettuce ends its basking, and doesn't shorten its stride.
+pub spec fn Tortoise.ticks_to_step(self, has_lettuce: Bool) -> Int {
+  (if has_lettuce { 0 } else { @basking }) + max(@visit.age.pace - @stride, 1)
+}
+
 pub fn Tortoise.tick(edit self, now: Tick, around: Surroundings) {
   claim @visit == old @visit and @waited <= old @waited + 1
+
+  // Patience is spent only by standing on the grass, ready to go on and unable to, and never by
+  // hiding or walking. Nothing but lettuce restores it.
+  spec is_on_grass = old @place is :at(row) and row % 5 == 0
+  spec is_due = (old self).ticks_to_step(around.has_lettuce) == 1
+  claim @waited
+    == if is_on_grass and @hiding == 0 {
+      kept = if around.has_lettuce { 0 } else { old @waited }
+      if is_due and not around.is_way_clear { kept + 1 } else { kept }
+    } else {
+      old @waited
+    }
 
   // Scares don't add up, and nothing cuts one short.
   claim @hiding == max(old @hiding - 1, around.scare)
@@ -98,6 +122,13 @@ pub fn Tortoise.tick(edit self, now: Tick, around: Surroundings) {
     :at(row) => if @hiding == 0 { @walk(row, now, around) }
     :across(_) | :gave_up(_) => {}
   }
+}
+
+// The tortoise after one call of `tick`, for the claims of those who call it.
+pub spec fn Tortoise.ticked(self, now: Tick, around: Surroundings) -> Tortoise {
+  var after = self
+  after.tick(now, around)
+  after
 }
 
 fn Tortoise.walk(edit self, row: Row, now: Tick, around: Surroundings) {
