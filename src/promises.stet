@@ -2,7 +2,7 @@
 // built into the program. The numbers are written out, so that a slip in a constant can't change a
 // promise along with the code.
 import ./crossing { Crossing }
-import ./route { Heading, Row, Track }
+import ./route { Track }
 import ./train { Train }
 
 // Whether `after` can be the same train as `before`, one tick later.
@@ -70,19 +70,19 @@ pub proof fn an_express_stops_everyone(day: Crossing, index: Size, track: Track)
 // Whether the row is on one of the three tracks, and not on the grass.
 spec fn is_on_track(row: Int) -> Bool { row % 5 != 0 }
 
-// Whether some tortoise is at this row in this lane.
-spec fn is_anyone_at(day: Crossing, row: Int, lane: Heading) -> Bool {
-  any other in day.tortoises {
-    other.place is :at(at) and at == row and other.visit.heading == lane
+// Whether a shut gate, or another tortoise, is in its way at any point of the coming tick.
+spec fn is_held_up(day: Crossing, index: Int) -> Bool {
+  walker = day.tortoises.get(index) else return false
+  :at(row) = walker.place else return false
+  next = row + walker.visit.heading.step
+  if not is_on_track(next) { return false }
+  if not is_on_track(row) and not day.lines[next / 5].is_gate_open { return true }
+  any other in 0..day.tortoises.size {
+    other != index
+      and day.tortoises[other].visit.heading == walker.visit.heading
+      and (day.tortoises[other].place == :at(next)
+        or day.ticked().tortoises[other].place == :at(next))
   }
-}
-
-// Whether a shut gate, or another tortoise, is in the way at any point of the coming tick.
-spec fn is_held_up(day: Crossing, row: Row, heading: Heading) -> Bool {
-  next = row + heading.step
-  if not 0 <= next <= 15 or not is_on_track(next) { return false }
-  is_shut_out = not is_on_track(row) and not day.lines[next / 5].is_gate_open
-  is_shut_out or is_anyone_at(day, next, heading) or is_anyone_at(day.ticked(), next, heading)
 }
 
 pub proof fn patience_is_spent_only_at_a_gate(day: Crossing, index: Size) {
@@ -95,7 +95,7 @@ pub proof fn patience_is_spent_only_at_a_gate(day: Crossing, index: Size) {
       and after.hiding == 0
       and before.place is :at(row)
       and not is_on_track(row)
-      and is_held_up(day, row, before.visit.heading)
+      and is_held_up(day, index)
       and (after.place == before.place or after.place is :gave_up(_))
   }
 
@@ -106,4 +106,43 @@ pub proof fn patience_is_spent_only_at_a_gate(day: Crossing, index: Size) {
       :grown => 280
       :ancient => 400
     })
+}
+
+// Whether it goes forward a row within this many ticks, unless it's frightened, something gets in
+// its way or night falls first.
+spec fn steps_within(day: Crossing, index: Int, ticks: Int) -> Bool {
+  decreases ticks
+
+  if ticks <= 0 or not 0 <= index < day.tortoises.size { return false }
+  :at(row) = day.tortoises[index].place else return false
+  after = day.ticked().tortoises[index]
+  if day.is_over() or after.hiding > 0 or is_held_up(day, index) { return true }
+  match after.place {
+    :at(next) if next == row => steps_within(day.ticked(), index, ticks - 1)
+    :at(next) => next == row + after.visit.heading.step
+    :across(_) => true
+    :expected | :gave_up(_) => false
+  }
+}
+
+// The slowest takes 11 ticks over a row.
+pub proof fn tortoises_get_going(day: Crossing, index: Size) {
+  require index < day.tortoises.size
+
+  spec walker = day.tortoises[index]
+  claim if walker.place is :at(_) { steps_within(day, index, walker.basking + 11) }
+
+  steps_in_time(day, index, walker.basking + 11)
+}
+
+proof fn steps_in_time(day: Crossing, index: Size, ticks: Int) {
+  require index < day.tortoises.size
+  decreases ticks
+
+  spec walker = day.tortoises[index]
+  claim if walker.place is :at(_) and ticks >= walker.ticks_to_step(false) {
+    steps_within(day, index, ticks)
+  }
+
+  if ticks > 0 and not day.is_over() { steps_in_time(day.ticked(), index, ticks - 1) }
 }

@@ -31,7 +31,7 @@ pub type Tortoise {
   pub readonly basking: Size = 0,
 }
   claim if @place is :at(row) { row != @visit.heading.goal }
-  claim @stride <= @visit.age.pace
+  claim @stride <= @visit.age.pace and @basking <= basking_ticks
 
   // It gives up when its patience has run out, and no sooner.
   claim @waited <= @visit.age.patience
@@ -96,6 +96,27 @@ pub fn Tortoise.tick(edit self, now: Tick, around: Surroundings) {
     } else {
       old @waited
     }
+
+  // It comes at its time.
+  claim if old @place is :expected { (@place is :expected) == (now < @visit.time) }
+
+  // It steps as soon as it's due to and the way is clear, and no sooner. Only hiding stops the
+  // count, and each row takes its own pace, plus 25 minutes if it basks there.
+  claim if old @place is :at(row) {
+    next = row + @visit.heading.step
+    if @hiding > 0 {
+      @ticks_to_step(false) == (old self).ticks_to_step(false) and @basking == old @basking
+    } else if not is_due {
+      @place == old @place
+        and @ticks_to_step(false) == (old self).ticks_to_step(around.has_lettuce) - 1
+    } else if not around.is_way_clear {
+      (@place == old @place or @place == :gave_up(now)) and @ticks_to_step(false) == 1
+    } else {
+      @place == (if next == @visit.heading.goal { :across(now) } else { :at(next) })
+        and @basking == (if @visit.basks_at == some(next) { 100 } else { 0 })
+        and @ticks_to_step(false) == @basking + @visit.age.pace
+    }
+  }
 
   // Scares don't add up, and nothing cuts one short.
   claim @hiding == max(old @hiding - 1, around.scare)
