@@ -17,6 +17,9 @@ const emergency_braking = 2
 // How long a train has to stand after an emergency stop, while its brakes recharge.
 const recharge_ticks = 30
 
+// The ticks that a halted train has still to stand.
+type Recharge = Int where 1 <= it <= recharge_ticks
+
 const highest_speed = 48
 pub type Speed = Int where 0 <= it <= highest_speed
 
@@ -41,7 +44,7 @@ pub table Aspect | next: Aspect {
 }
 
 // Once the emergency brake is on, it stays on until the train has stopped.
-pub type Brake = released | emergency | halted(recharge: Size)
+pub type Brake = released | emergency | halted(recharge: Recharge)
 
 pub type Train {
   pub readonly kind: Kind,
@@ -158,7 +161,7 @@ pub fn Train.drive(edit self, signal: Aspect, is_obstructed: Bool) {
       @nose += wanted
     }
     :emergency => @brake_hard()
-    :halted(0) => @brake = :released
+    :halted(1) => @brake = :released
     :halted(recharge) => @brake = :halted(recharge - 1)
   }
 }

@@ -1,3 +1,5 @@
+import ./clock
+
 fn Train.drive_for(edit self, ticks: Int, is_obstructed: Bool, signal: Aspect = :green) {
   for _ in 0..ticks {
     if not @has_left() { @drive(signal, is_obstructed) }
@@ -40,7 +42,7 @@ test "an emergency stop goes on after the way clears, and the brakes then rechar
   expect train.brake is :emergency
   train.drive_for(23, false)
   expect train.brake == :halted(30)
-  train.drive_for(31, false)
+  train.drive_for(30, false)
   expect train.speed == 0
   train.drive(:green, false)
   expect train.speed == 1
@@ -83,4 +85,17 @@ test "a train overruns a signal that turns red too late, and doesn't stop on the
   train.drive_for(55, false)
   train.drive_for(300, false, :red)
   expect train.has_left()
+}
+
+test "a train stands for seven and a half minutes after an emergency stop" {
+  var train = Train.new(each(Kind.all))
+  while train.speed > 0 { train.drive(:green, true) }
+  var ticks_stood = 0
+  loop {
+    train.drive(:green, false)
+    if train.speed > 0 { break }
+    ticks_stood += 1
+  }
+
+  expect clock.as_minutes(ticks_stood) == "7½"
 }
