@@ -146,3 +146,46 @@ proof fn steps_in_time(day: Crossing, index: Size, ticks: Int) {
 
   if ticks > 0 and not day.is_over() { steps_in_time(day.ticked(), index, ticks - 1) }
 }
+
+// Whether the keeper has left this track to its trains: its gate is shut, nobody is on it, and its
+// signal isn't red.
+spec fn is_clear(day: Crossing, track: Track) -> Bool {
+  state = day.lines[track]
+  not state.is_gate_open and not day.has_tortoise_on(track) and state.signal is not :red
+}
+
+// Whether this track's train, if it has one, is moving with its brakes off.
+spec fn is_under_way(day: Crossing, track: Track) -> Bool {
+  current = day.lines[track].train else return true
+  current.speed > 0 and current.brake is :released
+}
+
+// The crossing after this many ticks with no key pressed, or at nightfall if that's sooner.
+spec fn left_alone(day: Crossing, ticks: Int) -> Crossing {
+  decreases ticks
+
+  if ticks <= 0 or day.is_over() { day } else { left_alone(day.ticked(), ticks - 1) }
+}
+
+// The most ticks that it can take to be under way on a clear track: those of an emergency stop that
+// has begun, 30 to recharge, and one to start.
+spec fn ticks_to_get_going(day: Crossing, track: Track) -> Int {
+  claim 0 <= result <= 55
+
+  current = day.lines[track].train else return 0
+  match current.brake {
+    :emergency => (current.speed + 1) / 2 + 31
+    :halted(left) => left + 1
+    :released => if current.speed == 0 { 1 } else { 0 }
+  }
+}
+
+// A train at a clear crossing gets going, within 31 ticks if it's standing, and doesn't stop again.
+pub proof fn trains_get_going(day: Crossing, track: Track, ticks: Size) {
+  require is_clear(day, track), day.now + ticks <= 2400
+  decreases ticks
+
+  claim if ticks >= ticks_to_get_going(day, track) { is_under_way(left_alone(day, ticks), track) }
+
+  if ticks > 0 { trains_get_going(day.ticked(), track, ticks - 1) }
+}

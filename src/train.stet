@@ -58,6 +58,7 @@ pub type Train {
 
   claim @speed <= @kind.top_speed
   claim if @brake is :halted(_) { @speed == 0 }
+  claim if @brake is :emergency or @nose > 0 { @speed > 0 }
 
   // The emergency brake is never put on too late.
   claim if @brake is not :released { @can_stop() }
@@ -145,6 +146,27 @@ pub fn Train.drive(edit self, signal: Aspect, is_obstructed: Bool) {
 
   // Nor does it brake for nothing.
   claim if old @brake is :released and not is_obstructed { @brake is :released }
+
+  // An emergency stop goes on until it stands, and it then stands for 7½ minutes.
+  claim match old @brake {
+    :halted(left) =>
+      @speed == 0 and @brake == (if left == 1 { :released } else { :halted(left - 1) })
+    :released if @brake is :released => true
+    else => @speed == max(old @speed - 2, 0)
+      and @brake == (if @speed == 0 { :halted(30) } else { :emergency })
+  }
+
+  // With a clear way, it gathers speed up to its top speed on green, and keeps up at least a crawl
+  // on yellow. Nothing stops it on the crossing.
+  claim if old @brake is :released and (not is_obstructed or (old self).has_reached_crossing()) {
+    if signal is :green or (old self).has_passed() {
+      @speed == min(old @speed + 1, @kind.top_speed)
+    } else if signal is :yellow or (old self).has_reached_crossing() {
+      @speed >= min(old @speed + 1, 16)
+    } else {
+      true
+    }
+  }
 
   // A red signal that's shown in time stops it, with no need for the emergency brake.
   claim if signal is :red and (old self).can_slow_to(0) {
