@@ -189,3 +189,51 @@ pub proof fn trains_get_going(day: Crossing, track: Track, ticks: Size) {
 
   if ticks > 0 { trains_get_going(day.ticked(), track, ticks - 1) }
 }
+
+// Whether the ordinary brake can have the train down to this speed before it's on the crossing.
+spec fn has_room_to_slow(current: Train, speed: Int) -> Bool {
+  current.nose + train.distance_slowed(current.speed, speed) <= 0
+}
+
+// Each of these leaves the train as it found it, so it goes on holding while the signal stays.
+pub proof fn a_train_obeys_its_own_signal(day: Crossing, track: Track) {
+  require not day.is_over()
+
+  spec before = day.lines[track]
+  spec after = day.ticked().lines[track]
+  claim if before.signal is :red and before.train is some(was) and has_room_to_slow(was, 0) {
+    after.train is some(current)
+      and has_room_to_slow(current, 0)
+      and current.nose <= 0
+      and (current.brake is :released or was.brake is not :released)
+  }
+
+  claim if before.signal is :yellow
+      and before.train is some(was)
+      and was.nose - was.kind.length < 512
+      and (was.speed <= 16 or has_room_to_slow(was, 16)) {
+    after.train is some(current)
+      and (current.speed <= 16 or (has_room_to_slow(current, 16) and current.nose <= 0))
+  }
+}
+
+// `is_locked` decides whether a gate refuses to open, and whether the screen says so.
+pub proof fn a_gate_is_locked_only_by_a_train_that_cant_stop(day: Crossing, track: Track) {
+  claim day.lines[track].is_locked()
+    == (day.lines[track].train is some(current)
+      and current.nose + train.distance_rolled(current.speed) > 0
+      and current.nose - current.kind.length < 512)
+}
+
+// Lateness ends when an arrival is recorded, which is just when a train's nose gets to the
+// crossing.
+pub proof fn each_late_tick_is_charged_once(day: Crossing, track: Track, index: Size) {
+  require not day.is_over(), index < day.lines[track].services.size
+
+  spec before = day.lines[track]
+  spec service = before.services[index]
+  spec is_still_to_come = index >= before.entered
+    or (index == before.entered - 1 and before.train is some(current) and current.nose <= 0)
+  claim day.ticked().lines[track].services[index].late_ticks
+    == service.late_ticks + (if is_still_to_come and day.now >= service.due { 1 } else { 0 })
+}

@@ -73,7 +73,7 @@ pub fn Train.new(kind: Kind) -> Train {
 }
 
 // How far a train rolls under the emergency brake, added up a tick at a time.
-spec fn distance_rolled(speed: Int) -> Int {
+pub spec fn distance_rolled(speed: Int) -> Int {
   slower = speed - emergency_braking
   if slower <= 0 { 0 } else { slower + distance_rolled(slower) }
 }
@@ -103,12 +103,22 @@ pub fn Train.has_left(self) -> Bool { @tail() >= crossing_width + sight }
 pub fn Train.is_committed(self) -> Bool { not @can_stop() and not @has_passed() }
 
 // How far a train goes while its ordinary brake, which takes off 1 a tick, slows it to `target`.
+pub spec fn distance_slowed(speed: Int, target: Int) -> Int {
+  decreases speed - target
+
+  if speed <= target { 0 } else { speed - 1 + distance_slowed(speed - 1, target) }
+}
+
 fn slowing_distance(speed: Speed, target: Speed) -> Int {
+  claim if speed >= target { result == distance_slowed(speed, target) }
+
   (speed * (speed - 1) - target * (target - 1)) / 2
 }
 
 // Whether the ordinary brake can have the train down to this speed by the signal.
 pub fn Train.can_slow_to(self, target: Speed) -> Bool {
+  claim if @speed >= target { result == (@nose + distance_slowed(@speed, target) <= 0) }
+
   @nose + slowing_distance(@speed, target) <= 0
 }
 
@@ -171,6 +181,19 @@ pub fn Train.drive(edit self, signal: Aspect, is_obstructed: Bool) {
   // A red signal that's shown in time stops it, with no need for the emergency brake.
   claim if signal is :red and (old self).can_slow_to(0) {
     @can_slow_to(0) and @nose <= 0 and (@brake is :released or old @brake is not :released)
+  }
+
+  // One that's shown too late slows it as much as the ordinary brake can.
+  claim if signal is :red and old @nose <= 0 and not (old self).can_slow_to(0) {
+    @speed < old @speed
+  }
+
+  // A yellow signal that's shown in time has it down to a crawl by the crossing, and until it's
+  // past.
+  claim if signal is :yellow
+      and not (old self).has_passed()
+      and (old @speed <= 16 or (old self).can_slow_to(16)) {
+    @speed <= 16 or (@can_slow_to(16) and @nose <= 0)
   }
 
   match @brake {
