@@ -26,14 +26,44 @@ pub fn App.new(shift: Shift, phase: Phase = :help) -> App {
 }
 
 pub fn App.tick(edit self) {
+  claim never panics
+  claim self
+    == App { ..old self, day: if old @phase is :playing { (old @day).ticked() } else { old @day } }
+
   if @phase is :playing and not @day.is_over() { @day.tick() }
 }
 
 pub fn App.play_or_pause(edit self) {
+  claim self == App { ..old self, phase: if old @phase is :playing { :paused } else { :playing } }
+
   @phase = if @phase is :playing { :paused } else { :playing }
 }
 
+spec fn refusal_of(action: Action, day: Crossing) -> Refusal? {
+  match action {
+    :gate(track) if day.lines[track].is_locked() => :gate_locked(track)
+    :lettuce(verge) if day.lettuce.is_on(verge) => :no_lettuce(:already_there)
+    :lettuce(_) if day.lettuce.heads_left == 0 => :no_lettuce(:basket_empty)
+    else => none
+  }
+}
+
 pub fn App.act(edit self, action: Action) {
+  claim never panics
+  claim @shift == old @shift and @phase == old @phase
+
+  // An action does its own job and no other, or else changes nothing and says why.
+  spec before = old @day
+  claim if @last_refusal is some((why, when)) {
+    @day == before and when == before.now and refusal_of(action, before) == some(why)
+  } else {
+    refusal_of(action, before) is none and match action {
+      :gate(track) => @day.has_worked_gate(before, track)
+      :signal(track) => @day.has_changed_signal(before, track)
+      :lettuce(verge) => @day.has_dropped_lettuce(before, verge)
+    }
+  }
+
   @last_refusal = none
   match action {
     :gate(track) => @day.work_gate(track) catch _ {

@@ -24,6 +24,45 @@ pub type Crossing {
     if walker.track() is some(track) { not @lines[track].is_locked() }
   }
 
+  // Nothing but a tick moves the clock, a train or a tortoise, or charges for lateness.
+  claim every method except [tick] { @has_same_traffic(old self) }
+
+// Whether the two are the same in all but their gates, signals and lettuce.
+pub spec fn Crossing.has_same_traffic(self, other: Crossing) -> Bool {
+  @now == other.now and @tortoises == other.tortoises and every track, state in @lines {
+    was = other.lines[track]
+    state.train == was.train and state.entered == was.entered and state.services == was.services
+  }
+}
+
+// Whether this track's gate has been opened or shut, and nothing else has changed.
+pub spec fn Crossing.has_worked_gate(self, before: Crossing, track: Track) -> Bool {
+  @has_same_traffic(before) and @lettuce == before.lettuce and every each_track, state in @lines {
+    was = before.lines[each_track]
+    state.signal == was.signal and (state.is_gate_open != was.is_gate_open) == (each_track == track)
+  }
+}
+
+// Whether this track's signal has gone on to its next color, and nothing else has changed.
+pub spec fn Crossing.has_changed_signal(self, before: Crossing, track: Track) -> Bool {
+  @has_same_traffic(before) and @lettuce == before.lettuce and every each_track, state in @lines {
+    was = before.lines[each_track]
+    state.is_gate_open == was.is_gate_open
+      and if each_track == track {
+        (was.signal, state.signal) is (:green, :yellow) | (:yellow, :red) | (:red, :green)
+      } else {
+        state.signal == was.signal
+      }
+  }
+}
+
+// Whether a head of lettuce has been dropped on this verge, and nothing else has changed.
+pub spec fn Crossing.has_dropped_lettuce(self, before: Crossing, verge: Verge) -> Bool {
+  @has_same_traffic(before)
+    and @lines == before.lines
+    and @lettuce.has_dropped(before.lettuce, verge)
+}
+
 // The harm that the rule above prevents, said without any talk of brakes or gates.
 pub proof fn nobody_is_run_over(crossing: Crossing, index: Size, track: Track) {
   require index < crossing.tortoises.size
@@ -59,19 +98,29 @@ pub fn Crossing.is_occupied(self, track: Track) -> Bool {
 pub fn Crossing.work_gate(edit self, track: Track) {
   claim fails == (old @lines)[track].is_locked()
   claim @lines[track].is_gate_open == (succeeds and not (old @lines)[track].is_gate_open)
+  claim if fails { self == old self } else { @has_worked_gate(old self, track) }
 
   if @lines[track].is_gate_open { @lines[track].shut_gate() } else { @lines[track].open_gate() }
 }
 
-pub fn Crossing.change_signal(edit self, track: Track) { @lines[track].change_signal() }
+pub fn Crossing.change_signal(edit self, track: Track) {
+  claim @has_changed_signal(old self, track)
 
-pub fn Crossing.drop_lettuce(edit self, verge: Verge) { @lettuce.drop_on(verge) }
+  @lines[track].change_signal()
+}
+
+pub fn Crossing.drop_lettuce(edit self, verge: Verge) {
+  claim fails == ((old @lettuce).is_on(verge) or (old @lettuce).heads_left == 0)
+  claim if fails { self == old self } else { @has_dropped_lettuce(old self, verge) }
+
+  @lettuce.drop_on(verge)
+}
 
 pub fn Crossing.tick(edit self) {
   require not @is_over()
 
   claim never panics
-  claim @now == old @now + 1
+  claim @now == old @now + 1 and @lettuce.has_aged(old @lettuce)
 
   // Each track gets exactly one tick, and is told truly whether a tortoise is on it.
   claim every track in 0..track_count {
