@@ -1,7 +1,7 @@
 // What the screen shows, and what each key does.
 import extra/term_ui as ui
-import extra/tui { Color, Frame }
-import ./app { App }
+import extra/tui { Color, Frame, Key }
+import ./app { Action, App }
 import ./clock
 import ./keys
 import ./news { Tone }
@@ -16,6 +16,10 @@ const rows = 24
 
 // This runs again after every key or timer, so it changes the state only inside a handler.
 pub fn show(edit app: App) {
+  // Only the timer moves the clock on, and the controls don't work behind the help or the report.
+  claim before App.tick(_) { App.tick never called and last ui.every returned true }
+  claim before App.act(current, _) { current.phase is not :help and not current.day.is_over() }
+
   ui.with_size((width, height) => {
     if width < columns or height < rows { return wait_for_room() }
     (left, top) = ((width - columns) / 2, (height - rows) / 2)
@@ -49,16 +53,49 @@ fn read_keys(edit app: App) {
   if app.phase is not :help { read_controls(edit app) }
 }
 
+// The keys as README.md gives them.
+spec fn action_for(key: Key) -> Action? {
+  match key {
+    :char('1') => :gate(0)
+    :char('2') => :gate(1)
+    :char('3') => :gate(2)
+    :char('a') => :signal(0)
+    :char('s') => :signal(1)
+    :char('d') => :signal(2)
+    :char('z') => :lettuce(0)
+    :char('x') => :lettuce(1)
+    :char('c') => :lettuce(2)
+    :char('v') => :lettuce(3)
+    else => none
+  }
+}
+
 fn read_controls(edit app: App) {
+  // Every control's key is listened for, and each press is acted on once, as that key's own action.
+  claim before App.act(_, action) {
+    last ui.is_pressed(key) returned true and action_for(key) == some(action)
+  }
+
+  claim App.act.calls.size == ui.is_pressed.calls.count(call => call.result == some(true))
+  claim every key in ['1', '2', '3', 'a', 's', 'd', 'z', 'x', 'c', 'v'] {
+    ui.is_pressed(:char(key)) called
+  }
+
   for track, key in keys.gates {
+    invariant every asked in keys.gates[..track] { ui.is_pressed(:char(asked)) called }
+
     if ui.is_pressed(:char(key)) { app.act(:gate(track)) }
   }
 
   for track, key in keys.signals {
+    invariant every asked in keys.signals[..track] { ui.is_pressed(:char(asked)) called }
+
     if ui.is_pressed(:char(key)) { app.act(:signal(track)) }
   }
 
   for verge, key in keys.lettuce {
+    invariant every asked in keys.lettuce[..verge] { ui.is_pressed(:char(asked)) called }
+
     if ui.is_pressed(:char(key)) { app.act(:lettuce(verge)) }
   }
 }

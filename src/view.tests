@@ -1,5 +1,6 @@
 // A Session runs the view with no terminal.
 import random
+import ./route { Track, Verge }
 import ./schedule
 import ./samples { crossing_with, monday, playing, run_until, visit }
 
@@ -97,6 +98,79 @@ test "a window of any size can be drawn" (width: u8, height: u8) {
   var player = small_game()
   player.session.resize((Int(width), Int(height)))
   expect player.wait(1).contains("[1] gate") == (width >= 80 and height >= 24)
+}
+
+test "q quits at once while the window is too small" {
+  var player = small_game()
+  player.session.resize((40, 10))
+  _ = player.press("q")
+  expect player.session.has_quit()
+}
+
+type Input =
+  | gate(Track)
+  | signal(Track)
+  | lettuce(Verge)
+  | stray
+  | space
+  | help
+  | resize
+  | wait(Ticks)
+
+type Ticks = Int where 1 <= it <= 40
+type Inputs = List<Input> where it.size <= 40
+
+// The model has no App, and works a crossing of its own as README.md says that the keys do.
+test "any run of keys, pauses and resizes has just the effect that's described" (inputs: Inputs) {
+  set_time_limit(120s)
+  var day = crossing_with(
+    [(0, :express, 70), (1, :goods, 90), (2, :local, 110), (0, :local, 200)],
+    [visit(1), visit(1, :young, :north), visit(60, :ancient)],
+  )
+  run_until(edit day, 55)
+  var player = Player.new(playing(day)), is_running = true, is_help_shown = false, has_room = true
+  _ = player.screen()
+  for input in inputs {
+    can_work = has_room and not is_help_shown
+    match input {
+      :gate(track) => {
+        _ = player.press(["1", "2", "3"][track])
+        if can_work {
+          day.work_gate(track) catch _ {}
+        }
+      }
+      :signal(track) => {
+        _ = player.press(["a", "s", "d"][track])
+        if can_work { day.change_signal(track) }
+      }
+      :lettuce(verge) => {
+        _ = player.press(["z", "x", "c", "v"][verge])
+        if can_work {
+          day.drop_lettuce(verge) catch _ {}
+        }
+      }
+      :stray => _ = player.press("04fbr\r")
+      :space => {
+        _ = player.press(" ")
+        if has_room { (is_running, is_help_shown) = (not is_running, false) }
+      }
+      :help => {
+        _ = player.press("?")
+        if has_room { (is_running, is_help_shown) = (false, true) }
+      }
+      :resize => {
+        has_room = not has_room
+        player.session.resize((if has_room { 80 } else { 79 }, 24))
+        _ = player.screen()
+      }
+      :wait(ticks) => {
+        _ = player.wait(ticks)
+        if is_running and has_room { run_until(edit day, day.now + ticks) }
+      }
+    }
+
+    expect player.app.day == day
+  }
 }
 
 // The last gate was left open on an express, and the others were never opened.
