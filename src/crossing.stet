@@ -24,8 +24,21 @@ pub type Crossing {
     if walker.track() is some(track) { not @lines[track].is_locked() }
   }
 
+  claim is_single_file(@tortoises)
+
   // Nothing but a tick moves the clock, a train or a tortoise, or charges for lateness.
   claim every method except [tick] { @has_same_traffic(old self) }
+
+// Whether no two tortoises share a row of a track and a lane.
+spec fn is_single_file(everyone: [Tortoise]) -> Bool {
+  every first, walker in everyone {
+    every second, other in everyone {
+      if first != second and walker.place is :at(row) and row % 5 != 0 {
+        other.place != walker.place or other.visit.heading != walker.visit.heading
+      }
+    }
+  }
+}
 
 // Whether the two are the same in all but their gates, signals and lettuce.
 pub spec fn Crossing.has_same_traffic(self, other: Crossing) -> Bool {
@@ -179,6 +192,7 @@ fn move_tortoises(
   now: Tick,
 ) {
   for index in 0..tortoises.size {
+    invariant if is_single_file(old tortoises) { is_single_file(tortoises) }
     invariant tortoises[index..] == (old tortoises)[index..]
     invariant every done in 0..index {
       before = (old tortoises)[done]
