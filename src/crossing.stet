@@ -88,6 +88,17 @@ pub proof fn nobody_is_run_over(crossing: Crossing, index: Size, track: Track) {
 }
 
 pub fn Crossing.new(plan: Plan) -> Crossing {
+  // The day starts with every train and tortoise in the plan, and none of them has come yet.
+  claim result.now == 0 and result.lettuce.heads_left == 8
+  claim every track, state in result.lines {
+    state.has_timetable(plan.bookings[track]) and state.entered == 0 and not state.is_gate_open
+  }
+
+  claim result.tortoises.size == plan.visits.size
+  claim every index, walker in result.tortoises {
+    walker.visit == plan.visits[index] and walker.place is :expected and walker.waited == 0
+  }
+
   Crossing {
     lines: [Line.new(plan.bookings[0]), Line.new(plan.bookings[1]), Line.new(plan.bookings[2])],
     tortoises: plan.visits.map(visit => Tortoise.new(visit)),

@@ -33,9 +33,17 @@ pub type Line {
   claim @entered <= @services.size and (@train is none or @entered > 0)
   claim every index, service in @services { (service.arrival is not none) == (index < @arrivals()) }
 
+pub spec fn Line.has_timetable(self, bookings: [Booking]) -> Bool {
+  @services.size == bookings.size and every index, service in @services {
+    service.kind == bookings[index].kind and service.due == bookings[index].due
+  }
+}
+
 // The bookings are in the order that their trains will run.
 pub fn Line.new(bookings: [Booking]) -> Line {
   claim result.now == 0 and not result.is_locked()
+  claim result.entered == 0 and not result.is_gate_open and result.signal is :green
+  claim result.has_timetable(bookings)
 
   Line { services: bookings.map(booking => Service { kind: booking.kind, due: booking.due }) }
 }

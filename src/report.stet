@@ -23,6 +23,9 @@ pub fn Report.new(day: Crossing) -> Report {
   claim result.across == day.tortoises.count(walker => walker.place is :across(_))
   claim result.gave_up == day.tortoises.count(walker => walker.place is :gave_up(_))
   claim result.across + result.gave_up + result.unfinished == day.tortoises.size
+  claim result.late_trains == day.lines.sum(
+    each_line => each_line.services.count(service => (service.arrival else day.now) > service.due)
+  )
 
   Report {
     trains: day.lines.sum(each_line => each_line.services.size),
@@ -46,7 +49,15 @@ pub fn Report.penalty(self) -> Int {
 
 pub const most_stars = 5
 
-pub fn Report.stars(self) -> Int { stars_for(@penalty().ceil_div(clock.ticks_per_minute)) }
+pub fn Report.stars(self) -> Int {
+  // A star is lost for going over each of 20, 60, 120 and 240 minutes.
+  spec ticks = @late_ticks + 4 * 15 * (@gave_up + @unfinished)
+  claim if ticks >= 0 {
+    result == 5 - [20, 60, 120, 240].count(minutes => ticks > 4 * minutes)
+  }
+
+  stars_for(@penalty().ceil_div(clock.ticks_per_minute))
+}
 
 table stars_for(penalty_minutes: Int) -> Int {
   0..=20    => 5
