@@ -1,10 +1,12 @@
 // Whole days, played by scripted keepers. They check that skill pays, and that the rules hold when
 // all the parts work together.
-import ./clock
+import ./clock { Tick }
 import ./crossing { Crossing }
 import ./report { Report }
-import ./route { Track, Verge }
+import ./route { Heading, Track, Verge }
+import ./samples { crossing_with, run_until, visit }
 import ./schedule { Weekday }
+import ./tortoise { Age, Visit }
 import ./train
 
 type Keeper = idle | careless | punctual | careful
@@ -113,6 +115,21 @@ fn watch_tick(edit day: Crossing) -> Int {
   )
 }
 
+// Returns the late ticks that an onlooker counted. A wait ends at `until` if not before.
+fn make_move(edit day: Crossing, move: Move, until: Tick) -> Int {
+  var late_ticks = 0
+  match move {
+    :gate(track) => day.work_gate(track) catch _ {}
+    :signal(track) => day.change_signal(track)
+    :lettuce(verge) => day.drop_lettuce(verge) catch _ {}
+    :wait(ticks) => for _ in 0..min(Int(ticks), until - day.now) {
+      late_ticks += watch_tick(edit day)
+    }
+  }
+
+  late_ticks
+}
+
 test "whatever the keeper does, nobody is hit and each late tick is charged once" (
   seed: u64,
   weekday: Weekday,
@@ -123,17 +140,37 @@ test "whatever the keeper does, nobody is hit and each late tick is charged once
 
   // The moves are repeated all day, so that even a short list meets many trains.
   while not day.is_over() {
-    for move in moves + [Move.wait(7)] {
-      match move {
-        :gate(track) => day.work_gate(track) catch _ {}
-        :signal(track) => day.change_signal(track)
-        :lettuce(verge) => day.drop_lettuce(verge) catch _ {}
-        :wait(ticks) => for _ in 0..min(Int(ticks), clock.nightfall - day.now) {
-          late_ticks += watch_tick(edit day)
-        }
-      }
-    }
+    for move in moves + [Move.wait(7)] { late_ticks += make_move(edit day, move, clock.nightfall) }
   }
 
   expect Report.new(day).late_ticks == late_ticks
+}
+
+// Each step of getting going is proved. This checks that the steps add up, even where trains and
+// tortoises have been holding each other up.
+test "whatever mess the keeper makes, shut gates and green signals clear it" (moves: List<Move>) {
+  set_time_limit(120s)
+  visits = List.filled_by(12, index => Visit {
+    ..visit(1 + 20 * index, Age.all[index % 3], Heading.all[index % 2]),
+    basks_at: if index % 4 == 0 { 7 } else { none },
+  })
+
+  trains = List.filled_by(
+    9,
+    index => (Track(index % 3), train.Kind.all[index / 3], Tick(100 + 30 * index)),
+  )
+  var day = crossing_with(trains, visits)
+  for track in 0..3 { day.work_gate(track) }
+  while day.now < 400 {
+    for move in moves + [Move.wait(7)] { _ = make_move(edit day, move, 400) }
+  }
+
+  for track in 0..3 {
+    set_gate(edit day, track, false)
+    while day.lines[track].signal is not :green { day.change_signal(track) }
+  }
+
+  run_until(edit day, 1400)
+  expect day.lines.all(state => state.arrivals() == 3 and state.train is none)
+  expect day.tortoises.all(walker => walker.place is :across(_) | :gave_up(_))
 }

@@ -1,4 +1,5 @@
 import ./crossing { Crossing }
+import ./line { Line }
 import ./report { Report }
 import ./samples { run_until }
 
@@ -22,6 +23,21 @@ test "with the gates left shut, every train is on time and no tortoise gets acro
   totals = Report.new(day)
   expect totals.late_ticks == 0 and totals.across == 0
   expect day.lines.all(each_line => each_line.arrivals() == each_line.services.size)
+}
+
+test "no seed's timetable makes a train late" (seed: u64, weekday: Weekday) {
+  for bookings in plan(seed, weekday).bookings {
+    var track = Line.new(bookings)
+    while track.now < clock.nightfall { track.tick(false) }
+    expect track.services.all(service => service.arrival == service.due)
+  }
+}
+
+test "about one tortoise in eight basks, and always on a rail" {
+  everyone = List.filled_by(100, seed => plan(u64(seed), :friday).visits).flat_map(party => party)
+  rows = everyone.filter_map(visit => visit.basks_at)
+  expect 7 * rows.size < everyone.size < 9 * rows.size
+  expect Set.of(rows).keys().sorted() == [2, 7, 12]
 }
 
 expect Shift { seed: 7, weekday: :monday }.next() == Shift { seed: 7, weekday: :tuesday }

@@ -201,6 +201,24 @@ test "nightfall brings the report, which stays as it is" {
   expect player.wait(10) == shown
 }
 
+test "the report page writes the lost minutes, and the stars and verdict that they earn" {
+  (late_ticks, minutes, stars, verdict) = each(
+    (80, "20", "★★★★★", "Slow and steady"),
+    (81, "20¼", "★★★★☆", "A good day's work"),
+    (242, "60½", "★★★☆☆", "The stationmaster sighs"),
+    (483, "120¾", "★★☆☆☆", "building a tunnel"),
+    (961, "240¼", "★☆☆☆☆", "A hare has applied"),
+  )
+
+  var day = crossing_with([(0, :local, clock.nightfall - late_ticks)], [])
+  day.work_gate(0)
+  run_until(edit day, clock.nightfall)
+  var player = Player.new(playing(day))
+  shown = player.screen()
+  expect shown.contains(" {minutes}   1 of 1 trains late")
+  expect shown.contains(stars) and shown.contains(verdict)
+}
+
 test "from the report, the player can go on, try again or quit" {
   (key, heading) = each(("\r", "Tuesday 08:00"), ("r", "Monday 08:00"), ("q", "REPORT"))
   var player = game_at_dusk()
