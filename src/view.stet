@@ -3,6 +3,7 @@ import extra/term_ui as ui
 import extra/tui { Color, Frame, Key }
 import ./app { Action, App }
 import ./clock
+import ./crossing { Crossing }
 import ./keys
 import ./news { Tone }
 import ./pages
@@ -16,8 +17,14 @@ const rows = 24
 
 // This runs again after every key or timer, so it changes the state only inside a handler.
 pub fn show(edit app: App) {
-  // Only the timer moves the clock on, and the controls don't work behind the help or the report.
+  // Only the timer moves the clock on, by one tick.
   claim before App.tick(_) { App.tick never called and last ui.every returned true }
+  claim before Crossing.tick(_) { Crossing.tick never called and last ui.every returned true }
+
+  // Only its own key works a control, and none works behind the help or the report.
+  claim before Crossing.work_gate(_, track) { was_asked_for(:gate(track)) }
+  claim before Crossing.change_signal(_, track) { was_asked_for(:signal(track)) }
+  claim before Crossing.drop_lettuce(_, verge) { was_asked_for(:lettuce(verge)) }
   claim before App.act(current, _) { current.phase is not :help and not current.day.is_over() }
 
   ui.with_size((width, height) => {
@@ -70,12 +77,13 @@ spec fn action_for(key: Key) -> Action? {
   }
 }
 
+spec fn was_asked_for(action: Action) -> Bool {
+  last ui.is_pressed(key) returned true and action_for(key) == some(action)
+}
+
 fn read_controls(edit app: App) {
   // Every control's key is listened for, and each press is acted on once, as that key's own action.
-  claim before App.act(_, action) {
-    last ui.is_pressed(key) returned true and action_for(key) == some(action)
-  }
-
+  claim before App.act(_, action) { was_asked_for(action) }
   claim App.act.calls.size == ui.is_pressed.calls.count(call => call.result == some(true))
   claim every key in ['1', '2', '3', 'a', 's', 'd', 'z', 'x', 'c', 'v'] {
     ui.is_pressed(:char(key)) called
