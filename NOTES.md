@@ -7,11 +7,13 @@
 - **When is a train late?** For every tick after its timetabled time, until its nose reaches the crossing.
 
 ## Rules that must always hold
-1. No train is ever on the crossing while a tortoise is on its track. It starts braking early enough, and never stops harder than its brakes allow.
+1. No train is ever on the crossing while a tortoise is on its track. It starts braking early enough, never stops harder than its brakes allow, and never jumps or vanishes.
 2. A gate refuses to open exactly when a train on its track can no longer stop and hasn't yet passed. A tortoise steps onto a track only through an open gate.
 3. Hiding time is decided by the train's speed and distance alone. A faster or nearer train never frightens less, and a hiding tortoise doesn't move.
 4. Every tick that a train is late is charged once, and no other tick is charged.
 5. The report accounts for every tortoise once, and none gives up before its patience has run out.
+6. A train or a tortoise gets going again once nothing holds it up.
+7. A control changes its own gate, signal or lettuce, and nothing else.
 
 ## Other rules
 - A tick is a quarter of a minute on the station clock, and the day runs from 08:00 to 18:00.
@@ -21,7 +23,8 @@
 - A gate can always be shut, and lets out those who are already on its track.
 - Tortoises cross a track in single file, with a lane for each direction. The grass has room for everyone.
 - Patience is 50, 70 or 100 minutes, by age. It's spent only by standing at a gate, not by hiding, and it carries over from one gate to the next.
-- Hiding time is 2 ticks for each unit of speed above a crawl, less 4 for each row of distance. Scares don't add up: the longest one counts.
+- Hiding time is 2 ticks for each unit of speed above a crawl, less 4 for each row of distance. The distance is the rows to the nearer rail, plus a row for each two whole columns between the crossing and the train. Scares don't add up: the longest one counts.
+- A hiding tortoise doesn't eat or notice lettuce, and time in its shell doesn't count toward its basking.
 - About one tortoise in eight basks on a rail for 25 minutes.
 - A head of lettuce lasts 30 minutes, and a second can't be dropped on top of it.
 - A tortoise who is still on the way at nightfall is reported as stranded. For the stars, it counts like one who gave up, as 15 lost minutes. Up to 20 minutes earns five stars, 60 four, 120 three and 240 two.

@@ -22,13 +22,34 @@ The days get busier from Monday to Friday. The same day and seed always bring th
 Watch the timeline under the tracks, and shut each gate well before its train is due. If an express is about to pass while tortoises are on another track that's needed soon, yellow usually costs less than the fright would.
 
 ## What's proved
-- No train is ever on the crossing while a tortoise is on its track. A train never jumps, or slows faster than its brakes allow.
-- A gate refuses to open exactly when a train on its track can't stop short of the crossing and hasn't yet passed. A tortoise gets onto a track only through an open gate.
-- A red signal that's shown in time stops a train without its emergency brake. Getting the signal from its key to the train is only tested.
-- A tortoise hides for as long as the most frightening train's speed and distance call for, and stays where it is meanwhile. More speed or less distance never means a shorter time, and a crawling train frightens nobody. Measuring the distance is only tested.
-- The report's lost time is exactly the ticks from when each train was due until it reached the crossing, or until nightfall if it never did. Writing that as minutes is only tested.
-- The report counts every tortoise once. A tortoise gives up only on the grass, and only when its patience has run out.
-- A tick of the crossing never crashes.
+These hold for any timetable, any tortoises and any use of the controls. src/promises.stet states many of them for a whole tick, in plain numbers.
+
+**Trains**
+- No train is ever on the crossing while a tortoise is on its track.
+- A train moves once a tick, by its speed, and never slows faster than its brakes allow. It appears out of sight, in the timetable's order, as soon as its time has come and its track is free. It goes only when it's out of sight again.
+- A gate refuses to open exactly when a train on its track can't stop short of the crossing and hasn't yet passed.
+- A red signal that's shown in time stops a train short of the crossing without its emergency brake, and a yellow one has it cross at a crawl. That it brakes no earlier than it has to is only tested.
+- An emergency stop runs its course, and the train then stands for 7½ minutes. With the gate shut, the track empty and the signal not red, it then starts, and doesn't stop again. On green it gathers speed up to its top speed.
+
+**Tortoises**
+- A tortoise comes at its time, gets onto a track only through an open gate, and crosses in single file.
+- It takes each step at its own pace, after 25 minutes more where it basks, unless it's hiding or a shut gate or another tortoise is in its way. This is proved a step at a time. That a whole jam of trains and tortoises clears is only tested.
+- It hides for the time that NOTES.md gives, from the most frightening train's speed and distance, and stays where it is meanwhile. More speed or less distance never means a shorter time. A train that's crawling or out of sight frightens nobody.
+- It spends patience only while it stands on the grass, out of its shell, ready to step and unable to. It gives up exactly when it has stood so for 50, 70 or 100 minutes, by its age, since it came or last ate.
+- Lettuce lasts 30 minutes, and there are eight heads a day. It restores the patience of those on its grass and ends the basking of those heading for it, if they aren't hiding. It hurries nobody.
+
+**Controls**
+- Each of the ten control keys asks for the action in the table above, once for each press. The action changes its own gate, signal or lettuce and nothing else, or it's refused and the crossing stays as it was.
+- The controls don't work behind the help or the report. Only a tick moves a train or a tortoise, only the timer brings a tick, and there's none in a pause.
+- These proofs start from the terminal library's word that a key was pressed or that the timer is due. That the controls and the timer are live whenever the crossing is on the screen is only tested.
+
+**The report**
+- Its lost time is exactly the ticks from when each train was due until it reached the crossing, or until nightfall if it never did.
+- It counts every tortoise in the day's plan once, and gives the stars that NOTES.md says. Writing these totals on the screen is only tested.
+
+A tick or an action never crashes.
 
 ## What's only tested
-That trains and tortoises get going again, the yellow signal, lettuce, basking, single file, the timetables, the stars, and all of the screen and keys. Scripted keepers play whole days to check that skill pays.
+All that's drawn, the news line, the keys for pausing, help, quitting and the next day, the command line, and the making of each day's timetable and tortoises, including that no timetable makes a train late by itself. Generated runs of keys, pauses and resizes are compared with a plain model, and scripted keepers play whole days to check that skill pays.
+
+Drawing and making a day aren't proved free of crashes. Their indexes and arithmetic are checked at run time.

@@ -195,7 +195,8 @@ spec fn has_room_to_slow(current: Train, speed: Int) -> Bool {
   current.nose + train.distance_slowed(current.speed, speed) <= 0
 }
 
-// Each of these leaves the train as it found it, so it goes on holding while the signal stays.
+// A signal that's in time at one tick is still in time at the next, so each claim goes on applying
+// for as long as the signal stays.
 pub proof fn a_train_obeys_its_own_signal(day: Crossing, track: Track) {
   require not day.is_over()
 
