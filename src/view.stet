@@ -19,13 +19,16 @@ const rows = 24
 pub fn show(edit app: App) {
   // Only the timer moves the clock on, by one tick.
   claim before App.tick(_) { App.tick never called and last ui.every returned true }
-  claim before Crossing.tick(_) { Crossing.tick never called and last ui.every returned true }
 
   // Only its own key works a control, and none works behind the help or the report.
-  claim before Crossing.work_gate(_, track) { was_asked_for(:gate(track)) }
-  claim before Crossing.change_signal(_, track) { was_asked_for(:signal(track)) }
-  claim before Crossing.drop_lettuce(_, verge) { was_asked_for(:lettuce(verge)) }
+  claim before App.act(_, action) { was_asked_for(action) }
   claim before App.act(current, _) { current.phase is not :help and not current.day.is_over() }
+
+  // There's no way around the App, which is what knows about pauses.
+  claim never uses Crossing.tick except [App.tick]
+  claim never uses Crossing.work_gate except [App.act]
+  claim never uses Crossing.change_signal except [App.act]
+  claim never uses Crossing.drop_lettuce except [App.act]
 
   ui.with_size((width, height) => {
     if width < columns or height < rows { return wait_for_room() }
@@ -82,8 +85,7 @@ spec fn was_asked_for(action: Action) -> Bool {
 }
 
 fn read_controls(edit app: App) {
-  // Every control's key is listened for, and each press is acted on once, as that key's own action.
-  claim before App.act(_, action) { was_asked_for(action) }
+  // Every control's key is listened for, and each press is acted on once.
   claim App.act.calls.size == ui.is_pressed.calls.count(call => call.result == some(true))
   claim every key in ['1', '2', '3', 'a', 's', 'd', 'z', 'x', 'c', 'v'] {
     ui.is_pressed(:char(key)) called
