@@ -146,10 +146,9 @@ test "whatever the keeper does, nobody is hit and each late tick is charged once
   expect Report.new(day).late_ticks == late_ticks
 }
 
-// Each step of getting going is proved. This checks that the steps add up, even where trains and
-// tortoises have been holding each other up.
-test "whatever mess the keeper makes, shut gates and green signals clear it" (moves: List<Move>) {
-  set_time_limit(120s)
+// A crowded crossing, 1,000 ticks after its keeper has stopped making these moves, shut every gate
+// and turned every signal green.
+fn after_a_mess(moves: [Move]) -> Crossing {
   visits = List.filled_by(12, index => Visit {
     ..visit(1 + 20 * index, Age.all[index % 3], Heading.all[index % 2]),
     basks_at: if index % 4 == 0 { 7 } else { none },
@@ -171,6 +170,32 @@ test "whatever mess the keeper makes, shut gates and green signals clear it" (mo
   }
 
   run_until(edit day, 1400)
+  day
+}
+
+// Each step of getting going is proved. This checks that the steps add up, even where trains and
+// tortoises have been holding each other up.
+test "whatever mess the keeper makes, shut gates and green signals clear it" (moves: List<Move>) {
+  set_time_limit(120s)
+  day = after_a_mess(moves)
   expect day.lines.all(state => state.arrivals() == 3 and state.train is none)
-  expect day.tortoises.all(walker => walker.place is :across(_) | :gave_up(_))
+
+  // Anyone who is left is on the grass, and stays only until its patience has run out.
+  for index, walker in day.tortoises {
+    expect walker.track() is none
+    age = walker.visit.age
+    var later = copy day
+    if walker.place is :at(_) {
+      run_until(edit later, day.now + walker.hiding + age.pace + age.patience - walker.waited)
+    }
+
+    expect later.tortoises[index].place is :across(_) | :gave_up(_)
+  }
+}
+
+test "a tortoise who hid through much of a jam has patience left when it has cleared" {
+  var day = after_a_mess([:gate(0), :lettuce(1), :signal(0), :wait(145)])
+  expect day.tortoises[8].place == :at(10) and day.tortoises[8].waited == 355
+  run_until(edit day, 1445)
+  expect day.tortoises[8].place == :gave_up(1445) and Report.new(day).unfinished == 0
 }
