@@ -1,4 +1,6 @@
-// Small, hand-made days for the tests to share.
+// Small, hand-made days and other helpers for the tests to share.
+import colors { ColorSupport }
+import extra/tui { Frame, Run, Style }
 import ./app { App }
 import ./clock { Tick }
 import ./crossing { Crossing, Plan }
@@ -25,3 +27,15 @@ pub fn run_until(edit day: Crossing, until: Tick) {
 pub const monday = Shift { seed: 7, weekday: :monday }
 
 pub fn playing(day: Crossing) -> App { App { shift: monday, day, phase: :playing } }
+
+// The text that a terminal with these colors would draw in the color of its own background.
+pub fn invisible_text(frame: Frame, support: ColorSupport) -> List<Text> {
+  var unseen = List<Text>()
+  for run in frame.runs().flat_map(row => row) {
+    erased = Run { ..run, style: Style { ..run.style, color: run.style.background } }
+    is_unseen = tui.format_runs([run], support) == tui.format_runs([erased], support)
+    if is_unseen and not run.text.is_blank() { unseen.push(run.text) }
+  }
+
+  unseen
+}

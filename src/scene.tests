@@ -1,4 +1,4 @@
-import ./samples { crossing_with, run_until, visit }
+import ./samples { crossing_with, invisible_text, run_until, visit }
 
 fn lines_of(day: Crossing) -> List<Text> { draw(day).text().lines().map(text => "{text}") }
 
@@ -34,4 +34,13 @@ test "tortoises who are across walk off without overlapping" {
   for track in 0..3 { day.work_gate(track) }
   run_until(edit day, 160)
   expect lines_of(day)[rows - 1].count("▄▆▄o") == 3
+}
+
+test "a tortoise who is hiding on a track can be seen on a terminal with 16 colors" {
+  var day = crossing_with([(1, :express, 100)], [visit(70)])
+  day.work_gate(0)
+  run_until(edit day, 110)
+  expect day.tortoises[0].track() == 0 and day.tortoises[0].hiding > 0
+  expect draw(day).text().contains("▄▆▄")
+  expect invisible_text(draw(day), :ansi16).filter(text => text.contains("▄▆▄")) == []
 }
