@@ -1,8 +1,10 @@
 // A Session runs the view with no terminal.
+import colors { ColorSupport }
 import random
+import ./app { Phase }
 import ./route { Track, Verge }
 import ./schedule
-import ./samples { crossing_with, monday, playing, run_until, visit }
+import ./samples { crossing_with, invisible_text, monday, playing, run_until, visit }
 
 type Player { app: App, session: ui.Session }
 
@@ -238,4 +240,27 @@ test "every frame of a day can be drawn, and no news is cut off, whatever is pre
   }
 
   expect player.screen().contains("REPORT FOR FRIDAY")
+}
+
+fn expect_all_visible(app: App) {
+  frame = draw(app)
+  for support in [ColorSupport.ansi16, :ansi256] { expect invisible_text(frame, support) == [] }
+}
+
+test "all that's drawn stands out from its background, in 16 colors or 256" (
+  shift: schedule.Shift,
+) {
+  set_time_limit(120s)
+  var app = App.new(shift), rng = random.new(shift.seed)
+  for phase in [Phase.help, :paused, :playing] {
+    app.phase = phase
+    expect_all_visible(app)
+  }
+
+  while not app.day.is_over() {
+    actions = [Action.gate(rng.below(3)), :signal(rng.below(3)), :lettuce(rng.below(4))]
+    app.act(actions[rng.below(3)])
+    for _ in 0..60 { app.tick() }
+    expect_all_visible(app)
+  }
 }
