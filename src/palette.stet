@@ -7,7 +7,7 @@ pub const boards = Color.numbered(239)
 pub const night = Color.numbered(233)
 
 pub const white = Color.numbered(255)
-pub const gray = Color.numbered(247)
+pub const gray = Color.numbered(248)  // In 16 colors, a darker one is the same as the boards.
 pub const faint = Color.numbered(242)
 pub const leaf = Color.numbered(70)
 pub const green = Color.numbered(119)
