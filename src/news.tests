@@ -40,3 +40,27 @@ test "the news warns before a tortoise gives up, and says when it has" {
   expect app.news_at(290) == "Doris gave up waiting and went home."
   expect app.news_at(330).starts_with("Open a gate")
 }
+
+test "the news doesn't ask for lettuce that would wilt while its tortoise hides" {
+  var app = playing(crossing_with([(0, :express, 260), (1, :express, 320)], [visit(1)]))
+  shown = app.news_at(250)
+  app.act(:lettuce(0))
+  _ = app.news_at(370)
+  expect not app.day.lettuce.is_on(0) and app.day.tortoises[0].mood() is :fed_up
+  expect shown == "Doris is about to give up. Lettuce goes unnoticed inside a shell."
+}
+
+test "the news doesn't ask for lettuce that has just been dropped" {
+  var app = playing(crossing_with([], [visit(1)]))
+  _ = app.news_at(250)
+  app.act(:lettuce(0))
+  expect app.news_at(250) == "Doris is about to give up. Lettuce is already there."
+}
+
+test "a tortoise who is walking through open gates isn't said to be about to give up" {
+  var app = playing(crossing_with([], [visit(1)]))
+  _ = app.news_at(250)
+  for track in 0..3 { app.act(:gate(track)) }
+  for now in 250..400 { expect app.news_at(now).starts_with("Open a gate") }
+  expect app.day.tortoises[0].place is :across(_)
+}
