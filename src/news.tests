@@ -1,4 +1,6 @@
-import ./samples { crossing_with, playing, visit }
+import random
+import ./samples { crossing_with, playing, random_action, visit }
+import ./schedule { Shift }
 import ./tortoise { Visit }
 
 fn App.news_at(edit self, until: Int) -> Text {
@@ -63,4 +65,54 @@ test "a tortoise who is walking through open gates isn't said to be about to giv
   for track in 0..3 { app.act(:gate(track)) }
   for now in 250..400 { expect app.news_at(now).starts_with("Open a gate") }
   expect app.day.tortoises[0].place is :across(_)
+}
+
+// This tortoise after the next tick.
+fn App.future_of(self, index: Size) -> Tortoise {
+  var later = copy self
+  later.tick()
+  later.day.tortoises[index]
+}
+
+// Tries each lettuce key on a copy of the day. The news has to name the one that makes a difference
+// to this tortoise, if there is one, and no other.
+fn App.check_lettuce_advice(self, shown: Str, index: Size) {
+  unfed = @future_of(index)
+
+  // The news can't foresee that it's about to go into its shell or come out.
+  if (unfed.hiding > 0) != (@day.tortoises[index].hiding > 0) { return }
+  for verge, key in keys.lettuce {
+    var fed = copy self
+    fed.act(:lettuce(verge))
+    expect shown.contains("[{key}]") == (fed.future_of(index) != unfed)
+  }
+}
+
+// Whether it has at most 15 minutes of patience left, and can't get off the grass.
+fn is_close_to_leaving(walker: Tortoise, day: Crossing) -> Bool {
+  :at(row) = walker.place else return false
+  if row % 5 != 0 or walker.visit.age.patience - walker.waited > 60 { return false }
+  lane = walker.visit.heading
+  not day.lines[(row + lane.step) / 5].is_gate_open
+    or day.tortoises.any(
+      other => other.place == :at(row + lane.step) and other.visit.heading == lane
+    )
+}
+
+test "whatever the player does, the news gives sound advice about tortoises" (shift: Shift) {
+  set_time_limit(120s)
+  var plan = schedule.plan(shift.seed, shift.weekday)
+  for index in 0..plan.visits.size { plan.visits[index].name = "Number {index}" }
+  var app = playing(Crossing.new(plan)), rng = random.new(shift.seed)
+  while app.day.now < 700 {
+    app.tick()
+    if rng.chance(0.05) { app.act(random_action(edit rng)) }
+    shown = latest(app)
+    for index, walker in app.day.tortoises {
+      if is_close_to_leaving(walker, app.day) { expect shown.tone is not :calm }
+      if not shown.text.starts_with("{walker.visit.name} is ") { continue }
+      expect shown.text.contains("about to give up") == is_close_to_leaving(walker, app.day)
+      app.check_lettuce_advice(shown.text, index)
+    }
+  }
 }

@@ -1,7 +1,8 @@
 // Small, hand-made days and other helpers for the tests to share.
 import colors { ColorSupport }
+import random { Rng }
 import extra/tui { Frame, Run, Style }
-import ./app { App }
+import ./app { Action, App }
 import ./clock { Tick }
 import ./crossing { Crossing, Plan }
 import ./line { Booking }
@@ -27,6 +28,14 @@ pub fn run_until(edit day: Crossing, until: Tick) {
 pub const monday = Shift { seed: 7, weekday: :monday }
 
 pub fn playing(day: Crossing) -> App { App { shift: monday, day, phase: :playing } }
+
+pub fn random_action(edit rng: Rng) -> Action {
+  match rng.below(3) {
+    0 => :gate(rng.below(3))
+    1 => :signal(rng.below(3))
+    else => :lettuce(rng.below(4))
+  }
+}
 
 // The text that a terminal with these colors would draw in the color of its own background.
 pub fn invisible_text(frame: Frame, support: ColorSupport) -> List<Text> {

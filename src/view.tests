@@ -4,7 +4,7 @@ import random
 import ./app { Phase }
 import ./route { Track, Verge }
 import ./schedule
-import ./samples { crossing_with, invisible_text, monday, playing, run_until, visit }
+import ./samples { crossing_with, invisible_text, monday, playing, random_action, run_until, visit }
 
 type Player { app: App, session: ui.Session }
 
@@ -258,8 +258,7 @@ test "all that's drawn stands out from its background, in 16 colors or 256" (
   }
 
   while not app.day.is_over() {
-    actions = [Action.gate(rng.below(3)), :signal(rng.below(3)), :lettuce(rng.below(4))]
-    app.act(actions[rng.below(3)])
+    app.act(random_action(edit rng))
     for _ in 0..60 { app.tick() }
     expect_all_visible(app)
   }
