@@ -264,7 +264,7 @@ fn scare_at(row: Row, lines: [Line; track_count]) -> Size {
 }
 
 // A verge has room for everyone, but on a track they go in single file.
-fn is_way_clear(walker: Tortoise, everyone: [Tortoise], lines: [Line; track_count]) -> Bool {
+pub fn is_way_clear(walker: Tortoise, everyone: [Tortoise], lines: [Line; track_count]) -> Bool {
   next = walker.next_row() else return false
   track = route.track_at(next) else return true
   is_let_in = walker.track() == some(track) or lines[track].is_gate_open

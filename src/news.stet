@@ -66,26 +66,27 @@ fn trouble_on(day: Crossing, track: Track) -> Text? {
 }
 
 fn tortoise_trouble(day: Crossing) -> Text? {
-  needy = try day.tortoises.first_where(walker => needs_lettuce(walker))
+  needy = try day.tortoises.first_where(walker => needs_lettuce(walker, day))
   plea(needy, day)
 }
 
-fn needs_lettuce(walker: Tortoise) -> Bool {
+fn needs_lettuce(walker: Tortoise, day: Crossing) -> Bool {
   if walker.place is not :at(_) { return false }
-  if walker.track() is none { walker.mood() is :fed_up } else { walker.basking > 0 }
+  if walker.track() is not none { return walker.basking > 0 }
+  walker.mood() is :fed_up and not crossing.is_way_clear(walker, day.tortoises, day.lines)
 }
 
 fn plea(needy: Tortoise, day: Crossing) -> Text {
-  var text = match needy.track() {
+  plight = match needy.track() {
     some(track) => "{needy.visit.name} is basking on track {track + 1}."
     none => "{needy.visit.name} is about to give up."
   }
 
-  if day.lettuce.heads_left > 0 and needy.verge_ahead() is some(verge) {
-    text.add(" Lettuce would help: [{keys.lettuce[verge]}]")
-  }
-
-  text
+  verge = needy.verge_ahead() else panic("a needy tortoise is on its way")
+  if day.lettuce.is_on(verge) { return "{plight} Lettuce is already there." }
+  if day.lettuce.heads_left == 0 { return plight }
+  if needy.hiding > 0 { return "{plight} Lettuce goes unnoticed inside a shell." }
+  "{plight} Lettuce would help: [{keys.lettuce[verge]}]"
 }
 
 fn hiders(day: Crossing) -> Text? {
