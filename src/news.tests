@@ -27,6 +27,14 @@ test "the news follows a train through an emergency stop" {
   expect app.news_at(200).ends_with("is waiting at your red signal: [a]")
 }
 
+test "a train that stopped gently isn't said to be recharging when its signal turns green" {
+  var app = playing(crossing_with([(0, :local, 100)], []))
+  for _ in 0..2 { app.act(:signal(0)) }
+  expect app.news_at(200).ends_with("is waiting at your red signal: [a]")
+  app.act(:signal(0))
+  expect app.news_at(200).starts_with("Open a gate")
+}
+
 test "the news says which lettuce a basker needs, even once it has stopped a train" {
   var app =
     playing(crossing_with([(2, :local, 80)], [Visit { ..visit(1, heading: :north), basks_at: 12 }]))
