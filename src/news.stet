@@ -46,6 +46,13 @@ fn train_trouble(day: Crossing) -> Text? {
 }
 
 fn trouble_on(day: Crossing, track: Track) -> Text? {
+  // Unless its signal is red, a standing train is news exactly when it isn't about to start.
+  claim if day.lines[track].train?.speed == 0
+      and day.lines[track].signal is not :red
+      and not day.is_over() {
+    (result is not none) == (day.ticked().lines[track].train?.speed == 0)
+  }
+
   state = day.lines[track]
   current = try state.train
   subject = "The {current.kind.name} train on track {track + 1}"
