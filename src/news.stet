@@ -69,7 +69,7 @@ fn trouble_on(day: Crossing, track: Track) -> Text? {
     return "{subject} is waiting at your red signal: [{keys.signals[track]}]"
   }
 
-  "{subject} is recharging its brakes."
+  if current.brake is :halted(_) { "{subject} is recharging its brakes." } else { none }
 }
 
 fn tortoise_trouble(day: Crossing) -> Text? {
