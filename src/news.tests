@@ -16,6 +16,15 @@ test "a refused gate is explained, until it would open" {
   expect app.news_at(128).starts_with("Open a gate")
 }
 
+test "a refused head of lettuce is explained, until the last one is gone" {
+  var app = playing(crossing_with([], []))
+  app.act(:lettuce(1))
+  _ = app.news_at(118)
+  app.act(:lettuce(1))
+  expect app.news_at(119) == "There's still lettuce there."
+  expect app.news_at(120).starts_with("Open a gate")
+}
+
 test "the news follows a train through an emergency stop" {
   var app = playing(crossing_with([(0, :local, 100)], []))
   app.act(:gate(0))
