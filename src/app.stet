@@ -7,7 +7,7 @@ import ./schedule { Shift }
 
 pub type Action = gate(Track) | signal(Track) | lettuce(Verge)
 
-pub type Refusal = gate_locked(Track) | no_lettuce(lettuce.Refusal)
+pub type Refusal = gate_locked(Track) | no_lettuce(Verge, lettuce.Refusal)
 
 // The clock runs only while playing. The controls work in a pause too.
 pub type Phase = help | playing | paused
@@ -42,8 +42,8 @@ pub fn App.play_or_pause(edit self) {
 spec fn refusal_of(action: Action, day: Crossing) -> Refusal? {
   match action {
     :gate(track) if day.lines[track].is_locked() => :gate_locked(track)
-    :lettuce(verge) if day.lettuce.is_on(verge) => :no_lettuce(:already_there)
-    :lettuce(_) if day.lettuce.heads_left == 0 => :no_lettuce(:basket_empty)
+    :lettuce(verge) if day.lettuce.is_on(verge) => :no_lettuce(verge, :already_there)
+    :lettuce(verge) if day.lettuce.heads_left == 0 => :no_lettuce(verge, :basket_empty)
     else => none
   }
 }
@@ -71,13 +71,20 @@ pub fn App.act(edit self, action: Action) {
     }
     :signal(track) => @day.change_signal(track)
     :lettuce(verge) => @day.drop_lettuce(verge) catch why {
-      @last_refusal = (:no_lettuce(why), @day.now)
+      @last_refusal = (:no_lettuce(verge, why), @day.now)
     }
   }
 }
 
 // Why the player's last action was refused, if that was a moment ago and is still of use to know.
 pub fn App.refusal(self) -> Refusal? {
+  // The same action would be refused now, for the same reason.
+  claim match result {
+    some(:gate_locked(track)) => refusal_of(:gate(track), @day) == result
+    some(:no_lettuce(verge, _)) => refusal_of(:lettuce(verge), @day) == result
+    none => true
+  }
+
   (why, when) = try @last_refusal
   if why is :gate_locked(track) and not @day.lines[track].is_locked() { return none }
   if @day.now < when + refusal_ticks { why } else { none }

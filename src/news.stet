@@ -25,8 +25,8 @@ pub fn latest(app: App) -> News {
 fn refusal_text(why: Refusal) -> Text {
   match why {
     :gate_locked(track) => "Gate {track + 1} won't open: it's too late for the train to stop."
-    :no_lettuce(:basket_empty) => "There's no lettuce left today."
-    :no_lettuce(:already_there) => "There's still lettuce there."
+    :no_lettuce(_, :basket_empty) => "There's no lettuce left today."
+    :no_lettuce(_, :already_there) => "There's still lettuce there."
   }
 }
 
