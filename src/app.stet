@@ -86,6 +86,10 @@ pub fn App.refusal(self) -> Refusal? {
   }
 
   (why, when) = try @last_refusal
-  if why is :gate_locked(track) and not @day.lines[track].is_locked() { return none }
-  if @day.now < when + refusal_ticks { why } else { none }
+  still_applies = match why {
+    :gate_locked(track) => @day.lines[track].is_locked()
+    :no_lettuce(verge, reason) => @day.lettuce.refusal(verge) == some(reason)
+  }
+
+  if still_applies and @day.now < when + refusal_ticks { why } else { none }
 }

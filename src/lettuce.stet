@@ -26,12 +26,15 @@ pub spec fn Lettuce.has_dropped(self, before: Lettuce, verge: Verge) -> Bool {
 }
 
 // A second head would be wasted, so a key that's held down doesn't empty the basket.
+pub fn Lettuce.refusal(self, verge: Verge) -> Refusal? {
+  if @is_on(verge) { :already_there } else if @heads_left == 0 { :basket_empty } else { none }
+}
+
 pub fn Lettuce.drop_on(edit self, verge: Verge) {
   claim fails == ((old @ticks_left)[verge] > 0 or old @heads_left == 0)
   claim if fails { self == old self } else { @has_dropped(old self, verge) }
 
-  if @is_on(verge) { fail Refusal.already_there }
-  if @heads_left == 0 { fail Refusal.basket_empty }
+  if @refusal(verge) is some(why) { fail why }
   @heads_left -= 1
   @ticks_left[verge] = fresh_ticks
 }
