@@ -1,4 +1,5 @@
 import ./samples { crossing_with, invisible_text, run_until, visit }
+import ./tortoise { Visit }
 
 fn lines_of(day: Crossing) -> List<Text> { draw(day).text().lines().map(text => "{text}") }
 
@@ -43,4 +44,12 @@ test "a tortoise who is hiding on a track can be seen on a terminal with 16 colo
   expect day.tortoises[0].track() == 0 and day.tortoises[0].hiding > 0
   expect draw(day).text().contains("▄▆▄")
   expect invisible_text(draw(day), :ansi16).filter(text => text.contains("▄▆▄")) == []
+}
+
+test "a train that's waiting for a basking tortoise isn't drawn under it" {
+  var day = crossing_with([(0, :local, 80)], [Visit { ..visit(1, :ancient), basks_at: 2 }])
+  day.work_gate(0)
+  for _ in 0..2 { day.change_signal(0) }
+  run_until(edit day, 110)
+  expect lines_of(day)[3].contains("█▀█▀██▀▙z▄▇▇▄_")
 }
