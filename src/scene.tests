@@ -1,5 +1,5 @@
 import ./samples { crossing_with, invisible_text, run_until, visit }
-import ./tortoise { Visit }
+import ./tortoise { Age, Mood, Visit }
 
 fn lines_of(day: Crossing) -> List<Text> { draw(day).text().lines().map(text => "{text}") }
 
@@ -52,4 +52,30 @@ test "a train that's waiting for a basking tortoise isn't drawn under it" {
   for _ in 0..2 { day.change_signal(0) }
   run_until(edit day, 110)
   expect lines_of(day)[3].contains("█▀█▀██▀▙z▄▇▇▄_")
+}
+
+// What's drawn on either side of the crossing's 16 columns, at this row of the route.
+fn beside_the_crossing(day: Crossing, row: Row) -> List<Char> {
+  cells = lines_of(day)[row + 1].pad_end(80).char_list()
+  cells[..32] + cells[48..]
+}
+
+test "a tortoise on a track is drawn within the crossing, whatever its age, lane or mood" {
+  guest = Visit { ..visit(1, each(Age.all), each(Heading.all)), basks_at: 7 }
+  var day = crossing_with([], [guest]), deserted = crossing_with([], [])
+  mood = each(Mood.all)
+  while day.tortoises[0].mood() != mood { day.tick() }
+  for track in 0..3 {
+    day.work_gate(track)
+    deserted.work_gate(track)
+  }
+
+  day.tick()
+  while day.tortoises[0].place is :at(row) {
+    if row % 5 != 0 {
+      expect beside_the_crossing(day, row) == beside_the_crossing(deserted, row)
+    }
+
+    run_until(edit day, day.now + 5)
+  }
 }
