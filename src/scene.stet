@@ -150,7 +150,7 @@ fn put_in_lane(edit frame: Frame, heading: Heading, x: Int, y: Int, picture: Str
   }
 }
 
-const lane_end = crossing_start + slot_columns - 1
+const lane_end = crossing_start + slot_columns
 
 fn draw_queue(edit frame: Frame, queue: [Tortoise], heading: Heading, row: Row) {
   ground = if route.track_at(row) is none { palette.grass } else { palette.boards }
