@@ -28,7 +28,8 @@ These hold for any timetable, any tortoises and any use of the controls. src/pro
 - No train is ever on the crossing while a tortoise is on its track.
 - A train moves once a tick, by its speed, and never slows faster than its brakes allow. It appears out of sight, in the timetable's order, as soon as its time has come and its track is free. It goes only when it's out of sight again.
 - A gate refuses to open exactly when a train on its track can't stop short of the crossing and hasn't yet passed.
-- A red signal that's shown in time stops a train short of the crossing without its emergency brake, and a yellow one has it cross at a crawl. That it brakes no earlier than it has to is only tested.
+- A red signal that's shown in time stops a train short of the crossing without its emergency brake, and a yellow one has it cross at a crawl. One that's shown too late still slows it.
+- A train brakes no earlier than it has to, whether for a signal, an open gate or a tortoise.
 - An emergency stop runs its course, and the train then stands for 7½ minutes. With the gate shut, the track empty and the signal not red, it then starts, and doesn't stop again. On green it gathers speed up to its top speed.
 
 **Tortoises**

@@ -157,6 +157,12 @@ pub fn Train.drive(edit self, signal: Aspect, is_obstructed: Bool) {
   // Nor does it brake for nothing.
   claim if old @brake is :released and not is_obstructed { @brake is :released }
 
+  // It leaves the emergency brake until one more tick at full power would be too late.
+  claim if old @brake is :released and @brake is not :released {
+    fastest = min(old @speed + 1, @kind.top_speed)
+    old @speed > 0 and old @nose + fastest + distance_rolled(fastest) > 0
+  }
+
   // An emergency stop goes on until it stands, and it then stands for 7½ minutes.
   claim match old @brake {
     :halted(left) =>
@@ -194,6 +200,26 @@ pub fn Train.drive(edit self, signal: Aspect, is_obstructed: Bool) {
       and not (old self).has_passed()
       and (old @speed <= 16 or (old self).can_slow_to(16)) {
     @speed <= 16 or (@can_slow_to(16) and @nose <= 0)
+  }
+
+  // A yellow one that's shown too late still slows it.
+  claim if signal is :yellow
+      and not (old self).has_passed()
+      and old @speed > 16
+      and not (old self).can_slow_to(16) {
+    @speed < old @speed
+  }
+
+  // It holds back for a signal only as much as it must: any faster, and it would overrun it.
+  claim if old @brake is :released
+      and @brake is :released
+      and (old @speed > 0 or not is_obstructed)
+      and @speed < min(old @speed + 1, @kind.top_speed) {
+    limit = if signal is :red and old @nose <= 0 { 0 } else { 16 }
+    faster = @speed + 1
+    signal is not :green
+      and faster > limit
+      and old @nose + faster + distance_slowed(faster, limit) > 0
   }
 
   match @brake {
