@@ -41,7 +41,7 @@ These hold for any timetable, any tortoises and any use of the controls. src/pro
 
 **Controls**
 - Each of the ten control keys asks for the action in the table above, once for each press. The action changes its own gate, signal or lettuce and nothing else, or it's refused and the crossing stays as it was.
-- The controls don't work behind the help or the report. Only a tick moves a train or a tortoise, only the timer brings a tick, and there's none in a pause.
+- The controls don't work behind the help or the report. Only a tick moves a train or a tortoise, only the timer brings a tick, and there's none in a pause. No new day starts until this one is over.
 - These proofs start from the terminal library's word that a key was pressed or that the timer is due. That the controls and the timer are live whenever the crossing is on the screen is only tested.
 
 **The report**

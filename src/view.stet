@@ -24,7 +24,11 @@ pub fn show(edit app: App) {
   claim before App.act(_, action) { was_asked_for(action) }
   claim before App.act(current, _) { current.phase is not :help and not current.day.is_over() }
 
+  // A day isn't thrown away for a new one until it's over.
+  claim before App.new(_, _) { last Crossing.is_over returned true }
+
   // There's no way around the App, which is what knows about pauses.
+  claim never uses Crossing.new except [App.new]
   claim never uses Crossing.tick except [App.tick]
   claim never uses Crossing.work_gate except [App.act]
   claim never uses Crossing.change_signal except [App.act]
