@@ -48,9 +48,9 @@ These hold for any timetable, any tortoises and any use of the controls. src/pro
 - Its lost time is exactly the ticks from when each train was due until it reached the crossing, or until nightfall if it never did.
 - It counts every tortoise in the day's plan once, and gives the stars that NOTES.md says. Writing these totals on the screen is only tested.
 
-A tick or an action never crashes.
+A tick, an action or the making of a day never crashes.
 
 ## What's only tested
 All that's drawn, the news line, the keys for pausing, help, quitting and the next day, the command line, and the making of each day's timetable and tortoises, including that no timetable makes a train late by itself. Generated runs of keys, pauses and resizes are compared with a plain model, and scripted keepers play whole days to check that skill pays.
 
-Drawing and making a day aren't proved free of crashes. Their indexes and arithmetic are checked at run time.
+Drawing isn't proved free of crashes. Its indexes and arithmetic are checked at run time.

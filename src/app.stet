@@ -22,6 +22,8 @@ pub data App {
 }
 
 pub fn App.new(shift: Shift, phase: Phase = :help) -> App {
+  claim never panics
+
   App { shift, day: Crossing.new(schedule.plan(shift.seed, shift.weekday)), phase }
 }
 
