@@ -5,6 +5,9 @@
 - **What if a gate is already open when a train nears?** The train brakes as it would for a tortoise, since one could step out at any moment. Gates never shut by themselves.
 - **What does lettuce do?** Tortoises can't hurry, and hiding time depends only on the train, so lettuce changes neither. It restores patience, and lures a basking tortoise off the rails.
 - **When is a train late?** For every tick after its timetabled time, until its nose reaches the crossing.
+- **Should lettuce keep while its tortoises hide?** It doesn't. Trains in quick succession can keep a tortoise in its shell for a head's whole 30 minutes, and the head is wasted. It could instead age only while someone can eat it.
+- **Should a train on yellow frighten nobody?** It crawls only over the crossing, so an express that's slowing down or pulling away still sends those on the grass beside it into their shells, for about 8 minutes in all. It could crawl for longer, and lose more time.
+- **Should `q` always ask first?** One press quits in a pause, where the controls next to it still work. It also quits at the report, so a `q` that was meant to pause just as night falls loses the report and its seed. It could take two presses everywhere.
 
 ## Rules that must always hold
 1. No train is ever on the crossing while a tortoise is on its track. It starts braking early enough, never stops harder than its brakes allow, and never jumps or vanishes.
@@ -24,8 +27,11 @@
 - Tortoises cross a track in single file, with a lane for each direction. The grass has room for everyone.
 - Patience is 50, 70 or 100 minutes, by age. It's spent only by standing at a gate, not by hiding, and it carries over from one gate to the next.
 - Hiding time is 2 ticks for each unit of speed above a crawl, less 4 for each row of distance. The distance is the rows to the nearer rail, plus a row for each two whole columns between the crossing and the train. Scares don't add up: the longest one counts.
+- A tortoise is frightened where it stood as the tick began, so one who has just come or stepped feels the change a tick later.
 - A hiding tortoise doesn't eat or notice lettuce, and time in its shell doesn't count toward its basking.
 - About one tortoise in eight basks on a rail for 25 minutes.
 - A head of lettuce lasts 30 minutes, and a second can't be dropped on top of it.
+- The news warns of a tortoise with 15 minutes of patience or less only while it's held up. It names a lettuce key only if a head can be dropped there and the tortoise is out of its shell.
+- There are 40 names, so on a busy day the last tortoises share theirs with the first.
 - A tortoise who is still on the way at nightfall is reported as stranded. For the stars, it counts like one who gave up, as 15 lost minutes. Up to 20 minutes earns five stars, 60 four, 120 three and 240 two.
 - The clock stops while the window is too small. Nothing is saved between runs.

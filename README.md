@@ -35,7 +35,7 @@ These hold for any timetable, any tortoises and any use of the controls. src/pro
 **Tortoises**
 - A tortoise comes at its time, gets onto a track only through an open gate, and crosses in single file.
 - It takes each step at its own pace, after 25 minutes more where it basks, unless it's hiding or a shut gate or another tortoise is in its way. This is proved a step at a time. That a whole jam of trains and tortoises clears is only tested.
-- It hides for the time that NOTES.md gives, from the most frightening train's speed and distance, and stays where it is meanwhile. More speed or less distance never means a shorter time. A train that's crawling or out of sight frightens nobody.
+- It hides for the time that NOTES.md gives, from the most frightening train's speed and distance, and stays where it is meanwhile. More speed or less distance never means a shorter time. A train that's crawling or out of sight frightens nobody. One who has just come notices the trains a tick later.
 - It spends patience only while it stands on the grass, out of its shell, ready to step and unable to. It gives up exactly when it has stood so for 50, 70 or 100 minutes, by its age, since it came or last ate.
 - Lettuce lasts 30 minutes, and there are eight heads a day. It restores the patience of those on its grass and ends the basking of those heading for it, if they aren't hiding. It hurries nobody.
 
@@ -48,9 +48,13 @@ These hold for any timetable, any tortoises and any use of the controls. src/pro
 - Its lost time is exactly the ticks from when each train was due until it reached the crossing, or until nightfall if it never did.
 - It counts every tortoise in the day's plan once, and gives the stars that NOTES.md says. Writing these totals on the screen is only tested.
 
+**The news**
+- A refusal is shown only while the same key would be refused for the same reason.
+- Unless its signal is red, a standing train counts as held up exactly when it isn't about to start.
+
 A tick, an action or the making of a day never crashes.
 
 ## What's only tested
-All that's drawn, the news line, the keys for pausing, help, quitting and the next day, the command line, and the making of each day's timetable and tortoises, including that no timetable makes a train late by itself. Generated runs of keys, pauses and resizes are compared with a plain model, and scripted keepers play whole days to check that skill pays.
+All that's drawn, the news line's words, order and advice, the keys for pausing, help, quitting and the next day, the command line, and the making of each day's timetable and tortoises, including that no timetable makes a train late by itself. Generated runs of keys, pauses and resizes are compared with a plain model, and scripted keepers play whole days to check that skill pays. On generated days, the advice about lettuce is checked by following it, and each page is checked for invisible text in 16 colors and in 256.
 
 Drawing isn't proved free of crashes. Its indexes and arithmetic are checked at run time.
