@@ -49,12 +49,12 @@ These hold for any timetable, any tortoises and any use of the controls. src/pro
 - It counts every tortoise in the day's plan once, and gives the stars that NOTES.md says. Writing these totals on the screen is only tested.
 
 **The news**
-- A refusal is shown only while the same key would be refused for the same reason.
+- A refusal counts as news only while the same key would be refused for the same reason.
 - Unless its signal is red, a standing train counts as held up exactly when it isn't about to start.
 
 A tick, an action or the making of a day never crashes.
 
 ## What's only tested
-All that's drawn, the news line's words, order and advice, the keys for pausing, help, quitting and the next day, the command line, and the making of each day's timetable and tortoises, including that no timetable makes a train late by itself. Generated runs of keys, pauses and resizes are compared with a plain model, and scripted keepers play whole days to check that skill pays. On generated days, the advice about lettuce is checked by following it, and each page is checked for invisible text in 16 colors and in 256.
+All that's drawn, which news is shown and how it's worded, the keys for pausing, help, quitting and the next day, the command line, and the making of each day's timetable and tortoises, including that no timetable makes a train late by itself. Generated runs of keys, pauses and resizes are compared with a plain model, and scripted keepers play whole days to check that skill pays. On generated days, the advice about lettuce is checked by following it, and each page is checked for invisible text in 16 colors and in 256.
 
 Drawing isn't proved free of crashes. Its indexes and arithmetic are checked at run time.
