@@ -1,13 +1,7 @@
 # Notes
 
 ## Open questions about the spec
-- **What is "an occupied crossing"?** It's read track by track: a train halts for a tortoise on its own track, and runs past those on the others. Otherwise no train could frighten them.
-- **What if a gate is already open when a train nears?** The train brakes as it would for a tortoise, since one could step out at any moment. Gates never shut by themselves.
-- **What does lettuce do?** Tortoises can't hurry, and hiding time depends only on the train, so lettuce changes neither. It restores patience, and lures a basking tortoise off the rails.
-- **When is a train late?** For every tick after its timetabled time, until its nose reaches the crossing.
-- **Should lettuce keep while its tortoises hide?** It doesn't. Trains in quick succession can keep a tortoise in its shell for a head's whole 30 minutes, and the head is wasted. It could instead age only while someone can eat it.
-- **Should a train on yellow frighten nobody?** It crawls only over the crossing, so an express that's slowing down or pulling away still sends those on the grass beside it into their shells, for about 8 minutes in all. It could crawl for longer, and lose more time.
-- **Should `q` always ask first?** One press quits in a pause, where the controls next to it still work. It also quits at the report, so a `q` that was meant to pause just as night falls loses the report and its seed. It could take two presses everywhere.
+None.
 
 ## Rules that must always hold
 1. No train is ever on the crossing while a tortoise is on its track. It starts braking early enough, never stops harder than its brakes allow, and never jumps or vanishes.
@@ -17,9 +11,14 @@
 5. The report accounts for every tortoise once, and none gives up before its patience has run out.
 6. A train or a tortoise gets going again once nothing holds it up.
 7. A control changes its own gate, signal or lettuce, and nothing else.
+8. Apart from Ctrl-C, no key ends the game except `y` in answer to the question whether to quit.
+9. Asking and then staying changes nothing: not the clock, a gate, a signal, the lettuce or the report.
 
 ## Other rules
 - A tick is a quarter of a minute on the station clock, and the day runs from 08:00 to 18:00.
+- A crossing is occupied track by track. A train halts for a tortoise on its own track, and runs past those on the others.
+- A train brakes for an open gate as it would for a tortoise. Gates never shut by themselves.
+- A train is late for every tick after its timetabled time, until its nose reaches the crossing.
 - A track holds one train at a time. One that's kept waiting behind another is charged for its own late ticks, and no timetable makes a train late by itself.
 - An emergency stop can't be called off, and the train then stands for 7½ minutes while its brakes recharge.
 - A train that can't stop gently for a red signal slows as much as it can and goes through, provided that the crossing is clear.
@@ -27,11 +26,16 @@
 - Tortoises cross a track in single file, with a lane for each direction. The grass has room for everyone.
 - Patience is 50, 70 or 100 minutes, by age. It's spent only by standing at a gate, not by hiding, and it carries over from one gate to the next.
 - Hiding time is 2 ticks for each unit of speed above a crawl, less 4 for each row of distance. The distance is the rows to the nearer rail, plus a row for each two whole columns between the crossing and the train. Scares don't add up: the longest one counts.
+- A train on yellow frightens by its real speed and distance, like any other, so an express that's slowing down or pulling away can still send tortoises into their shells.
 - A tortoise is frightened where it stood as the tick began, so one who has just come or stepped feels the change a tick later.
 - A hiding tortoise doesn't eat or notice lettuce, and time in its shell doesn't count toward its basking.
 - About one tortoise in eight basks on a rail for 25 minutes.
-- A head of lettuce lasts 30 minutes, and a second can't be dropped on top of it.
+- Lettuce restores patience, and lures a basking tortoise off the rails. It changes neither a tortoise's pace nor its hiding time.
+- A head of lettuce lasts 30 minutes, whether or not anyone is hiding, and a second can't be dropped on top of it.
 - The news warns of a tortoise with 15 minutes of patience or less only while it's held up. It names a lettuce key only if a head can be dropped there and the tortoise is out of its shell.
 - There are 40 names, so on a busy day the last tortoises share theirs with the first.
 - A tortoise who is still on the way at nightfall is reported as stranded. For the stars, it counts like one who gave up, as 15 lost minutes. Up to 20 minutes earns five stars, 60 four, 120 three and 240 two.
 - The clock stops while the window is too small. Nothing is saved between runs.
+- `q` asks `Quit the game?   y to quit   n or Space to stay` in a running day, a pause, the help, the report and a window that's too small. The question takes the place of the line that offers the keys, or of the small window's message, and hides nothing else.
+- While it's asked, the clock stands still, and the game heeds only `y`, `n` and Space. Another `q` or a resize leaves it up. The terminal's own keys still work: Ctrl-C ends the game, Ctrl-Z suspends it and Ctrl-L redraws it.
+- `y` quits with status 0. `n` or Space puts the player back exactly where they were and does nothing more, and no ticks are made up. When nothing is asked, `y` and `n` do nothing.
