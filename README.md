@@ -17,7 +17,7 @@ The days get busier from Monday to Friday. The same day and seed always bring th
 | `a` `s` `d` | Changes a track's signal: green for full speed, yellow for a quiet crawl, red for a gentle stop. |
 | `z` `x` `c` `v` | Drops lettuce on a strip of grass. It restores the patience of those there, and lures a basking tortoise who is heading for it. You have eight heads a day. |
 | Space, `?` | Pauses, or shows the help. The controls work during a pause. |
-| `q` | Quits. While the clock is running, it takes two presses. |
+| `q` | Asks whether to quit, on any screen, and stops the clock until you answer. `y` quits, and `n` or Space puts you back where you were. Ctrl-C quits without asking. |
 
 Watch the timeline under the tracks, and shut each gate well before its train is due. If an express is about to pass while tortoises are on another track that's needed soon, yellow usually costs less than the fright would.
 

@@ -18,6 +18,8 @@ pub data App {
   shift: Shift,
   day: Crossing,
   phase: Phase = :help,
+  // This isn't a phase, so that a player who stays is back in the one that they were in.
+  is_asking_to_quit: Bool = false,
   last_refusal: (Refusal, Tick)? = none,
 }
 

@@ -10,22 +10,24 @@ with Env = FakeEnv.new(),
   Stdout, Console = FakeStdout.new(),
   Terminal = FakeTerminal.new()
 
-test "q quits, and the terminal is put back" {
-  // If the q were lost, the program would rightly keep running.
+test "q and then y quits, and the terminal is put back" {
+  // If a key were lost, the program would rightly keep running.
   run_as_written()
-  Stdin.after(2s, "q")
+  Stdin.after(2s, "qy")
   expect main() == 0 and Terminal.mode is :normal
   expect Stdout.out.contains("Space to play")
 }
 
-test "Ctrl-C isn't a success" {
+test "Ctrl-C ends the game at once, even at the question, and isn't a success" {
   run_as_written()
+  Stdin.after(500ms, each("", " q"))
   Stdin.after(1s, "\x03")
-  expect main() == 130
+  expect main() == 130 and Terminal.mode is :normal
 }
 
-test "the terminal is put back after SIGTERM" {
+test "the terminal is put back after SIGTERM, even at the question" {
   run_as_written()  // If the signal were lost, the program would rightly keep running.
+  Stdin.after(500ms, each("", " q"))
   Signals.after(1s, :term)
   _ = main()
   expect Terminal.mode is :normal and Signals.exit_signal == :term
@@ -41,7 +43,7 @@ test "a whole day runs in four minutes, and ends in the report for the day and s
   run_as_written()
   Env.arguments = ["--day", "thursday", "--seed", "42"]
   Stdin.after(1s, " ")
-  Stdin.after(242s, "q")
+  Stdin.after(242s, "qy")
   expect main() == 0 and Stdout.out.contains("--day thursday --seed 42")
 }
 

@@ -17,6 +17,18 @@ fn put_centered(edit frame: Frame, y: Int, text: Str, style: Style) {
   frame.put((frame.columns - text.char_count()) / 2, y, text, style)
 }
 
+pub const quit_question = "Quit the game?   y to quit   n or Space to stay"
+pub const question_style = bold(palette.yellow)
+
+// The line that offers a page's keys, or the question in its place.
+fn put_choices(edit frame: Frame, y: Int, choices: Str, is_asking_to_quit: Bool) {
+  if is_asking_to_quit {
+    put_centered(edit frame, y, quit_question, question_style)
+  } else {
+    put_centered(edit frame, y, choices, bold(palette.green))
+  }
+}
+
 const controls: List<(Text, Text)> = [
   ("1 2 3    Gates", "Open or shut a track. A train brakes hard for an open gate"),
   ("", "or a tortoise, and then needs minutes to get going again."),
@@ -36,7 +48,7 @@ const purpose: List<Text> = [
   "and keep the trains on time. Nobody gets hurt, and nobody can hurry.",
 ]
 
-pub fn draw_help(edit frame: Frame) {
+pub fn draw_help(edit frame: Frame, is_asking_to_quit: Bool) {
   put_centered(edit frame, 1, title, bold(palette.shell))
   for index, text in purpose {
     put_centered(edit frame, 3 + index, text, ink(palette.white))
@@ -53,7 +65,7 @@ pub fn draw_help(edit frame: Frame) {
   frame.put(48, 17, "?▄▆▄o restless", ink(palette.yellow))
   frame.put(65, 17, "!▄▆▄o fed up", ink(palette.red))
   put_centered(edit frame, 19, "The timeline at the bottom shows what's due.", ink(palette.white))
-  put_centered(edit frame, 22, "Space to play   q to quit", bold(palette.green))
+  put_choices(edit frame, 22, "Space to play   q to quit", is_asking_to_quit)
 }
 
 table verdict(stars: Int) -> Str {
@@ -64,7 +76,7 @@ table verdict(stars: Int) -> Str {
   else => "A hare has applied for your job."
 }
 
-pub fn draw_report(edit frame: Frame, shift: Shift, day: Crossing) {
+pub fn draw_report(edit frame: Frame, shift: Shift, day: Crossing, is_asking_to_quit: Bool) {
   totals = Report.new(day)
   stars = totals.stars()
   heading = "▄▆▄o   THE KEEPER'S REPORT FOR {shift.weekday.title.upper_ascii()}   o▄▆▄"
@@ -85,7 +97,7 @@ pub fn draw_report(edit frame: Frame, shift: Shift, day: Crossing) {
   put_centered(edit frame, 16, weighing, ink(palette.gray))
 
   choices = "Enter for {shift.next().weekday.title}   r to try again   q to quit"
-  put_centered(edit frame, 20, choices, bold(palette.green))
+  put_choices(edit frame, 20, choices, is_asking_to_quit)
   recipe = "This day was --day {shift.weekday.name} --seed {shift.seed}"
   put_centered(edit frame, 22, recipe, ink(palette.faint))
 }

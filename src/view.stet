@@ -15,6 +15,9 @@ import ./timeline
 const columns = scene.columns
 const rows = 24
 
+const no_room_message =
+  "The game needs {columns} columns and {rows} rows. Enlarge the window, or press q."
+
 // This runs again after every key or timer, so it changes the state only inside a handler.
 pub fn show(edit app: App) {
   // Only the timer moves the clock on, by one tick.
@@ -35,35 +38,44 @@ pub fn show(edit app: App) {
   claim never uses Crossing.drop_lettuce except [App.act]
 
   ui.with_size((width, height) => {
-    if width < columns or height < rows { return wait_for_room() }
-    (left, top) = ((width - columns) / 2, (height - rows) / 2)
-    ui.canvas((edit frame) => frame.put_frame(left, top, draw(app)))
-    if ui.every("tick", clock.tick_length) { app.tick() }
-    if app.day.is_over() { read_report_keys(edit app) } else { read_keys(edit app) }
+    has_room = width >= columns and height >= rows
+    if has_room {
+      (left, top) = ((width - columns) / 2, (height - rows) / 2)
+      ui.canvas((edit frame) => frame.put_frame(left, top, draw(app)))
+    } else {
+      ui.text(if app.is_asking_to_quit { pages.quit_question } else { no_room_message })
+    }
+
+    respond(edit app, has_room)
   })
 }
 
-// No time passes while the player can't see the crossing.
-fn wait_for_room() {
-  ui.text("The game needs {columns} columns and {rows} rows. Enlarge the window, or press q.")
-  if ui.is_pressed(:char('q')) { ui.quit() }
+// No time passes while the player is being asked, or can't see the crossing. The timer isn't kept
+// then, so it has no tick waiting for them afterward.
+fn respond(edit app: App, has_room: Bool) {
+  if app.is_asking_to_quit {
+    read_answer(edit app)
+  } else if ui.is_pressed(:char('q')) {
+    app.is_asking_to_quit = true
+  } else if has_room {
+    if ui.every("tick", clock.tick_length) { app.tick() }
+    if app.day.is_over() { read_report_keys(edit app) } else { read_keys(edit app) }
+  }
+}
+
+fn read_answer(edit app: App) {
+  if ui.is_pressed(:char('y')) { ui.quit() }
+  if ui.is_pressed(:char('n')) or ui.is_pressed(:char(' ')) { app.is_asking_to_quit = false }
 }
 
 fn read_report_keys(edit app: App) {
   if ui.is_pressed(:enter) { app = App.new(app.shift.next(), :playing) }
   if ui.is_pressed(:char('r')) { app = App.new(app.shift, :playing) }
-  if ui.is_pressed(:char('q')) { ui.quit() }
 }
 
 fn read_keys(edit app: App) {
   if ui.is_pressed(:char(' ')) { app.play_or_pause() }
   if ui.is_pressed(:char('?')) { app.phase = :help }
-
-  // q is next to two of the controls, so a single slip mustn't end the day.
-  if ui.is_pressed(:char('q')) {
-    if app.phase is :playing { app.phase = :paused } else { ui.quit() }
-  }
-
   if app.phase is not :help { read_controls(edit app) }
 }
 
@@ -117,9 +129,9 @@ fn read_controls(edit app: App) {
 fn draw(app: App) -> Frame {
   var frame = pages.blank(columns, rows)
   if app.day.is_over() {
-    pages.draw_report(edit frame, app.shift, app.day)
+    pages.draw_report(edit frame, app.shift, app.day, app.is_asking_to_quit)
   } else if app.phase is :help {
-    pages.draw_help(edit frame)
+    pages.draw_help(edit frame, app.is_asking_to_quit)
   } else {
     draw_day(edit frame, app)
   }
@@ -133,7 +145,9 @@ fn draw_day(edit frame: Frame, app: App) {
   frame.put_frame(0, 1 + scene.rows, timeline.draw(app.day, columns))
   latest = news.latest(app)
   frame.put(1, rows - 2, latest.text, ink(tone_color(latest.tone)))
-  if app.phase is :paused {
+  if app.is_asking_to_quit {
+    frame.put(1, rows - 1, pages.quit_question, pages.question_style)
+  } else if app.phase is :paused {
     frame.put(1, rows - 1, "PAUSED   Space to go on   q to quit   ? for help", bold(palette.green))
   } else {
     help = "1 2 3 gates   a s d signals   z x c v lettuce   Space pause   ? help   q quit"

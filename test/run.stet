@@ -33,6 +33,8 @@ fn main() {
   terminal.add(" 1".bytes)
   wait_for(terminal, edit screen, "[1] gate OPEN")
   terminal.add("qq".bytes)
+  wait_for(terminal, edit screen, "Quit the game?")
+  terminal.add("y".bytes)
 
   // Read to the end, since it can't end while the terminal's buffer is full.
   while tasks.limit_waits(10s, () => terminal.next()) is not none {}
