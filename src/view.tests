@@ -6,6 +6,8 @@ import ./route { Track, Verge }
 import ./schedule
 import ./samples { crossing_with, invisible_text, monday, playing, random_action, run_until, visit }
 
+const question = "Quit the game?   y to quit   n or Space to stay"
+
 type Player { app: App, session: ui.Session }
 
 fn Player.new(app: App) -> Player { Player { app, session: ui.Session.new((80, 24)) } }
@@ -102,6 +104,9 @@ type Input =
   | stray
   | space
   | help
+  | ask
+  | yes
+  | no
   | resize
   | wait(Ticks)
 
@@ -117,9 +122,11 @@ test "any run of keys, pauses and resizes has just the effect that's described" 
   )
   run_until(edit day, 55)
   var player = Player.new(playing(day)), is_running = true, is_help_shown = false, has_room = true
+  var is_asked = false
   _ = player.screen()
   for input in inputs {
-    can_work = has_room and not is_help_shown
+    is_live = has_room and not is_asked
+    can_work = is_live and not is_help_shown
     match input {
       :gate(track) => {
         _ = player.press(["1", "2", "3"][track])
@@ -137,14 +144,29 @@ test "any run of keys, pauses and resizes has just the effect that's described" 
           day.drop_lettuce(verge) catch _ {}
         }
       }
-      :stray => _ = player.press("04fbr\r")
+      :stray => _ = player.press("04fbrQYN\r")
       :space => {
         _ = player.press(" ")
-        if has_room { (is_running, is_help_shown) = (not is_running, false) }
+        if is_live { (is_running, is_help_shown) = (not is_running, false) }
+        is_asked = false
       }
       :help => {
         _ = player.press("?")
-        if has_room { (is_running, is_help_shown) = (false, true) }
+        if is_live { (is_running, is_help_shown) = (false, true) }
+      }
+      :ask => {
+        _ = player.press("q")
+        is_asked = true
+      }
+      :yes if is_asked => {
+        var leaver = copy player  // It's a copy that quits, so that the run can go on.
+        _ = leaver.press("y")
+        expect leaver.session.has_quit()
+      }
+      :yes => _ = player.press("y")
+      :no => {
+        _ = player.press("n")
+        is_asked = false
       }
       :resize => {
         has_room = not has_room
@@ -153,11 +175,15 @@ test "any run of keys, pauses and resizes has just the effect that's described" 
       }
       :wait(ticks) => {
         _ = player.wait(ticks)
-        if is_running and has_room { run_until(edit day, day.now + ticks) }
+        if is_running and is_live { run_until(edit day, day.now + ticks) }
       }
     }
 
-    expect player.app.day == day
+    shown = player.screen()
+    expect player.app.day == day and not player.session.has_quit()
+    expect shown.contains(question) == is_asked
+    expect shown.contains("T O R T O I S E") == (has_room and is_help_shown)
+    expect shown.contains("PAUSED") == (has_room and not (is_asked or is_running or is_help_shown))
   }
 }
 
@@ -214,7 +240,6 @@ test "from the report, the player can go on, try again or quit" {
   expect player.press(typed).contains(heading) and player.session.has_quit() == (typed == "qy")
 }
 
-const question = "Quit the game?   y to quit   n or Space to stay"
 const friday = schedule.Shift { seed: 7, weekday: :friday }
 
 fn friday_game() -> Player { Player.new(App.new(friday)) }
