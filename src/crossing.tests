@@ -94,6 +94,14 @@ test "an express on a yellow signal loses a few minutes, and frightens nobody on
   expect day.lines[1].late_ticks() == 12
 }
 
+test "an express that's slowing down for yellow still frightens a tortoise on the grass beside it" {
+  var day = crossing_with([(0, :express, 100)], [visit(1)])
+  day.change_signal(0)
+  while day.tortoises[0].hiding == 0 and day.now < 100 { day.tick() }
+  express = day.lines[0].train else panic("the express is on its way")
+  expect day.tortoises[0].hiding > 0 and 16 < express.speed < 48
+}
+
 test "lettuce restores the patience of those on its verge, and nobody else's" {
   var day = crossing_with([], [visit(1), visit(1, heading: :north)])
   run_until(edit day, 250)
