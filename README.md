@@ -42,7 +42,9 @@ These hold for any timetable, any tortoises and any use of the controls. src/pro
 **Controls**
 - Each of the ten control keys asks for the action in the table above, once for each press. The action changes its own gate, signal or lettuce and nothing else, or it's refused and the crossing stays as it was.
 - The controls don't work behind the help or the report. Only a tick moves a train or a tortoise, only the timer brings a tick, and there's none in a pause. No new day starts until this one is over.
-- These proofs start from the terminal library's word that a key was pressed or that the timer is due. That the controls and the timer are live whenever the crossing is on the screen is only tested.
+- `q` asks whether to quit, on any screen. The game quits exactly when `y` answers that question, and only `n` or Space takes it down. Ctrl-C and signals are left to the terminal library, and are only tested.
+- Asking and then staying changes nothing in the game: not the clock, a gate, a signal, the lettuce, the report, or whether it's running, paused or in the help. That no ticks are made up afterward is only tested.
+- These proofs start from the terminal library's word that a key was pressed or that the timer is due. That the controls and the timer are live whenever the crossing is on the screen with no question up is only tested.
 
 **The report**
 - Its lost time is exactly the ticks from when each train was due until it reached the crossing, or until nightfall if it never did.
@@ -55,6 +57,6 @@ These hold for any timetable, any tortoises and any use of the controls. src/pro
 A tick, an action or the making of a day never crashes.
 
 ## What's only tested
-All that's drawn, which news is shown and how it's worded, the keys for pausing, help, quitting and the next day, the command line, and the making of each day's timetable and tortoises, including that no timetable makes a train late by itself. Generated runs of keys, pauses and resizes are compared with a plain model, and scripted keepers play whole days to check that skill pays. On generated days, the advice about lettuce is checked by following it, and each page is checked for invisible text in 16 colors and in 256.
+All that's drawn, including the question about quitting, which news is shown and how it's worded, the keys for pausing, help and the next day, the command line, the exit status, putting the terminal back, and the making of each day's timetable and tortoises, including that no timetable makes a train late by itself. Generated runs of keys, pauses, questions and resizes are compared with a plain model, and scripted keepers play whole days to check that skill pays. On generated days, the advice about lettuce is checked by following it, and each page is checked for invisible text in 16 colors and in 256.
 
 Drawing isn't proved free of crashes. Its indexes and arithmetic are checked at run time.

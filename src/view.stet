@@ -30,6 +30,16 @@ pub fn show(edit app: App) {
   // A day isn't thrown away for a new one until it's over.
   claim before App.new(_, _) { last Crossing.is_over returned true }
 
+  // The view quits only for a y, and only if the question was already up.
+  claim before ui.quit() {
+    (old app).is_asking_to_quit and last ui.is_pressed(:char('y')) returned true
+  }
+
+  // Nothing else changes as the question goes up, while it's up or as it comes down.
+  claim if (old app).is_asking_to_quit or app.is_asking_to_quit {
+    app == App { ..old app, is_asking_to_quit: app.is_asking_to_quit }
+  }
+
   // There's no way around the App, which is what knows about pauses.
   claim never uses Crossing.new except [App.new]
   claim never uses Crossing.tick except [App.tick]
@@ -50,9 +60,25 @@ pub fn show(edit app: App) {
   })
 }
 
+spec fn was_pressed(key: Char) -> Bool { ui.is_pressed(:char(key)) returned true }
+
 // No time passes while the player is being asked, or can't see the crossing. The timer isn't kept
 // then, so it has no tick waiting for them afterward.
 fn respond(edit app: App, has_room: Bool) {
+  // On any screen q puts the question up, and nothing else does.
+  claim if not (old app).is_asking_to_quit {
+    ui.is_pressed(:char('q')) called and app.is_asking_to_quit == was_pressed('q')
+  }
+
+  // Once it's up, y quits. n or Space takes it down, and nothing else does.
+  claim if (old app).is_asking_to_quit {
+    ui.is_pressed(:char('y')) called
+      and (ui.quit called) == was_pressed('y')
+      and app.is_asking_to_quit != (was_pressed('n') or was_pressed(' '))
+      and (was_pressed('n')
+        or (ui.is_pressed(:char('n')) called and ui.is_pressed(:char(' ')) called))
+  }
+
   if app.is_asking_to_quit {
     read_answer(edit app)
   } else if ui.is_pressed(:char('q')) {
