@@ -1,7 +1,7 @@
 # Notes
 
 ## Open questions about the spec
-None.
+- Should a logbook that can't be written when the game starts be played anyway, with `Not saved`? For now one that's read-only, or missing and impossible to make, is refused with status 1, since it can't be held against a second game.
 
 ## Rules that must always hold
 1. No train is ever on the crossing while a tortoise is on its track. It starts braking early enough, never stops harder than its brakes allow, and never jumps or vanishes.
@@ -13,6 +13,9 @@ None.
 7. A control changes its own gate, signal or lettuce, and nothing else.
 8. Apart from Ctrl-C, no key ends the game except `y` in answer to the question whether to quit.
 9. Asking and then staying changes nothing: not the clock, a gate, a signal, the lettuce or the report.
+10. Leaving and coming back changes nothing. The same controls at the same ticks give the same reports, however often the game is put down.
+11. Each try and each finished week counts once, the week's totals are the sums of its rows, and a record is never lost or made worse.
+12. The game never damages a logbook, or overwrites a file that it refused.
 
 ## Other rules
 - A tick is a quarter of a minute on the station clock, and the day runs from 08:00 to 18:00.
@@ -35,7 +38,16 @@ None.
 - The news warns of a tortoise with 15 minutes of patience or less only while it's held up. It names a lettuce key only if a head can be dropped there and the tortoise is out of its shell.
 - There are 40 names, so on a busy day the last tortoises share theirs with the first.
 - A tortoise who is still on the way at nightfall is reported as stranded. For the stars, it counts like one who gave up, as 15 lost minutes. Up to 20 minutes earns five stars, 60 four, 120 three and 240 two.
-- The clock stops while the window is too small. Nothing is saved between runs.
+- The clock stops while the window is too small.
 - `q` asks `Quit the game?   y to quit   n or Space to stay` in a running day, a pause, the help, the report and a window that's too small. The question takes the place of the line that offers the keys, or of the small window's message, and hides nothing else.
 - While it's asked, the clock stands still, and the game heeds only `y`, `n` and Space. Another `q` or a resize leaves it up. The terminal's own keys still work: Ctrl-C ends the game, Ctrl-Z suspends it and Ctrl-L redraws it.
-- `y` quits with status 0. `n` or Space puts the player back exactly where they were and does nothing more, and no ticks are made up. When nothing is asked, `y` and `n` do nothing.
+- `y` quits with status 0, or 1 if the save on leaving fails. `n` or Space puts the player back exactly where they were and does nothing more, and no ticks are made up. When nothing is asked, `y` and `n` do nothing.
+- A try's score is its lost minutes, plus 15 for each tortoise who didn't get across. It counts at nightfall. A day's lowest-scoring try stands, the earlier on a tie.
+- A week counts when Enter is pressed on Friday's report, and not before. A seed's record is its lowest finished week.
+- A week is under way from its first tick until it's finished. With no option the game goes back to where it was left even if no week is under way, but `--seed` then starts afresh, even on the same seed.
+- The save at 08:00 is made as a day begins, so `--new` drops the old week as soon as the help is up. It's made again if the help comes or goes at 08:00, so that a game that's killed in its first hour comes back paused in the day.
+- A failed save isn't tried again until the next is due. If the save on leaving fails, Ctrl-C and signals keep their usual status.
+- `Not saved` and `Practice` are on the top row of every page. A window that's too small shows `Not saved` below its message.
+- Practice goes on from day to day, and from Friday to the next seed's Monday. It ignores `--logbook`.
+- A missing logbook is made, empty, as the game starts, but its folder isn't. A link to a logbook is followed, and is the same logbook. A folder, a pipe or a device is refused.
+- If the logbook is removed during a game, the next save makes it again. If a different file is moved into its place, that's left alone, and saves fail until it's gone.
