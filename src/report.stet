@@ -43,7 +43,7 @@ pub fn Report.new(day: Crossing) -> Report {
 pub const minutes_per_tortoise = 15
 
 // What counts against the keeper at the end of the day, in ticks.
-pub fn Report.penalty(self) -> Int {
+pub fn Report.score(self) -> Int {
   @late_ticks + (@gave_up + @unfinished) * minutes_per_tortoise * clock.ticks_per_minute
 }
 
@@ -56,10 +56,10 @@ pub fn Report.stars(self) -> Int {
     result == 5 - [20, 60, 120, 240].count(minutes => ticks > 4 * minutes)
   }
 
-  stars_for(@penalty().ceil_div(clock.ticks_per_minute))
+  stars_for(@score().ceil_div(clock.ticks_per_minute))
 }
 
-table stars_for(penalty_minutes: Int) -> Int {
+table stars_for(score_minutes: Int) -> Int {
   0..=20    => 5
   21..=60   => 4
   61..=120  => 3

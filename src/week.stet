@@ -1,0 +1,52 @@
+// A week's tries, and what they add up to.
+import ./report { Report }
+import ./schedule { Weekday }
+
+// Every try is kept, by weekday and in order, and all else is worked out from them.
+pub type Week { pub readonly tries: [List<Report>; 5] }
+
+pub fn Week.new() -> Week { Week { tries: [[], [], [], [], []] } }
+
+pub fn Week.add_try(edit self, weekday: Weekday, totals: Report) {
+  @tries[Int(weekday)].push(totals)
+}
+
+// A day's lowest-scoring try stands, the earlier on a tie.
+pub fn Week.standing(self, weekday: Weekday) -> Report? {
+  @tries[Int(weekday)].min_by(totals => totals.score())
+}
+
+// A line of the week's report. The score is in ticks.
+pub data Row {
+  stars: Int = 0,
+  late_ticks: Int = 0,
+  gave_up: Int = 0,
+  stranded: Int = 0,
+  score: Int = 0,
+  tries: Int = 0,
+}
+
+// A day that hasn't been tried yet adds nothing to the week.
+pub fn Week.row(self, weekday: Weekday) -> Row {
+  best = @standing(weekday) else return Row {}
+  Row {
+    stars: best.stars(),
+    late_ticks: best.late_ticks,
+    gave_up: best.gave_up,
+    stranded: best.unfinished,
+    score: best.score(),
+    tries: @tries[Int(weekday)].size,
+  }
+}
+
+pub fn Week.total(self) -> Row {
+  rows = Weekday.all.map(weekday => @row(weekday))
+  Row {
+    stars: rows.sum(row => row.stars),
+    late_ticks: rows.sum(row => row.late_ticks),
+    gave_up: rows.sum(row => row.gave_up),
+    stranded: rows.sum(row => row.stranded),
+    score: rows.sum(row => row.score),
+    tries: rows.sum(row => row.tries),
+  }
+}
