@@ -1,0 +1,47 @@
+// The weeks that have been finished, and each seed's record. Scores are in ticks.
+
+pub data FinishedWeek { seed: u64, score: Int }
+
+// Every finished week is kept, oldest first, and all else is worked out from them.
+pub type Records { pub readonly weeks: List<FinishedWeek> }
+
+pub fn Records.new() -> Records { Records { weeks: [] } }
+
+pub fn Records.add(edit self, week: FinishedWeek) { @weeks.push(week) }
+
+fn lowest_score(weeks: [FinishedWeek], seed: u64) -> Int? {
+  weeks.filter(week => week.seed == seed).min_by(week => week.score)?.score
+}
+
+pub fn Records.record(self, seed: u64) -> Int? { lowest_score(@weeks, seed) }
+
+pub fn Records.weeks_on(self, seed: u64) -> Size { @weeks.count(week => week.seed == seed) }
+
+// How a week compares with the record that its seed had before it.
+pub type Verdict = first_week | new_record(by: Int) | equal | behind(by: Int)
+
+// Returns none if no week has been finished.
+pub fn Records.latest_verdict(self) -> Verdict? {
+  latest = try @weeks.last()
+  record = lowest_score(@weeks[..@weeks.size - 1], latest.seed) else return :first_week
+  if latest.score < record {
+    :new_record(record - latest.score)
+  } else if latest.score == record {
+    :equal
+  } else {
+    :behind(latest.score - record)
+  }
+}
+
+const most_recent_seeds = 5
+
+// The last different seeds to be finished, newest first.
+pub fn Records.recent_seeds(self) -> List<u64> {
+  var seeds = List<u64>()
+  for week in reverse @weeks {
+    if seeds.size == most_recent_seeds { break }
+    seeds.push_unique(week.seed)
+  }
+
+  seeds
+}
