@@ -2,6 +2,8 @@
 import ./clock { Tick }
 import ./crossing { Crossing }
 import ./lettuce
+import ./logbook { Logbook }
+import ./report { Report }
 import ./route { Track, Verge }
 import ./schedule { Shift }
 
@@ -21,21 +23,41 @@ pub data App {
   // This isn't a phase, so that a player who stays is back in the one that they were in.
   is_asking_to_quit: Bool = false,
   last_refusal: (Refusal, Tick)? = none,
+  // There's none in practice.
+  logbook: Logbook? = none,
 }
 
-pub fn App.new(shift: Shift, phase: Phase = :help) -> App {
+pub fn App.new(shift: Shift, phase: Phase = :help, take book: Logbook? = none) -> App {
   claim never panics
 
-  App { shift, day: Crossing.new(schedule.plan(shift.seed, shift.weekday)), phase }
+  App { shift, day: Crossing.new(schedule.plan(shift.seed, shift.weekday)), phase, logbook: book }
 }
 
 pub fn App.tick(edit self) {
   claim never panics
-  claim self
-    == App { ..old self, day: if old @phase is :playing { (old @day).ticked() } else { old @day } }
+  claim self == App {
+    ..old self,
+    day: if old @phase is :playing { (old @day).ticked() } else { old @day },
+    logbook: @logbook,
+  }
 
-  if @phase is :playing and not @day.is_over() { @day.tick() }
+  if @phase is not :playing or @day.is_over() { return }
+  @day.tick()
+  if @day.is_over() and edit @logbook is some(book) {
+    book.week.add_try(@shift.weekday, Report.new(@day))
+  }
 }
+
+// What Enter does on a report.
+pub fn App.go_on(edit self) {
+  if @shift.weekday is :friday and edit @logbook is some(book) { book = Logbook.new(book.records) }
+  @begin(@shift.next())
+}
+
+// What r does on a report.
+pub fn App.try_again(edit self) { @begin(@shift) }
+
+fn App.begin(edit self, shift: Shift) { self = App.new(shift, :playing, @logbook) }
 
 pub fn App.play_or_pause(edit self) {
   claim self == App { ..old self, phase: if old @phase is :playing { :paused } else { :playing } }

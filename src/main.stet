@@ -7,13 +7,14 @@ import screen_io { ScreenIo }
 import terminal
 import extra/term_ui as ui
 import ./app { App }
+import ./logbook { Logbook }
 import ./schedule { Shift, Weekday }
 import ./view
 
 // Work the gates and signals where tortoises cross a railroad.
 data Options {
-  day: Weekday = :monday,  // the day to start on; each is busier than the last
-  seed: u64?,              // the same seed gives the same trains and tortoises
+  day: Weekday?,  // practice from this day on, with no logbook; each is busier than the last
+  seed: u64?,     // the same seed gives the same trains and tortoises
 }
 
 Options is cli.Cli { day as "--day" }
@@ -40,7 +41,11 @@ fn run_on_screen(edit app: App) -> ui.Ending {
 fn main() -> u8 {
   options = cli.read<Options>("tortoise-crossing") catch e { return cli.report(e) }
   seed = options.seed else u64(Random.below(random_seeds))
-  var app = App.new(Shift { seed, weekday: options.day })
+  var app = match options.day {
+    some(weekday) => App.new(Shift { seed, weekday })
+    none => App.new(Shift { seed, weekday: :monday }, :help, Logbook.new())
+  }
+
   ending = run_on_screen(edit app) catch e {
     return io.report(1, "tortoise-crossing: can't use the terminal: {e}")
   }

@@ -1,10 +1,10 @@
 // The pages of text that are shown while no trains run.
 import extra/tui { Frame, Style }
+import ./app { App }
 import ./clock
 import ./crossing { Crossing }
 import ./palette { bold, ink }
 import ./report { Report }
-import ./schedule { Shift }
 
 // Returns a frame that's filled with the background color.
 pub fn blank(columns: Size, rows: Size) -> Frame {
@@ -76,28 +76,38 @@ table verdict(stars: Int) -> Str {
   else => "A hare has applied for your job."
 }
 
-pub fn draw_report(edit frame: Frame, shift: Shift, day: Crossing, is_asking_to_quit: Bool) {
+pub fn draw_report(edit frame: Frame, app: App) {
+  shift = app.shift
+  day = app.day
   totals = Report.new(day)
   stars = totals.stars()
   heading = "▄▆▄o   THE KEEPER'S REPORT FOR {shift.weekday.title.upper_ascii()}   o▄▆▄"
   put_centered(edit frame, 2, heading, bold(palette.shell))
   rating = "★".repeat(stars) + "☆".repeat(report.most_stars - stars)
-  put_centered(edit frame, 5, rating, bold(palette.yellow))
-  put_centered(edit frame, 6, verdict(stars), ink(palette.white))
+  put_centered(edit frame, 4, rating, bold(palette.yellow))
+  put_centered(edit frame, 5, verdict(stars), ink(palette.white))
 
   lost = clock.as_minutes(totals.late_ticks)
   lateness = "{totals.late_trains} of {totals.trains} trains late"
-  put_total(edit frame, 9, "Minutes lost by trains", lost, lateness)
-  put_total(edit frame, 10, "Tortoises who gave up", "{totals.gave_up}", who_gave_up(day))
-  put_total(edit frame, 11, "Stranded at nightfall", "{totals.unfinished}")
-  put_total(edit frame, 12, "Safely across", "{totals.across}")
-  put_centered(edit frame, 15, worst_delay(day), ink(palette.gray))
+  put_total(edit frame, 7, "Minutes lost by trains", lost, lateness)
+  put_total(edit frame, 8, "Tortoises who gave up", "{totals.gave_up}", who_gave_up(day))
+  put_total(edit frame, 9, "Stranded at nightfall", "{totals.unfinished}")
+  put_total(edit frame, 10, "Safely across", "{totals.across}")
+  put_centered(edit frame, 12, worst_delay(day), ink(palette.gray))
   weighing =
     "Each tortoise who didn't get across counts as {report.minutes_per_tortoise} lost minutes."
-  put_centered(edit frame, 16, weighing, ink(palette.gray))
+  put_centered(edit frame, 13, weighing, ink(palette.gray))
+
+  put_total(edit frame, 15, "This try's score", clock.as_minutes(totals.score()))
+  if app.logbook is some(book) {
+    today = book.week.row(shift.weekday)
+    tries = "after {today.tries.with_noun("try", "tries")}"
+    put_total(edit frame, 16, "Standing score", clock.as_minutes(today.score), tries)
+    put_total(edit frame, 17, "Week's total so far", clock.as_minutes(book.week.total().score))
+  }
 
   choices = "Enter for {shift.next().weekday.title}   r to try again   q to quit"
-  put_choices(edit frame, 20, choices, is_asking_to_quit)
+  put_choices(edit frame, 20, choices, app.is_asking_to_quit)
   recipe = "This day was --day {shift.weekday.name} --seed {shift.seed}"
   put_centered(edit frame, 22, recipe, ink(palette.faint))
 }

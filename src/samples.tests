@@ -48,3 +48,11 @@ pub fn invisible_text(frame: Frame, support: ColorSupport) -> List<Text> {
 
   unseen
 }
+
+// A screen without its blank rows, and with one space between words.
+pub fn squeezed(screen: Str) -> Text {
+  screen.lines()
+    .filter(row => not row.is_blank())
+    .map(row => row.words().list().join(" "))
+    .join("\n")
+}

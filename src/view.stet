@@ -15,6 +15,9 @@ import ./timeline
 const columns = scene.columns
 const rows = 24
 
+// Every page's top row is free here, even between Wednesday's clock and the longest tally.
+const notice_column = 17
+
 const no_room_message =
   "The game needs {columns} columns and {rows} rows. Enlarge the window, or press q."
 
@@ -95,8 +98,8 @@ fn read_answer(edit app: App) {
 }
 
 fn read_report_keys(edit app: App) {
-  if ui.is_pressed(:enter) { app = App.new(app.shift.next(), :playing) }
-  if ui.is_pressed(:char('r')) { app = App.new(app.shift, :playing) }
+  if ui.is_pressed(:enter) { app.go_on() }
+  if ui.is_pressed(:char('r')) { app.try_again() }
 }
 
 fn read_keys(edit app: App) {
@@ -155,13 +158,14 @@ fn read_controls(edit app: App) {
 fn draw(app: App) -> Frame {
   var frame = pages.blank(columns, rows)
   if app.day.is_over() {
-    pages.draw_report(edit frame, app.shift, app.day, app.is_asking_to_quit)
+    pages.draw_report(edit frame, app)
   } else if app.phase is :help {
     pages.draw_help(edit frame, app.is_asking_to_quit)
   } else {
     draw_day(edit frame, app)
   }
 
+  if app.logbook is none { frame.put(notice_column, 0, "Practice", bold(palette.blue)) }
   frame
 }
 

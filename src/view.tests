@@ -2,9 +2,12 @@
 import colors { ColorSupport }
 import random
 import ./app { Phase }
+import ./logbook { Logbook }
 import ./route { Track, Verge }
 import ./schedule
-import ./samples { crossing_with, invisible_text, monday, playing, random_action, run_until, visit }
+import ./samples {
+  crossing_with, invisible_text, monday, playing, random_action, run_until, squeezed, visit,
+}
 
 const question = "Quit the game?   y to quit   n or Space to stay"
 
@@ -381,4 +384,37 @@ test "all that's drawn stands out from its background, in 16 colors or 256" (
     for _ in 0..60 { app.tick() }
     expect_all_visible(app)
   }
+}
+
+fn new_week() -> Player { Player.new(App.new(monday, :playing, Logbook.new())) }
+
+// Presses these keys and then does nothing until nightfall. Returns the report.
+fn Player.play_day(edit self, typed: Str) -> Text {
+  _ = @press(typed)
+  for _ in 1..clock.nightfall { @app.tick() }
+  @wait(1)
+}
+
+test "the day's report has this try's score, the standing score and the week's total" {
+  var player = new_week()
+  for (typed, score, standing, total) in [
+    ("123", "4830¾", "4830¾ after 1 try", "4830¾"),
+    ("r", "450", "450 after 2 tries", "450"),
+    ("r2", "2255¼", "450 after 3 tries", "450"),
+    ("\r", "480", "480 after 1 try", "930"),
+  ] {
+    shown = player.play_day(typed)
+    expect squeezed(shown).contains(
+      "This try's score {score}\nStanding score {standing}\nWeek's total so far {total}\n"
+    )
+    expect player.wait(5) == shown and not shown.contains("Practice")
+  }
+}
+
+test "practice says so on every page, has a score but no week, and goes on after Friday" {
+  var player = friday_game()
+  expect player.screen().contains("Practice") and player.press(" ").contains("Practice")
+  shown = squeezed(player.play_day(""))
+  expect shown.contains("Practice") and shown.contains("This try's score 645\nEnter for Monday")
+  expect player.press("\r").contains("Monday 08:00    Practice") and player.app.shift.seed == 8
 }
