@@ -48,16 +48,26 @@ pub fn App.tick(edit self) {
   }
 }
 
+pub fn App.is_week_finished(self) -> Bool { @logbook is some(book) and book.is_week_finished }
+
 // What Enter does on a report.
 pub fn App.go_on(edit self) {
-  if @shift.weekday is :friday and edit @logbook is some(book) { book = Logbook.new(book.records) }
+  if @shift.weekday is :friday and edit @logbook is some(book) and not book.is_week_finished {
+    return book.finish_week(@shift.seed)
+  }
+
   @begin(@shift.next())
 }
 
 // What r does on a report.
-pub fn App.try_again(edit self) { @begin(@shift) }
+pub fn App.try_again(edit self) {
+  @begin(if @is_week_finished() { Shift { ..@shift, weekday: :monday } } else { @shift })
+}
 
-fn App.begin(edit self, shift: Shift) { self = App.new(shift, :playing, @logbook) }
+fn App.begin(edit self, shift: Shift) {
+  if edit @logbook is some(book) and book.is_week_finished { book = Logbook.new(book.records) }
+  self = App.new(shift, :playing, @logbook)
+}
 
 pub fn App.play_or_pause(edit self) {
   claim self == App { ..old self, phase: if old @phase is :playing { :paused } else { :playing } }

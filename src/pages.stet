@@ -3,8 +3,12 @@ import extra/tui { Frame, Style }
 import ./app { App }
 import ./clock
 import ./crossing { Crossing }
+import ./logbook { Logbook }
 import ./palette { bold, ink }
+import ./records { Records, Verdict }
 import ./report { Report }
+import ./schedule { Shift, Weekday }
+import ./week { Row }
 
 // Returns a frame that's filled with the background color.
 pub fn blank(columns: Size, rows: Size) -> Frame {
@@ -15,6 +19,10 @@ pub fn blank(columns: Size, rows: Size) -> Frame {
 
 fn put_centered(edit frame: Frame, y: Int, text: Str, style: Style) {
   frame.put((frame.columns - text.char_count()) / 2, y, text, style)
+}
+
+fn put_before(edit frame: Frame, x: Int, y: Int, text: Str, style: Style) {
+  frame.put(x - text.char_count(), y, text, style)
 }
 
 pub const quit_question = "Quit the game?   y to quit   n or Space to stay"
@@ -106,7 +114,9 @@ pub fn draw_report(edit frame: Frame, app: App) {
     put_total(edit frame, 17, "Week's total so far", clock.as_minutes(book.week.total().score))
   }
 
-  choices = "Enter for {shift.next().weekday.title}   r to try again   q to quit"
+  is_end_of_week = app.logbook is not none and shift.weekday is :friday
+  next = if is_end_of_week { "the week's report" } else { shift.next().weekday.title }
+  choices = "Enter for {next}   r to try again   q to quit"
   put_choices(edit frame, 20, choices, app.is_asking_to_quit)
   recipe = "This day was --day {shift.weekday.name} --seed {shift.seed}"
   put_centered(edit frame, 22, recipe, ink(palette.faint))
@@ -114,7 +124,7 @@ pub fn draw_report(edit frame: Frame, app: App) {
 
 fn put_total(edit frame: Frame, y: Int, label: Str, total: Str, detail: Str = "") {
   frame.put(10, y, label, ink(palette.white))
-  frame.put(39 - total.char_count(), y, total, bold(palette.white))
+  put_before(edit frame, 39, y, total, bold(palette.white))
   frame.put(42, y, detail, ink(palette.gray))
 }
 
@@ -138,4 +148,70 @@ fn worst_delay(day: Crossing) -> Text {
   }
 
   text
+}
+
+pub fn draw_week(edit frame: Frame, friday: Shift, book: Logbook, is_asking_to_quit: Bool) {
+  heading = "▄▆▄o   THE WEEK'S REPORT FOR SEED {friday.seed}   o▄▆▄"
+  put_centered(edit frame, 2, heading, bold(palette.shell))
+  for (heading_text, end) in week_columns {
+    put_before(edit frame, end, 4, heading_text, ink(palette.gray))
+  }
+
+  for index, weekday in Weekday.all {
+    put_week_row(edit frame, 5 + index, weekday.title, book.week.row(weekday), ink(palette.white))
+  }
+
+  put_week_row(edit frame, 10, "Total", book.week.total(), bold(palette.white))
+  outcome = book.records.latest_verdict() else panic("a finished week is among the records")
+  put_centered(edit frame, 12, record_text(outcome), bold(palette.yellow))
+  put_recent_seeds(edit frame, 14, book.records)
+  choices = "Enter for seed {friday.next().seed}   r to play this week again   q to quit"
+  put_choices(edit frame, 22, choices, is_asking_to_quit)
+}
+
+// Each column's heading, and where it ends.
+const week_columns: List<(Text, Int)> = [
+  ("Stars", 22),
+  ("Lost minutes", 37),
+  ("Gave up", 47),
+  ("Stranded", 58),
+  ("Score", 67),
+  ("Tries", 75),
+]
+
+fn put_week_row(edit frame: Frame, y: Int, label: Str, row: Row, style: Style) {
+  frame.put(5, y, label, style)
+  cells = [
+    "{row.stars} ★",
+    clock.as_minutes(row.late_ticks),
+    "{row.gave_up}",
+    "{row.stranded}",
+    clock.as_minutes(row.score),
+    "{row.tries}",
+  ]
+  for index, (_, end) in week_columns { put_before(edit frame, end, y, cells[index], style) }
+}
+
+fn record_text(outcome: Verdict) -> Text {
+  match outcome {
+    :first_week => "First week on this seed"
+    :new_record(ticks) => "New record, by {clock.as_minutes(ticks)} min"
+    :equal => "Equals the record"
+    :behind(ticks) => "{clock.as_minutes(ticks)} min behind the record"
+  }
+}
+
+fn put_recent_seeds(edit frame: Frame, top: Int, kept: Records) {
+  put_seed_row(edit frame, top, "Recent seeds", "Record", "Weeks", ink(palette.gray))
+  for index, seed in kept.recent_seeds() {
+    record = clock.as_minutes(kept.record(seed) else panic("a finished seed has a record"))
+    weeks = "{kept.weeks_on(seed)}"
+    put_seed_row(edit frame, top + 1 + index, "Seed {seed}", record, weeks, ink(palette.white))
+  }
+}
+
+fn put_seed_row(edit frame: Frame, y: Int, seed: Str, record: Str, weeks: Str, style: Style) {
+  frame.put(18, y, seed, style)
+  put_before(edit frame, 53, y, record, style)
+  put_before(edit frame, 62, y, weeks, style)
 }

@@ -157,7 +157,9 @@ fn read_controls(edit app: App) {
 
 fn draw(app: App) -> Frame {
   var frame = pages.blank(columns, rows)
-  if app.day.is_over() {
+  if app.logbook is some(book) and book.is_week_finished {
+    pages.draw_week(edit frame, app.shift, book, app.is_asking_to_quit)
+  } else if app.day.is_over() {
     pages.draw_report(edit frame, app)
   } else if app.phase is :help {
     pages.draw_help(edit frame, app.is_asking_to_quit)
