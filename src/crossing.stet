@@ -1,4 +1,5 @@
 // The whole crossing over one day: three tracks, and the tortoises who want to get over them.
+import bytes { Bytes }
 import ./clock { Tick }
 import ./fright
 import ./lettuce { Lettuce }
@@ -24,10 +25,13 @@ pub type Crossing {
     if walker.track() is some(track) { not @lines[track].is_locked() }
   }
 
+  // allow(slow-guard): a day has fewer than 200 tortoises, and its checksum is tested first.
   claim is_single_file(@tortoises)
 
   // Nothing but a tick moves the clock, a train or a tortoise, or charges for lateness.
   claim every method except [tick] { @has_same_traffic(old self) }
+
+pub Crossing is Bytes
 
 // Whether no two tortoises share a row of a track and a lane.
 spec fn is_single_file(everyone: [Tortoise]) -> Bool {

@@ -1,4 +1,5 @@
 // The keeper's basket of lettuce, and what's lying on the verges.
+import bytes { Bytes }
 import ./route { Verge, track_count }
 
 pub const heads_per_day = 8
@@ -9,6 +10,8 @@ pub type Lettuce {
   // The ticks until the lettuce on each verge is gone.
   pub readonly ticks_left: [Size; track_count + 1] = [0; track_count + 1],
 }
+
+pub Lettuce is Bytes
 
 pub type Refusal = basket_empty | already_there
 

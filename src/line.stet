@@ -1,5 +1,6 @@
 // One of the three tracks, with its gate, its signal and its timetable. It holds one train at a
 // time, so a train that's held up keeps the next one waiting outside the section.
+import bytes { Bytes }
 import ./clock { Tick }
 import ./train { Aspect, Kind, Train }
 
@@ -32,6 +33,8 @@ pub type Line {
   // The services that count as arrived are just those whose trains have reached the crossing.
   claim @entered <= @services.size and (@train is none or @entered > 0)
   claim every index, service in @services { (service.arrival is not none) == (index < @arrivals()) }
+
+pub Line is Bytes
 
 pub spec fn Line.has_timetable(self, bookings: [Booking]) -> Bool {
   @services.size == bookings.size and every index, service in @services {

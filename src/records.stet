@@ -1,9 +1,12 @@
 // The weeks that have been finished, and each seed's record. Scores are in ticks.
+import bytes { Bytes }
 
 pub data FinishedWeek { seed: u64, score: Int }
 
 // Every finished week is kept, oldest first, and all else is worked out from them.
 pub type Records { pub readonly weeks: List<FinishedWeek> }
+
+pub Records is Bytes
 
 pub fn Records.new() -> Records { Records { weeks: [] } }
 

@@ -1,4 +1,5 @@
 // How one tortoise walks, hides, basks, waits and gives up.
+import bytes { Bytes }
 import ./clock { Tick }
 import ./route { Heading, Row, Track, Verge }
 
@@ -36,6 +37,8 @@ pub type Tortoise {
   // It gives up when its patience has run out, and no sooner.
   claim @waited <= @visit.age.patience
   claim (@place is :gave_up(_)) == (@waited == @visit.age.patience)
+
+pub Tortoise is Bytes
 
 pub fn Tortoise.new(visit: Visit) -> Tortoise {
   claim result.visit == visit and result.place is :expected

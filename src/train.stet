@@ -1,5 +1,6 @@
 // How one train moves and brakes. Distances are measured along its own direction of travel, from
 // the near edge of the crossing, and speeds are distances per tick.
+import bytes { Bytes }
 
 // The distance that one column of the screen shows.
 pub const column = 32
@@ -62,6 +63,8 @@ pub type Train {
 
   // The emergency brake is never put on too late.
   claim if @brake is not :released { @can_stop() }
+
+pub Train is Bytes
 
 // Returns a train that will put its nose on the crossing in `approach_ticks`, unless it's slowed.
 pub fn Train.new(kind: Kind) -> Train {

@@ -1,9 +1,12 @@
 // A week's tries, and what they add up to.
+import bytes { Bytes }
 import ./report { Report }
 import ./schedule { Weekday }
 
 // Every try is kept, by weekday and in order, and all else is worked out from them.
 pub type Week { pub readonly tries: [List<Report>; 5] }
+
+pub Week is Bytes
 
 pub fn Week.new() -> Week { Week { tries: [[], [], [], [], []] } }
 
