@@ -1,0 +1,117 @@
+// The logbook on the disk, which one game at a time holds from its start to its end.
+//
+// The lock is on the logbook itself, so it covers every name for it, and the game needs no access
+// to its folder. But a save puts a new file in its place. So that's locked before it gets the name,
+// and the old one is let go only afterward.
+import file_changes { SaveOptions }
+import file_details
+import io
+import system { Lock, OpenFile }
+import ./app { App }
+import ./saved_game
+
+// It's shared because the view, which runs in a task of its own, saves too.
+shared port Held = Hold { keep, is_file, note_attempt, is_own }
+default Held = Hold {}
+
+type Hold {
+  file: (io.File, io.Stat)? = none,
+  contents: List<u8> = [],
+  // A save that failed may still have got as far as putting these in the logbook.
+  last_attempt: List<u8> = [],
+}
+
+fn Hold.keep(edit self, take file: io.File, identity: io.Stat, contents: [u8]) {
+  @file = (file, identity)
+  @contents = copy contents
+}
+
+fn Hold.is_file(self, found: io.Stat) -> Bool {
+  @file is some((_, identity)) and identity.is_same_file(found)
+}
+
+fn Hold.note_attempt(edit self, contents: [u8]) { @last_attempt = copy contents }
+
+fn Hold.is_own(self, contents: [u8]) -> Bool { contents == @contents or contents == @last_attempt }
+
+// Returns the game that was saved, or none if the logbook is new. Fails with :busy if another game
+// holds it.
+pub fn open(path: Path) -> App? {
+  file = open_alone(path)
+  contents = read_contents(file)
+  game = if contents.is_empty() { none } else { some(saved_game.decode(contents)) }
+  hold(file, contents)
+  game
+}
+
+// Whatever happens, the logbook is left with this game or with what it had before.
+pub fn save(path: Path, app: App) {
+  hold_again_if_replaced(path)
+  contents = saved_game.encode(app)
+  Held.note_attempt(contents)
+  file_details.with_parent(file_details.resolve_link(path), (folder, name) => {
+    file_changes.with_uncommitted_file_in(folder, name, SaveOptions {}, pending => {
+      set_lock(pending.file, :shared, path)
+      pending.file.write_at(0, contents) catch reason { fail io.error(path, reason) }
+
+      // The pending file is about to be closed, and may have the name even if the commit fails.
+      pending.commit() catch e {
+        follow(pending.file, path, contents)
+        fail e
+      }
+
+      follow(pending.file, path, contents)
+    })
+  })
+}
+
+// Passes the hold to a new file, if that has become the logbook.
+fn follow(new_file: OpenFile, path: Path, contents: [u8]) {
+  file = io.open_to_write(path, create: false)
+  if file_details.metadata_of(file).is_same_file(file_details.metadata_of(new_file)) {
+    set_lock(file.handle, :shared, path)
+    hold(file, contents)
+  }
+}
+
+// Fails with :changed if a file that this game didn't write has taken the logbook's place.
+fn hold_again_if_replaced(path: Path) {
+  if io.stat(path) is some(found) and Held.is_file(found) { return }
+  file = open_alone(path)
+  contents = read_contents(file)
+  if not contents.is_empty() and not Held.is_own(contents) { fail io.error(path, :changed) }
+  hold(file, contents)
+}
+
+fn hold(take file: io.File, contents: [u8]) {
+  identity = file.stat()
+  Held.keep(file, identity, contents)
+}
+
+// Getting an exclusive lock shows that no other game is there. It's then made a shared one, which
+// a save can pass from one handle to another without letting go.
+fn open_alone(path: Path) -> io.File {
+  if io.stat(path) is some(found) and found.kind is not :file {
+    fail io.error(path, if found.kind is :folder { :is_folder } else { :not_file })
+  }
+
+  file = io.open_to_write(path, durable: false)
+  set_lock(file.handle, :exclusive, path)
+
+  // Another game may have saved since this file was opened, and so have let go of it.
+  has_name = io.stat(path) is some(named) and named.is_same_file(file.stat())
+  if not has_name { fail io.error(path, :busy) }
+  set_lock(file.handle, :shared, path)
+  file
+}
+
+fn set_lock(file: OpenFile, mode: Lock, path: Path) {
+  if Disk.lock(file, 0, 1, mode) is :failed(reason) { fail io.error(path, reason) }
+}
+
+// What isn't a logbook may be huge, so only enough of it is read to tell.
+fn read_contents(file: io.File) -> List<u8> {
+  title = saved_game.title.bytes
+  if file.read_exact(0, title.size) is some(start) and start != title { return start }
+  file.read_all()
+}
