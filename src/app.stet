@@ -50,6 +50,12 @@ pub fn App.tick(edit self) {
 
 pub fn App.is_week_finished(self) -> Bool { @logbook is some(book) and book.is_week_finished }
 
+// A week is under way from its first tick until it's finished.
+pub fn App.is_week_under_way(self) -> Bool {
+  book = @logbook else return false
+  not book.is_week_finished and (@day.now > 0 or book.week.tries.any(tries => not tries.is_empty()))
+}
+
 // What Enter does on a report.
 pub fn App.go_on(edit self) {
   if @shift.weekday is :friday and edit @logbook is some(book) and not book.is_week_finished {

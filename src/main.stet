@@ -1,23 +1,29 @@
-// tortoise-crossing [--day DAY] [--seed N]
+// tortoise-crossing [--seed N] [--new] [--logbook FILE]
+// tortoise-crossing --day DAY [--seed N]
 //
 // Runs the game on the terminal until the player quits.
 import cli
 import io
 import screen_io { ScreenIo }
+import settings
 import terminal
 import extra/term_ui as ui
 import ./app { App }
-import ./logbook { Logbook }
+import ./logbook_file
+import ./saved_game
 import ./schedule { Shift, Weekday }
+import ./start
 import ./view
 
 // Work the gates and signals where tortoises cross a railroad.
 data Options {
-  day: Weekday?,  // practice from this day on, with no logbook; each is busier than the last
-  seed: u64?,     // the same seed gives the same trains and tortoises
-}
+  seed: u64?,          // the same seed gives the same trains and tortoises
+  new: Bool,           // drop any week that's under way, and keep the records
+  logbook: cli.File?,  // where the game is saved, in place of ~/.tortoise-crossing
+  day: Weekday?,       // practice from this day on, with no week and no logbook
+} where not new or day is none, "--day is for practice, so it can't be used with --new"
 
-Options is cli.Cli { day as "--day" }
+Options is cli.Cli { day as "--day", logbook as "--logbook FILE" }
 
 // A seed that's chosen for the player is short enough to type again.
 const random_seeds = 1_000_000
@@ -25,33 +31,65 @@ const random_seeds = 1_000_000
 // How long the program has to finish after a signal such as SIGTERM.
 const time_to_stop = 5s
 
-// Takes over the terminal, runs the view until it ends, and then puts the terminal back.
-fn run_on_screen(edit app: App) -> ui.Ending {
+// Takes over the terminal, runs the view until it ends, and then puts the terminal back. Returns
+// the exit status. In practice there's no logbook to save in.
+fn play(take app: App, logbook: Path?) -> u8 {
+  var save_failure: io.Error? = none
   (ending, received) = terminal.full_screen(time_to_stop, screen => with ScreenIo = screen.io() {
-    ui.run(edit app, (edit draft, edit provider) => with ui.View = edit provider {
+    how = ui.run(edit app, (edit draft, edit provider) => with ui.View = edit provider {
       view.show(edit draft)
     })
-  })
+
+    // A signal cancels this task, and only a cleanup can save after that.
+    if logbook is some(path) {
+      as_cleanup(() => logbook_file.save(path, app)) catch e { save_failure = e }
+    }
+
+    how
+  }) catch e {
+    return io.report(1, "tortoise-crossing: can't use the terminal: {e}")
+  }
+
+  if save_failure is some(e) { Log.line("tortoise-crossing: couldn't save the logbook {e}") }
 
   // If a signal stopped the program, it exits by that signal once main has returned.
   if received is some(signal) { Signals.exit_with_signal(signal) }
-  ending
+  match ending {
+    :quit => if save_failure is none { 0 } else { 1 }
+    :interrupted => 130  // as a shell reports Ctrl-C
+  }
+}
+
+fn refuse(name: Str, reason: LogLine) -> u8 {
+  io.report(1, "tortoise-crossing: can't use the logbook {name}: {reason}")
 }
 
 fn main() -> u8 {
   options = cli.read<Options>("tortoise-crossing") catch e { return cli.report(e) }
-  seed = options.seed else u64(Random.below(random_seeds))
-  var app = match options.day {
-    some(weekday) => App.new(Shift { seed, weekday })
-    none => App.new(Shift { seed, weekday: :monday }, :help, Logbook.new())
+  drawn_seed = u64(Random.below(random_seeds))
+  if options.day is some(weekday) {
+    return play(App.new(Shift { seed: options.seed else drawn_seed, weekday }), none)
   }
 
-  ending = run_on_screen(edit app) catch e {
-    return io.report(1, "tortoise-crossing: can't use the terminal: {e}")
+  path = options.logbook?.path()
+    else settings.path("HOME/.tortoise-crossing")
+    else return refuse(".tortoise-crossing", "there's no home folder, so give --logbook FILE")
+  saved = logbook_file.open(path) catch e {
+    return refuse(path.display(), match e {
+      io.Error { reason: :busy, .. } => "it's in use by another game"
+      io.Error(failure) => return io.report(1, "tortoise-crossing: can't use the logbook {failure}")
+      saved_game.Flaw(:not_a_logbook) => "it's not a logbook"
+      saved_game.Flaw(:damaged) => "it's damaged"
+    })
   }
 
-  match ending {
-    :quit => 0
-    :interrupted => 130  // as a shell reports Ctrl-C
+  request = start.Request { seed: options.seed, is_new: options.new, drawn_seed }
+  app = start.choose_game(saved, request) catch other {
+    return io.report(
+      2,
+      "tortoise-crossing: a week on seed {other.seed} is under way. Leave out --seed to go on with it, or add --new to drop it.",
+    )
   }
+
+  play(app, path)
 }

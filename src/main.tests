@@ -1,9 +1,16 @@
 // These tests run the real main on a fake terminal. Time is simulated, so waiting takes no time.
 import sockets { FakeSignals }
-import system { FakeEnv, FakeLog, FakeStdin, FakeStdout }
+import system { FakeDisk, FakeEnv, FakeLog, FakeStdin, FakeStdout }
 import unix { FakeTerminal }
 
-with Env = FakeEnv.new(),
+fn env_with_home() -> FakeEnv {
+  var env = FakeEnv.new()
+  env.vars["HOME"] = "/here"
+  env
+}
+
+with Env = env_with_home(),
+  Fs, Disk, FileInfo, FileControl = FakeDisk.new(),
   Log = FakeLog.new(),
   Signals = FakeSignals.new(),
   Stdin = FakeStdin { input: [], stays_open: true },
@@ -50,4 +57,16 @@ test "a whole day runs in four minutes, and ends in the report for the day and s
 test "a wrong option is refused before the screen is taken" {
   Env.arguments = [each("--day=sunday", "--seed=-1", "--seed=18446744073709551616")]
   expect main() == 2 and Stdout.out.is_empty()
+}
+
+test "the logbook is in the home folder, and only practice can do without one" {
+  run_as_written()
+  (has_home, is_practice) = (each(false, true), each(false, true))
+  if not has_home { Env.vars.clear() }
+  if is_practice { Env.arguments = ["--day", "monday"] }
+  Stdin.after(1s, "qy")
+  is_refused = not has_home and not is_practice
+  expect main() == (if is_refused { 1 } else { 0 }) and Stdout.out.is_empty() == is_refused
+  expect Log.lines.any(line => line.contains("no home folder")) == is_refused
+  expect io.exists("/here/.tortoise-crossing") == (has_home and not is_practice)
 }

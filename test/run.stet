@@ -15,8 +15,9 @@ fn wait_for(terminal: net.Conn, edit screen: tui.Pane, text: Str) {
   }
 }
 
-fn main() {
-  program = settings.program("PROGRAM") else panic("PROGRAM isn't set")
+// Plays one sitting, in which each step waits for some text and then types some keys.
+fn play(steps: [(Str, Str)]) {
+  program = settings.text("PROGRAM") else panic("PROGRAM isn't set")
   options = exec.Start {
     input: :terminal,
     output: :terminal,
@@ -25,18 +26,20 @@ fn main() {
     input_permit: exec.any_input(),
   }
 
-  // To pass arguments, write "{program} ARG" in place of `program`.
-  :started(child) = exec.start(program, options) else panic("it didn't start")
+  :started(child) = exec.start("{program} --logbook book", options) else panic("it didn't start")
   terminal = Exec.stream(child, :input) else panic("it has no terminal")
   var screen = tui.Pane.new(80, 24, 0)
-  wait_for(terminal, edit screen, "Space to play")
-  terminal.add(" 1".bytes)
-  wait_for(terminal, edit screen, "[1] gate OPEN")
-  terminal.add("qq".bytes)
-  wait_for(terminal, edit screen, "Quit the game?")
-  terminal.add("y".bytes)
+  for (text, keys) in steps {
+    wait_for(terminal, edit screen, text)
+    terminal.add(keys.bytes)
+  }
 
   // Read to the end, since it can't end while the terminal's buffer is full.
   while tasks.limit_waits(10s, () => terminal.next()) is not none {}
   if not exec.wait_for_end(child) is :exited(0) { panic("it didn't end cleanly") }
+}
+
+fn main() {
+  play([("Space to play", " 1"), ("[1] gate OPEN", "qq"), ("Quit the game?", "y")])
+  play([("PAUSED", ""), ("[1] gate OPEN", "qy")])
 }

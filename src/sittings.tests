@@ -1,0 +1,184 @@
+// These tests play the real main over several sittings, on a simulated machine.
+import extra/tui
+import server/scenarios { HostProcess, read_file_bytes, run_command, start_command, write_file }
+import ./app { App }
+import ./clock
+import ./logbook { Logbook }
+import ./main as program
+import ./samples { monday, squeezed }
+import ./saved_game
+
+fn on_a_machine(scene: fn()) { scenarios.run(program.main, autostart: false, scene) }
+
+type Sitting { process: HostProcess, pane: tui.Pane, bytes_seen: Size = 0 }
+
+fn Sitting.new(options: Str = "") -> Sitting {
+  process = start_command("--logbook book {options}", has_terminal: true)
+  Sitting { process, pane: tui.Pane.new(80, 24, 0) }
+}
+
+fn Sitting.screen(edit self) -> Text {
+  output = @process.terminal_output()
+  _ = @pane.push(output.bytes[@bytes_seen..])
+  @bytes_seen = output.size
+  @pane.frame(0).text()
+}
+
+// Types the keys, and returns the first screen that has the text.
+fn Sitting.press(edit self, keys: Str, until: Str) -> Text {
+  @process.type_text(keys)
+  for _ in 0..=clock.nightfall {
+    scenarios.wait(clock.tick_length)
+    shown = @screen()
+    if shown.contains(until) { return shown }
+  }
+
+  panic("it didn't show {until}, but {@screen()}")
+}
+
+fn Sitting.quit(self) {
+  @process.type_text("qy")
+  expect @process.wait_for_exit(1s) == 0
+}
+
+// An idle week on seed 7, a tick before night falls on this many days.
+fn logbook_at_dusk(days: Int) -> List<u8> {
+  var app = App.new(monday, :playing, Logbook.new())
+  for _ in 1..days * clock.nightfall {
+    if app.day.is_over() { app.go_on() }
+    app.tick()
+  }
+
+  saved_game.encode(app)
+}
+
+fn expect_refusal(options: Str, status: Int, message: Str) {
+  before = read_file_bytes("book")
+  ended = run_command("--logbook book {options}", has_terminal: true)
+  said = ended.stdout + ended.stderr
+  expect ended.exit_code == status and said.contains(message) and not said.contains("\x1b[?1049h")
+  expect read_file_bytes("book") == before
+}
+
+test "a day comes back paused as it was, however it's left, and ends in the same report"
+    with scenarios {
+  set_time_limit(120s)
+  on_a_machine(() => {
+    var game = Sitting.new("--seed 7"), keys = " 123"
+    for (moment, way_out) in [("emergency stop", "qy"), ("11:10", "\x03"), ("15:20", "")] {
+      left = game.press(keys, moment)
+      if way_out.is_empty() { game.process.signal(:term) } else { game.process.type_text(way_out) }
+      expect game.process.wait_for_exit(1s) is not none
+      (game, keys) = (Sitting.new(), " ")
+      expect game.press("", "PAUSED").lines()[..23] == left.lines()[..23]
+    }
+
+    report = squeezed(game.press(" ", "REPORT"))
+    expect report.contains("lost by trains 4830¾") and report.contains("Safely across 30")
+  })
+}
+
+test "a report comes back the same each time, and its try or week isn't counted again"
+    with scenarios {
+  set_time_limit(120s)
+  on_a_machine(() => {
+    write_file("book", logbook_at_dusk(5))
+    var game = Sitting.new()
+    for (keys, page) in [(" ", "after 1 try"), ("\r", "First week on this seed")] {
+      left = game.press(keys, page)
+      for _ in 0..2 {
+        game.quit()
+        game = Sitting.new()
+        expect game.press("", page) == left
+      }
+    }
+
+    expect squeezed(game.screen()).contains("Seed 7 2550 1")
+  })
+}
+
+test "--seed resumes its own week and refuses to drop another, which --new does" with scenarios {
+  on_a_machine(() => {
+    write_file("book", logbook_at_dusk(2))
+    expect_refusal(
+      "--seed 8",
+      2,
+      "seed 7 is under way. Leave out --seed to go on with it, or add --new",
+    )
+    var game = Sitting.new("--seed 7")
+    expect game.press("", "PAUSED").contains("Tuesday 17:59")
+    _ = game.press(" ", "REPORT")
+    _ = game.press("\r ", "Wednesday 08:00")
+    game.quit()
+    expect_refusal("--seed 8", 2, "seed 7 is under way")
+
+    game = Sitting.new("--new --seed 8")
+    _ = game.press("", "Space to play")
+    _ = game.press(" ", "Monday 08:00")
+    _ = game.press("", "08:01")
+    game.quit()
+    expect_refusal("--seed 7", 2, "seed 8 is under way")
+  })
+}
+
+fn saved() -> App {
+  saved_game.decode(read_file_bytes("book") else panic("there's no logbook"))
+}
+
+test "a week isn't under way before its first tick or once it's finished, and records are kept"
+    with scenarios {
+  on_a_machine(() => {
+    write_file("book", logbook_at_dusk(5))
+    var game = Sitting.new()
+    _ = game.press(" ", "REPORT")
+    _ = game.press("\r", "First week")
+    game.quit()
+    records = saved().logbook?.records else panic("it's not practice")
+    for (options, seed) in [("--seed 7", 7), ("--seed 9", 9), ("", 9), ("--new --seed 3", 3)] {
+      game = Sitting.new(options)
+      _ = game.press("", "Space to play")
+      game.quit()
+      expect saved().shift.seed == u64(seed) and saved().logbook == Logbook.new(records)
+    }
+  })
+}
+
+test "practice neither reads nor writes the logbook, and can't be --new" with scenarios {
+  on_a_machine(() => {
+    if each(false, true) { write_file("book", "hello") }
+    before = read_file_bytes("book")
+    var game = Sitting.new("--day friday --seed 7")
+    expect game.press(" ", "Friday 09:01").contains("Practice")
+    game.quit()
+    expect read_file_bytes("book") == before
+    expect_refusal("--day friday --new", 2, "can't be used with --new")
+  })
+}
+
+test "a file that's damaged or isn't a logbook is refused and left alone, even with --new"
+    with scenarios {
+  on_a_machine(() => {
+    real = logbook_at_dusk(1)
+    var changed = copy real
+    changed[100] ^= 1
+    for (contents, reason) in [
+      ("hello".bytes, "not a logbook"),
+      (real[..real.size / 2], "damaged"),
+      (changed[..], "damaged"),
+    ] {
+      write_file("book", contents)
+      for options in ["", "--new"] { expect_refusal(options, 1, "logbook book: it's {reason}") }
+    }
+  })
+}
+
+test "a second game on a logbook is refused, and the first plays on" with scenarios {
+  on_a_machine(() => {
+    var game = Sitting.new("--seed 7")
+    _ = game.press(" ", "08:01")
+    for options in ["", "--new"] { expect_refusal(options, 1, "logbook book: it's in use") }
+    _ = game.press("", "08:10")
+    game.quit()
+    expect saved().day.now == 40
+  })
+}

@@ -1,0 +1,23 @@
+// Which game the command line asks for, given the one that was put down.
+import ./app { App }
+import ./logbook { Logbook }
+import ./records { Records }
+import ./schedule { Shift }
+
+// `drawn_seed` is for a week that has to be started without a seed from the player.
+pub data Request { seed: u64?, is_new: Bool, drawn_seed: u64 }
+
+pub data OtherWeekUnderWay { seed: u64 }
+
+pub fn choose_game(saved: App?, request: Request) -> App {
+  if saved is some(left) and not request.is_new {
+    seed = request.seed else return left
+    if left.is_week_under_way() {
+      if seed != left.shift.seed { fail OtherWeekUnderWay { seed: left.shift.seed } }
+      return left
+    }
+  }
+
+  monday = Shift { seed: request.seed else request.drawn_seed, weekday: :monday }
+  App.new(monday, :help, Logbook.new(saved?.logbook?.records else Records.new()))
+}
