@@ -45,7 +45,7 @@
 - A try's score is its lost minutes, plus 15 for each tortoise who didn't get across. It counts at nightfall. A day's lowest-scoring try stands, the earlier on a tie.
 - A week counts when Enter is pressed on Friday's report, and not before. A seed's record is its lowest finished week.
 - A week is under way from its first tick until it's finished. With no option the game goes back to where it was left even if no week is under way, but `--seed` then starts afresh, even on the same seed.
-- The save at 08:00 is made as a day begins, so `--new` drops the old week as soon as the help is up. It's made again if the help comes or goes at 08:00, so that a game that's killed in its first hour comes back paused in the day.
+- The save at 08:00 is made as a day begins, so `--new` drops the old week as soon as the help is up. It's made again when the help is left at 08:00, so that a game that's killed in its first hour comes back paused in the day.
 - A failed save isn't tried again until the next is due. If the save on leaving fails, Ctrl-C and signals keep their usual status.
 - `Not saved` and `Practice` are on the top row of every page. A window that's too small shows `Not saved` below its message.
 - Practice goes on from day to day, and from Friday to the next seed's Monday. It ignores `--logbook`.

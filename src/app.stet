@@ -25,12 +25,23 @@ pub data App {
   last_refusal: (Refusal, Tick)? = none,
   // There's none in practice.
   logbook: Logbook? = none,
+  // Set when it's time for a save, which main then makes.
+  is_save_due: Bool = false,
+  // Whether the last save failed.
+  is_unsaved: Bool = false,
 }
 
+// A day begins at 08:00, which is one of the hours for a save.
 pub fn App.new(shift: Shift, phase: Phase = :help, take book: Logbook? = none) -> App {
   claim never panics
 
-  App { shift, day: Crossing.new(schedule.plan(shift.seed, shift.weekday)), phase, logbook: book }
+  App {
+    shift,
+    day: Crossing.new(schedule.plan(shift.seed, shift.weekday)),
+    phase,
+    logbook: book,
+    is_save_due: true,
+  }
 }
 
 pub fn App.tick(edit self) {
@@ -39,10 +50,12 @@ pub fn App.tick(edit self) {
     ..old self,
     day: if old @phase is :playing { (old @day).ticked() } else { old @day },
     logbook: @logbook,
+    is_save_due: @is_save_due,
   }
 
   if @phase is not :playing or @day.is_over() { return }
   @day.tick()
+  if @day.now % clock.ticks_per_hour == 0 { @is_save_due = true }
   if @day.is_over() and edit @logbook is some(book) {
     book.week.add_try(@shift.weekday, Report.new(@day))
   }
@@ -59,7 +72,9 @@ pub fn App.is_week_under_way(self) -> Bool {
 // What Enter does on a report.
 pub fn App.go_on(edit self) {
   if @shift.weekday is :friday and edit @logbook is some(book) and not book.is_week_finished {
-    return book.finish_week(@shift.seed)
+    book.finish_week(@shift.seed)
+    @is_save_due = true
+    return
   }
 
   @begin(@shift.next())
@@ -72,12 +87,18 @@ pub fn App.try_again(edit self) {
 
 fn App.begin(edit self, shift: Shift) {
   if edit @logbook is some(book) and book.is_week_finished { book = Logbook.new(book.records) }
-  self = App.new(shift, :playing, @logbook)
+  self = App { ..App.new(shift, :playing, @logbook), is_unsaved: @is_unsaved }
 }
 
 pub fn App.play_or_pause(edit self) {
-  claim self == App { ..old self, phase: if old @phase is :playing { :paused } else { :playing } }
+  claim self == App {
+    ..old self,
+    phase: if old @phase is :playing { :paused } else { :playing },
+    is_save_due: @is_save_due,
+  }
 
+  // A game that's killed in its first hour should come back to the day, and not to the help.
+  if @phase is :help and @day.now == 0 { @is_save_due = true }
   @phase = if @phase is :playing { :paused } else { :playing }
 }
 

@@ -1,6 +1,7 @@
 // The game's time, which is counted in ticks from the start of the keeper's shift.
 
 pub const ticks_per_minute = 4
+pub const ticks_per_hour = 60 * ticks_per_minute
 const opening_hour = 8
 const closing_hour = 18
 

@@ -26,7 +26,7 @@ test "a missing or empty file is a new logbook, and gives back what's saved in i
   if each(false, true) { io.save("book", "") }
   expect open_another("book") is none
   with Held = Hold {} { first_game() }
-  expect open("book") == game(1)
+  expect open("book") == App { ..game(1), is_save_due: false }
 }
 
 test "a logbook is held from its opening, by any name, and a link to it stays a link" {

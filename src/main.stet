@@ -31,12 +31,20 @@ const random_seeds = 1_000_000
 // How long the program has to finish after a signal such as SIGTERM.
 const time_to_stop = 5s
 
+// The view runs again after every key or tick, so this is called before there can be another.
+fn save_if_due(path: Path, edit app: App) {
+  if not app.is_save_due { return }
+  (app.is_save_due, app.is_unsaved) = (false, false)
+  logbook_file.save(path, app) catch _ { app.is_unsaved = true }
+}
+
 // Takes over the terminal, runs the view until it ends, and then puts the terminal back. Returns
 // the exit status. In practice there's no logbook to save in.
 fn play(take app: App, logbook: Path?) -> u8 {
   var save_failure: io.Error? = none
   (ending, received) = terminal.full_screen(time_to_stop, screen => with ScreenIo = screen.io() {
     how = ui.run(edit app, (edit draft, edit provider) => with ui.View = edit provider {
+      if logbook is some(path) { save_if_due(path, edit draft) }
       view.show(edit draft)
     })
 

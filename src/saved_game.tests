@@ -9,13 +9,13 @@ test "putting the game down changes nothing, at any point of any week" (seed: u6
     if kept.day.is_over() { kept.go_on() } else { kept.act(random_action(edit rng)) }
     for _ in 0..rng.below(400) { kept.tick() }
     expect decode(encode(App { ..kept, is_asking_to_quit: rng.chance(0.5) }))
-      == App { ..kept, phase: :paused }
+      == App { ..kept, phase: :paused, is_save_due: false }
   }
 }
 
 test "a game that was left in the help comes back in the help" {
   app = App.new(monday, :help, Logbook.new())
-  expect decode(encode(app)) == app
+  expect decode(encode(app)) == App { ..app, is_save_due: false }
 }
 
 test "a logbook is refused if any byte is changed, or it's cut short anywhere or added to" {

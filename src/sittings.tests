@@ -1,6 +1,8 @@
 // These tests play the real main over several sittings, on a simulated machine.
 import extra/tui
-import server/scenarios { HostProcess, read_file_bytes, run_command, start_command, write_file }
+import server/scenarios {
+  HostProcess, read_file_bytes, run_command, set_disk_fault, start_command, write_file,
+}
 import ./app { App }
 import ./clock
 import ./logbook { Logbook }
@@ -39,6 +41,11 @@ fn Sitting.press(edit self, keys: Str, until: Str) -> Text {
 fn Sitting.quit(self) {
   @process.type_text("qy")
   expect @process.wait_for_exit(1s) == 0
+}
+
+fn Sitting.kill(self) {
+  @process.signal(:kill)
+  expect @process.wait_for_exit(1s) is not none
 }
 
 // An idle week on seed 7, a tick before night falls on this many days.
@@ -180,5 +187,75 @@ test "a second game on a logbook is refused, and the first plays on" with scenar
     _ = game.press("", "08:10")
     game.quit()
     expect saved().day.now == 40
+  })
+}
+
+test "a game that's killed comes back at the last whole hour" with scenarios {
+  set_time_limit(120s)
+  on_a_machine(() => {
+    var game = Sitting.new("--seed 7")
+    for (keys, until) in [(" ", "09:50"), ("z", "10:10"), ("v", "10:30")] {
+      _ = game.press(keys, until)
+    }
+
+    game.kill()
+    game = Sitting.new()
+    shown = game.press("", "PAUSED")
+    expect shown.contains("Monday 10:00") and shown.contains("Lettuce 7")
+    expect shown.count("@@@@") == 1 and shown.lines()[2].contains("@@@@") and saved().day.now == 480
+  })
+}
+
+fn expect_back_after_kill(options: Str, keys: Str, until: Str, back_at: Str) {
+  var game = Sitting.new(options)
+  _ = game.press(keys, until)
+  game.kill()
+  game = Sitting.new()
+  expect game.press("", "q to quit").contains(back_at)
+  game.kill()
+}
+
+test "there's a save at 08:00, at 18:00 and when the week is finished" with scenarios {
+  on_a_machine(() => {
+    write_file("book", logbook_at_dusk(5))
+    expect_back_after_kill("", " ", "REPORT", "after 1 try")
+    expect_back_after_kill("", "r", "08:05", "Friday 08:00")
+    expect_back_after_kill("--new", "", "Space to play", "Space to play")
+    expect_back_after_kill("--new", " ", "08:05", "Monday 08:00")
+
+    write_file("book", logbook_at_dusk(5))
+    expect_back_after_kill("", " ", "REPORT", "REPORT")
+    expect_back_after_kill("", "\r", "First week", "First week")
+    expect_back_after_kill("", "\r", "08:05", "Monday 08:00")
+  })
+}
+
+test "Not saved shows until a save works, and a failed save on leaving says why" with scenarios {
+  set_time_limit(120s)
+  on_a_machine(() => {
+    var game = Sitting.new("--seed 7")
+    _ = game.press(" ", "08:30")
+    set_disk_fault(:full)
+    expect not game.press("", "08:59").contains("Not saved")
+    expect game.press("", "09:00").contains("Not saved")
+    _ = game.press("", "09:30")
+    set_disk_fault(:ok)
+    expect game.press("", "09:59").contains("Not saved")
+    expect not game.press("", "10:00").contains("Not saved")
+    _ = game.press("", "10:15")
+    set_disk_fault(:full)
+    _ = game.press("", "10:30")
+    game.process.type_text("qy")
+    expect game.process.wait_for_exit(1s) == 1
+    output = game.process.terminal_output()
+    (_, after_the_screen) = output.cut_text("\x1b[?1049l")
+    expect after_the_screen is some(said)
+      and said.contains("couldn't save")
+      and said.contains("full")
+
+    set_disk_fault(:ok)
+    game = Sitting.new()
+    shown = game.press("", "PAUSED")
+    expect shown.contains("Monday 10:00") and not shown.contains("Not saved")
   })
 }

@@ -17,6 +17,7 @@ const rows = 24
 
 // Every page's top row is free here, even between Wednesday's clock and the longest tally.
 const notice_column = 17
+const unsaved_notice = "Not saved"
 
 const no_room_message =
   "The game needs {columns} columns and {rows} rows. Enlarge the window, or press q."
@@ -57,6 +58,7 @@ pub fn show(edit app: App) {
       ui.canvas((edit frame) => frame.put_frame(left, top, draw(app)))
     } else {
       ui.text(if app.is_asking_to_quit { pages.quit_question } else { no_room_message })
+      if app.is_unsaved { ui.text(unsaved_notice) }
     }
 
     respond(edit app, has_room)
@@ -168,6 +170,10 @@ fn draw(app: App) -> Frame {
   }
 
   if app.logbook is none { frame.put(notice_column, 0, "Practice", bold(palette.blue)) }
+  if app.is_unsaved {
+    frame.put(notice_column, 0, unsaved_notice, bold(palette.red))
+  }
+
   frame
 }
 

@@ -488,3 +488,33 @@ test "the week's report has room for five of the longest seeds" {
     "Seed {last - 4} 99999¾ 1\nEnter for seed {last + 1} r to play this week again q to quit"
   )
 }
+
+fn Player.expect_room_for_not_saved(self) {
+  var other = copy self
+  saved = other.screen()
+  other.app.is_unsaved = true
+  unsaved = other.screen()
+  expect unsaved.contains("Not saved")
+  expect squeezed(unsaved.replace("Not saved", "")) == squeezed(saved)
+  expect_all_visible(other.app)
+}
+
+test "Not saved hides nothing, on any page or beside the longest header" {
+  wednesday = schedule.Shift { seed: 7, weekday: :wednesday }
+  var player = Player.new(App.new(wednesday, :help, Logbook.new()))
+  player.expect_room_for_not_saved()
+
+  // Every train is held all day. The morning's tortoises give up, and the afternoon's get across.
+  _ = player.press(" aassdd")
+  run_until(edit player.app.day, clock.nightfall / 2)
+  _ = player.press("123")
+  run_until(edit player.app.day, clock.nightfall - 1)
+  player.expect_room_for_not_saved()
+  _ = player.wait(1)
+  player.expect_room_for_not_saved()
+  for _ in 0..2 { _ = player.play_day("\r") }
+  _ = player.press("\r")
+  player.expect_room_for_not_saved()
+  player.session.resize((60, 20))
+  player.expect_room_for_not_saved()
+}
