@@ -57,8 +57,9 @@ pub fn show(edit app: App) {
       (left, top) = ((width - columns) / 2, (height - rows) / 2)
       ui.canvas((edit frame) => frame.put_frame(left, top, draw(app)))
     } else {
-      ui.text(if app.is_asking_to_quit { pages.quit_question } else { no_room_message })
-      if app.is_unsaved { ui.text(unsaved_notice) }
+      // These are one paragraph, so that the message has first call on the room.
+      message = if app.is_asking_to_quit { pages.quit_question } else { no_room_message }
+      ui.text(if app.is_unsaved { "{message}\n{unsaved_notice}" } else { message })
     }
 
     respond(edit app, has_room)

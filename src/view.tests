@@ -518,3 +518,10 @@ test "Not saved hides nothing, on any page or beside the longest header" {
   player.session.resize((60, 20))
   player.expect_room_for_not_saved()
 }
+
+test "Not saved doesn't crowd the question out of a tiny window" {
+  var player = new_week()
+  player.app.is_unsaved = true
+  player.session.resize((40, 2))
+  expect player.press("q").words().list().join(" ").starts_with(squeezed(question))
+}
