@@ -56,7 +56,17 @@ const purpose: List<Text> = [
   "and keep the trains on time. Nobody gets hurt, and nobody can hurry.",
 ]
 
-pub fn draw_help(edit frame: Frame, is_asking_to_quit: Bool) {
+const about_the_week: List<Text> = [
+  "Each day's lowest score stands. Add up five days to beat this seed's record.",
+  "The logbook saves on the hour and when you leave. Start again to go on.",
+]
+
+const about_practice: List<Text> = [
+  "This is practice: each try has a score, but nothing is saved.",
+  "Start without --day to play a week, with a record to beat.",
+]
+
+pub fn draw_help(edit frame: Frame, app: App) {
   put_centered(edit frame, 1, title, bold(palette.shell))
   for index, text in purpose {
     put_centered(edit frame, 3 + index, text, ink(palette.white))
@@ -67,13 +77,18 @@ pub fn draw_help(edit frame: Frame, is_asking_to_quit: Bool) {
     frame.put(19, 6 + index, meaning, ink(palette.gray))
   }
 
-  frame.put(4, 17, "▄▆▄o walking", ink(palette.shell))
-  frame.put(19, 17, "▄▆▄ hiding", ink(palette.gray))
-  frame.put(32, 17, "z▄▆▄_ basking", ink(palette.blue))
-  frame.put(48, 17, "?▄▆▄o restless", ink(palette.yellow))
-  frame.put(65, 17, "!▄▆▄o fed up", ink(palette.red))
-  put_centered(edit frame, 19, "The timeline at the bottom shows what's due.", ink(palette.white))
-  put_choices(edit frame, 22, "Space to play   q to quit", is_asking_to_quit)
+  frame.put(4, 16, "▄▆▄o walking", ink(palette.shell))
+  frame.put(19, 16, "▄▆▄ hiding", ink(palette.gray))
+  frame.put(32, 16, "z▄▆▄_ basking", ink(palette.blue))
+  frame.put(48, 16, "?▄▆▄o restless", ink(palette.yellow))
+  frame.put(65, 16, "!▄▆▄o fed up", ink(palette.red))
+  put_centered(edit frame, 17, "The timeline at the bottom shows what's due.", ink(palette.white))
+  about = if app.logbook is none { about_practice } else { about_the_week }
+  for index, text in about {
+    put_centered(edit frame, 19 + index, text, ink(palette.gray))
+  }
+
+  put_choices(edit frame, 22, "Space to play   q to quit", app.is_asking_to_quit)
 }
 
 table verdict(stars: Int) -> Str {

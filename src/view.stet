@@ -165,7 +165,7 @@ fn draw(app: App) -> Frame {
   } else if app.day.is_over() {
     pages.draw_report(edit frame, app)
   } else if app.phase is :help {
-    pages.draw_help(edit frame, app.is_asking_to_quit)
+    pages.draw_help(edit frame, app)
   } else {
     draw_day(edit frame, app)
   }

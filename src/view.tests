@@ -525,3 +525,9 @@ test "Not saved doesn't crowd the question out of a tiny window" {
   player.session.resize((40, 2))
   expect player.press("q").words().list().join(" ").starts_with(squeezed(question))
 }
+
+test "the help says whether the game is saved" {
+  var player = new_week(), learner = friday_game()
+  expect player.press("?").contains("The logbook saves on the hour")
+  expect learner.screen().contains("nothing is saved")
+}
