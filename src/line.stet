@@ -22,7 +22,7 @@ pub type Line {
   claim if @train is some(current) { not current.has_left() }
 
   // The gate is never open in front of a train that can't stop.
-  claim not (@is_gate_open and @is_locked())
+  claim not (@is_gate_open and @train is some(current) and current.is_committed())
 
   // A train has been charged once for each tick between its due time and its arrival, or the
   // present if it hasn't arrived.
@@ -32,8 +32,12 @@ pub type Line {
 
   // The services that count as arrived are just those whose trains have reached the crossing.
   claim @entered <= @services.size and (@train is none or @entered > 0)
-  claim every index, service in @services { (service.arrival is not none) == (index < @arrivals()) }
+  claim every index, service in @services {
+    is_coming = @train is some(current) and not current.has_reached_crossing()
+    (service.arrival is not none) == (index < if is_coming { @entered - 1 } else { @entered })
+  }
 
+// A saved line is tested against the claims above, so they can't call its own methods.
 pub Line is Bytes
 
 pub spec fn Line.has_timetable(self, bookings: [Booking]) -> Bool {
@@ -60,7 +64,11 @@ pub fn Line.arrivals(self) -> Int {
   }
 }
 
-pub fn Line.late_ticks(self) -> Int { @services.sum(service => service.late_ticks) }
+pub fn Line.late_ticks(self) -> Int {
+  claim 0 <= result <= 2400 * @services.size
+
+  @services.sum(service => service.late_ticks)
+}
 
 pub fn Line.is_locked(self) -> Bool { @train is some(current) and current.is_committed() }
 

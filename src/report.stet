@@ -19,6 +19,7 @@ spec fn ticks_overdue(services: [Service], now: Int) -> Int {
 }
 
 pub fn Report.new(day: Crossing) -> Report {
+  claim never panics
   claim result.late_ticks == day.lines.sum(each_line => ticks_overdue(each_line.services, day.now))
   claim result.across == day.tortoises.count(walker => walker.place is :across(_))
   claim result.gave_up == day.tortoises.count(walker => walker.place is :gave_up(_))

@@ -62,8 +62,9 @@ pub type Train {
   claim if @brake is :emergency or @nose > 0 { @speed > 0 }
 
   // The emergency brake is never put on too late.
-  claim if @brake is not :released { @can_stop() }
+  claim if @brake is not :released { @nose + stopping_distance(@speed) <= 0 }
 
+// A saved train is tested against the claims above, so they can't call its own methods.
 pub Train is Bytes
 
 // Returns a train that will put its nose on the crossing in `approach_ticks`, unless it's slowed.
