@@ -45,6 +45,8 @@ pub const minutes_per_tortoise = 15
 
 // What counts against the keeper at the end of the day, in ticks.
 pub fn Report.score(self) -> Int {
+  claim result == @late_ticks + 4 * 15 * (@gave_up + @unfinished)
+
   @late_ticks + (@gave_up + @unfinished) * minutes_per_tortoise * clock.ticks_per_minute
 }
 

@@ -14,8 +14,22 @@ pub fn Week.add_try(edit self, weekday: Weekday, totals: Report) {
   @tries[Int(weekday)].push(totals)
 }
 
+spec fn score_of(totals: Report) -> Int {
+  totals.late_ticks + 4 * 15 * (totals.gave_up + totals.unfinished)
+}
+
 // A day's lowest-scoring try stands, the earlier on a tie.
 pub fn Week.standing(self, weekday: Weekday) -> Report? {
+  spec tries = @tries[Int(weekday)]
+  claim match result {
+    none => tries.is_empty()
+    some(best) => any at in 0..tries.size {
+      tries[at] == best
+        and (every other in tries { score_of(best) <= score_of(other) })
+        and (every earlier in tries[..at] { score_of(best) < score_of(earlier) })
+    }
+  }
+
   @tries[Int(weekday)].min_by(totals => totals.score())
 }
 
@@ -31,6 +45,17 @@ pub data Row {
 
 // A day that hasn't been tried yet adds nothing to the week.
 pub fn Week.row(self, weekday: Weekday) -> Row {
+  claim result.tries == @tries[Int(weekday)].size
+  claim result.score == result.late_ticks + 4 * 15 * (result.gave_up + result.stranded)
+  claim if @standing(weekday) is some(best) {
+    result.stars == best.stars()
+      and result.late_ticks == best.late_ticks
+      and result.gave_up == best.gave_up
+      and result.stranded == best.unfinished
+  } else {
+    result == Row {}
+  }
+
   best = @standing(weekday) else return Row {}
   Row {
     stars: best.stars(),
@@ -43,6 +68,14 @@ pub fn Week.row(self, weekday: Weekday) -> Row {
 }
 
 pub fn Week.total(self) -> Row {
+  spec days = [@row(:monday), @row(:tuesday), @row(:wednesday), @row(:thursday), @row(:friday)]
+  claim result.stars == days.sum(day => day.stars)
+    and result.late_ticks == days.sum(day => day.late_ticks)
+    and result.gave_up == days.sum(day => day.gave_up)
+    and result.stranded == days.sum(day => day.stranded)
+    and result.score == days.sum(day => day.score)
+    and result.tries == days.sum(day => day.tries)
+
   rows = Weekday.all.map(weekday => @row(weekday))
   Row {
     stars: rows.sum(row => row.stars),
