@@ -3,9 +3,10 @@ import ./clock { Tick }
 import ./crossing { Crossing }
 import ./lettuce
 import ./logbook { Logbook }
+import ./records { FinishedWeek }
 import ./report { Report }
 import ./route { Track, Verge }
-import ./schedule { Shift }
+import ./schedule { Shift, Weekday }
 
 pub type Action = gate(Track) | signal(Track) | lettuce(Verge)
 
@@ -44,6 +45,16 @@ pub fn App.new(shift: Shift, phase: Phase = :help, take book: Logbook? = none) -
   }
 }
 
+// This week's tries on the day with this number, from 0 for Monday.
+pub spec fn App.tries_on(self, number: Int) -> [Report] {
+  book = @logbook else return []
+  if 0 <= number < 5 { book.week.tries[number] } else { [] }
+}
+
+pub spec fn App.finished_weeks(self) -> [FinishedWeek] {
+  if @logbook is some(book) { book.records.weeks } else { [] }
+}
+
 pub fn App.tick(edit self) {
   claim never panics
   claim self == App {
@@ -52,6 +63,22 @@ pub fn App.tick(edit self) {
     logbook: @logbook,
     is_save_due: @is_save_due,
   }
+
+  // Each nightfall is one try, of this day, and no other tick touches the logbook.
+  spec is_running = old @phase is :playing and (old @day).now < 2400
+  claim if is_running and @day.now == 2400 and old @logbook is not none {
+    @finished_weeks() == (old self).finished_weeks()
+      and @is_week_finished() == (old self).is_week_finished()
+      and every number in 0..5 {
+        before = (old self).tries_on(number)
+        @tries_on(number)
+          == if number == Int(@shift.weekday) { before + [Report.new(@day)] } else { before }
+      }
+  } else {
+    @logbook == old @logbook
+  }
+
+  claim @is_save_due == (old @is_save_due or (is_running and @day.now % 240 == 0))
 
   if @phase is not :playing or @day.is_over() { return }
   @day.tick()
@@ -69,8 +96,35 @@ pub fn App.is_week_under_way(self) -> Bool {
   not book.is_week_finished and (@day.now > 0 or book.week.tries.any(tries => not tries.is_empty()))
 }
 
+// Whether this shift has just begun, with no records lost or added. The week's tries are kept,
+// unless it had been finished.
+spec fn App.has_begun(self, before: App, shift: Shift) -> Bool {
+  @shift == shift
+    and @day.now == 0
+    and (@logbook is none) == (before.logbook is none)
+    and not @is_week_finished()
+    and @finished_weeks() == before.finished_weeks()
+    and every number in 0..5 {
+      @tries_on(number) == if before.is_week_finished() { [] } else { before.tries_on(number) }
+    }
+}
+
 // What Enter does on a report.
 pub fn App.go_on(edit self) {
+  // After Friday the week counts, with its own seed and total, unless it already has.
+  claim if (old @shift).weekday is :friday
+      and old @logbook is some(was)
+      and not was.is_week_finished {
+    counted = FinishedWeek { seed: @shift.seed, score: was.week.total().score }
+    @is_week_finished()
+      and @finished_weeks() == was.records.weeks + [counted]
+      and @logbook?.week == some(was.week)
+      and @shift == old @shift
+      and @day == old @day
+  } else {
+    @has_begun(old self, (old @shift).next())
+  }
+
   if @shift.weekday is :friday and edit @logbook is some(book) and not book.is_week_finished {
     book.finish_week(@shift.seed)
     @is_save_due = true
@@ -82,6 +136,9 @@ pub fn App.go_on(edit self) {
 
 // What r does on a report.
 pub fn App.try_again(edit self) {
+  spec weekday = if (old self).is_week_finished() { Weekday.monday } else { (old @shift).weekday }
+  claim @has_begun(old self, Shift { seed: (old @shift).seed, weekday })
+
   @begin(if @is_week_finished() { Shift { ..@shift, weekday: :monday } } else { @shift })
 }
 
@@ -113,7 +170,7 @@ spec fn refusal_of(action: Action, day: Crossing) -> Refusal? {
 
 pub fn App.act(edit self, action: Action) {
   claim never panics
-  claim @shift == old @shift and @phase == old @phase
+  claim @shift == old @shift and @phase == old @phase and @logbook == old @logbook
 
   // An action does its own job and no other, or else changes nothing and says why.
   spec before = old @day

@@ -8,9 +8,11 @@ import ./keys
 import ./news { Tone }
 import ./pages
 import ./palette { bold, ink }
+import ./records { Records }
 import ./report { Report }
 import ./scene
 import ./timeline
+import ./week { Week }
 
 const columns = scene.columns
 const rows = 24
@@ -43,6 +45,25 @@ pub fn show(edit app: App) {
   claim if (old app).is_asking_to_quit or app.is_asking_to_quit {
     app == App { ..old app, is_asking_to_quit: app.is_asking_to_quit }
   }
+
+  // Only Enter or r, on a report, leaves it, and only the first can finish a week.
+  claim before App.go_on(current) {
+    current.day.is_over() and last ui.is_pressed(:enter) returned true
+  }
+
+  claim before App.try_again(current) {
+    current.day.is_over() and last ui.is_pressed(:char('r')) returned true
+  }
+
+  claim never uses Records.add except [App.go_on]
+  claim never uses Week.add_try except [App.tick]
+
+  // Whatever happens, every finished week is kept, and one is added only as its report comes up.
+  spec weeks = (old app).finished_weeks()
+  claim app.finished_weeks().first_items(weeks.size) == weeks
+  claim app.finished_weeks().size
+    == weeks.size
+      + (if app.is_week_finished() and not (old app).is_week_finished() { 1 } else { 0 })
 
   // There's no way around the App, which is what knows about pauses.
   claim never uses Crossing.new except [App.new]
@@ -101,8 +122,7 @@ fn read_answer(edit app: App) {
 }
 
 fn read_report_keys(edit app: App) {
-  if ui.is_pressed(:enter) { app.go_on() }
-  if ui.is_pressed(:char('r')) { app.try_again() }
+  if ui.is_pressed(:enter) { app.go_on() } else if ui.is_pressed(:char('r')) { app.try_again() }
 }
 
 fn read_keys(edit app: App) {
