@@ -92,6 +92,11 @@ pub fn App.is_week_finished(self) -> Bool { @logbook is some(book) and book.is_w
 
 // A week is under way from its first tick until it's finished.
 pub fn App.is_week_under_way(self) -> Bool {
+  claim result
+    == (@logbook is not none
+      and not @is_week_finished()
+      and (@day.now >= 1 or any number in 0..5 { @tries_on(number).size >= 1 }))
+
   book = @logbook else return false
   not book.is_week_finished and (@day.now > 0 or book.week.tries.any(tries => not tries.is_empty()))
 }

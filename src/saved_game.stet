@@ -49,3 +49,18 @@ pub fn decode(contents: [u8]) -> App {
     logbook: game.logbook,
   }
 }
+
+// The clock, the trains, the tortoises, the controls, the tries and the records all come back.
+pub fn comes_back_the_same(app: App) -> Bool {
+  require app.logbook is not none
+
+  claim succeeds and result
+
+  decode(encode(app)) == App {
+    ..app,
+    phase: if app.phase is :help { :help } else { :paused },
+    is_asking_to_quit: false,
+    is_save_due: false,
+    is_unsaved: false,
+  }
+}

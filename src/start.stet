@@ -10,6 +10,21 @@ pub data Request { seed: u64?, is_new: Bool, drawn_seed: u64 }
 pub data OtherWeekUnderWay { seed: u64 }
 
 pub fn choose_game(saved: App?, request: Request) -> App {
+  claim fails
+    == (saved is some(left)
+      and left.is_week_under_way()
+      and not request.is_new
+      and request.seed is some(seed)
+      and seed != left.shift.seed)
+
+  // Only --new drops a week that's under way, and nothing drops a record.
+  claim if succeeds and saved is some(left) {
+    result.finished_weeks() == left.finished_weeks()
+      and if not request.is_new and (request.seed is none or left.is_week_under_way()) {
+        result == left
+      }
+  }
+
   if saved is some(left) and not request.is_new {
     seed = request.seed else return left
     if left.is_week_under_way() {
