@@ -10,6 +10,9 @@ import system { Lock, OpenFile }
 import ./app { App }
 import ./saved_game
 
+// Only `open` makes one, so there's no way to save over a file that it refused.
+pub type LogbookFile { path: Path }
+
 // It's shared because the view, which runs in a task of its own, saves too.
 shared port Held = Hold { keep, is_file, note_attempt, is_own }
 default Held = Hold {}
@@ -34,18 +37,22 @@ fn Hold.note_attempt(edit self, contents: [u8]) { @last_attempt = copy contents 
 
 fn Hold.is_own(self, contents: [u8]) -> Bool { contents == @contents or contents == @last_attempt }
 
-// Returns the game that was saved, or none if the logbook is new. Fails with :busy if another game
-// holds it.
-pub fn open(path: Path) -> App? {
+// Also returns the game that was saved, or none if the logbook is new. Fails with :busy if another
+// game holds it.
+pub fn open(path: Path) -> (LogbookFile, App?) {
+  // It may make a missing file, but changes none that's there.
+  claim never uses files except [files.read, io.open_to_write, Disk.lock]
+
   file = open_alone(path)
   contents = read_contents(file)
   game = if contents.is_empty() { none } else { some(saved_game.decode(contents)) }
   hold(file, contents)
-  game
+  (LogbookFile { path }, game)
 }
 
 // Whatever happens, the logbook is left with this game or with what it had before.
-pub fn save(path: Path, app: App) {
+pub fn LogbookFile.save(self, app: App) {
+  path = @path
   hold_again_if_replaced(path)
   contents = saved_game.encode(app)
   Held.note_attempt(contents)

@@ -11,41 +11,42 @@ fn game(seed: u64) -> App {
 
 // What another game gets if it opens the logbook.
 fn open_another(path: Path) -> App? {
-  with Held = Hold {} { open(path) }
+  with Held = Hold {} { open(path).1 }
 }
 
 fn saved_seed() -> u64 { saved_game.decode(io.read("book")).shift.seed }
 
 // Opens the logbook, and saves a game on seed 1.
-fn first_game() {
-  _ = open("book")
-  save("book", game(1))
+fn first_game() -> LogbookFile {
+  (book, _) = open("book")
+  book.save(game(1))
+  book
 }
 
 test "a missing or empty file is a new logbook, and gives back what's saved in it" {
   if each(false, true) { io.save("book", "") }
   expect open_another("book") is none
-  with Held = Hold {} { first_game() }
-  expect open("book") == App { ..game(1), is_save_due: false }
+  with Held = Hold {} { _ = first_game() }
+  expect open("book").1 == App { ..game(1), is_save_due: false }
 }
 
 test "a logbook is held from its opening, by any name, and a link to it stays a link" {
   file_details.make_symlink("book", "link")
-  _ = open("link")
+  (book, _) = open("link")
   expect open_another("book") fails io.Error { reason: :busy, .. }
-  save("link", game(1))
+  book.save(game(1))
   expect open_another("book") fails io.Error { reason: :busy, .. }
   expect open_another("link") fails io.Error { reason: :busy, .. }
   expect saved_seed() == 1
 }
 
 test "other games can't get in while the first is saving" {
-  first_game()
+  book = first_game()
   simulate(() => {
     _ = tasks.map_index(3, player => {
       for _ in 0..6 {
         if player == 0 {
-          save("book", game(2)) catch _ {}
+          book.save(game(2)) catch _ {}
         } else {
           expect open_another("book") fails io.Error { .. }
         }
@@ -57,39 +58,39 @@ test "other games can't get in while the first is saving" {
 }
 
 test "a save that fails at any step leaves the logbook whole and held, and the next one works" {
-  first_game()
+  book = first_game()
   Fs.failing_changes = [each(0..8)]
-  save("book", game(2)) catch _ {}
+  book.save(game(2)) catch _ {}
   expect saved_seed() is 1 | 2
   Fs.failing_changes = []
   expect open_another("book") fails io.Error { reason: :busy, .. }
-  save("book", game(3))
+  book.save(game(3))
   expect saved_seed() == 3
 }
 
 test "a power cut at any step of a save leaves the last whole one" {
-  first_game()
+  book = first_game()
   Disk.power_loss_after = each(0..10)
   var is_saved = true
-  save("book", game(2)) catch _ { is_saved = false }
+  book.save(game(2)) catch _ { is_saved = false }
   Disk.restart(each(0..10))
   seed = saved_seed()
   expect seed == 2 or (seed == 1 and not is_saved)
 }
 
 test "a logbook that's removed, or replaced by a copy, is saved and held again" {
-  first_game()
+  book = first_game()
   if each(false, true) { io.remove("book") } else { io.save("book", io.read("book")) }
-  save("book", game(2))
+  book.save(game(2))
   expect open_another("book") fails io.Error { reason: :busy, .. }
   expect saved_seed() == 2
 }
 
 test "a different file that has taken the logbook's place is left alone" {
-  first_game()
+  book = first_game()
   other = each(copy "hello".bytes, saved_game.encode(game(3)), List.filled(99_999, u8(1)))
   io.save("book", other)
-  expect save("book", game(2)) fails io.Error { reason: :changed, .. }
+  expect book.save(game(2)) fails io.Error { reason: :changed, .. }
   expect io.read("book") == other
 }
 

@@ -9,11 +9,13 @@ import settings
 import terminal
 import extra/term_ui as ui
 import ./app { App }
-import ./logbook_file
+import ./logbook_file { LogbookFile }
 import ./saved_game
 import ./schedule { Shift, Weekday }
 import ./start
 import ./view
+
+claim never uses files except [logbook_file.open, LogbookFile.save]
 
 // Work the gates and signals where tortoises cross a railroad.
 data Options {
@@ -32,25 +34,25 @@ const random_seeds = 1_000_000
 const time_to_stop = 5s
 
 // The view runs again after every key or tick, so this is called before there can be another.
-fn save_if_due(path: Path, edit app: App) {
+fn save_if_due(file: LogbookFile, edit app: App) {
   if not app.is_save_due { return }
   (app.is_save_due, app.is_unsaved) = (false, false)
-  logbook_file.save(path, app) catch _ { app.is_unsaved = true }
+  file.save(app) catch _ { app.is_unsaved = true }
 }
 
 // Takes over the terminal, runs the view until it ends, and then puts the terminal back. Returns
 // the exit status. In practice there's no logbook to save in.
-fn play(take app: App, logbook: Path?) -> u8 {
+fn play(take app: App, logbook: LogbookFile?) -> u8 {
   var save_failure: io.Error? = none
   (ending, received) = terminal.full_screen(time_to_stop, screen => with ScreenIo = screen.io() {
     how = ui.run(edit app, (edit draft, edit provider) => with ui.View = edit provider {
-      if logbook is some(path) { save_if_due(path, edit draft) }
+      if logbook is some(file) { save_if_due(file, edit draft) }
       view.show(edit draft)
     })
 
     // A signal cancels this task, and only a cleanup can save after that.
-    if logbook is some(path) {
-      as_cleanup(() => logbook_file.save(path, app)) catch e { save_failure = e }
+    if logbook is some(file) {
+      as_cleanup(() => file.save(app)) catch e { save_failure = e }
     }
 
     how
@@ -82,7 +84,7 @@ fn main() -> u8 {
   path = options.logbook?.path()
     else settings.path("HOME/.tortoise-crossing")
     else return refuse(".tortoise-crossing", "there's no home folder, so give --logbook FILE")
-  saved = logbook_file.open(path) catch e {
+  (file, saved) = logbook_file.open(path) catch e {
     return refuse(path.display(), match e {
       io.Error { reason: :busy, .. } => "it's in use by another game"
       io.Error(failure) => return io.report(1, "tortoise-crossing: can't use the logbook {failure}")
@@ -99,5 +101,5 @@ fn main() -> u8 {
     )
   }
 
-  play(app, path)
+  play(app, file)
 }
