@@ -259,3 +259,19 @@ test "Not saved shows until a save works, and a failed save on leaving says why"
     expect shown.contains("Monday 10:00") and not shown.contains("Not saved")
   })
 }
+
+test "a signal in the middle of a slow save loses nothing, and counts nothing twice"
+    with scenarios {
+  on_a_machine(() => {
+    write_file("book", logbook_at_dusk(5))
+    var game = Sitting.new()
+    _ = game.press(" ", "REPORT")
+    set_disk_fault(:slow(200ms))
+    game.process.type_text("\r")
+    scenarios.wait(each(50ms, 250ms, 450ms))
+    game.process.signal(each(:term, :hup))
+    expect game.process.wait_for_exit(5s) is not none
+    expect not game.process.terminal_output().contains("couldn't save")
+    expect saved().is_week_finished() and saved().logbook?.records.weeks.size == 1
+  })
+}
