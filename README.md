@@ -1,13 +1,20 @@
 # Tortoise Crossing
 
-A terminal game. You keep the crossing where tortoises go over three railroad tracks, and neither they nor the trains can hurry. A fast train frightens tortoises into their shells, and one who is hiding on a track holds up the next express. A day takes four minutes, and ends with a report of the trains' lost minutes and the tortoises who gave up waiting.
+A terminal game. You keep the crossing where tortoises go over three railroad tracks, and neither they nor the trains can hurry. A fast train frightens tortoises into their shells, and one who is hiding on a track holds up the next express. A day takes four minutes, and ends with a report of the trains' lost minutes and the tortoises who gave up waiting. Five days make a week, which you can put down at any time, and each seed has a record to beat.
 
 ## Running it
 It needs a UTF-8 terminal of at least 80 by 24.
 
     stet build
     tmp/main
-    tmp/main --day friday --seed 7
+
+| Option | What it does |
+|-|-|
+| none | Goes back to where you left off: at the same report, in the help, or paused in the day. The first time, it draws a seed. |
+| `--seed N` | Resumes that seed's week if it's under way, and starts it if none is. If another is, it refuses with status 2. |
+| `--new` | Drops any week under way, keeps the records, and starts Monday on the given or a drawn seed. |
+| `--logbook FILE` | Keeps the logbook there, in place of `.tortoise-crossing` in your home folder. |
+| `--day DAY` | Practice from that day on. Each try has a score, but there's no week, and the logbook isn't read or written. It can't be used with `--new`. |
 
 The days get busier from Monday to Friday. The same day and seed always bring the same trains and tortoises.
 
@@ -17,9 +24,17 @@ The days get busier from Monday to Friday. The same day and seed always bring th
 | `a` `s` `d` | Changes a track's signal: green for full speed, yellow for a quiet crawl, red for a gentle stop. |
 | `z` `x` `c` `v` | Drops lettuce on a strip of grass. It restores the patience of those there, and lures a basking tortoise who is heading for it. You have eight heads a day. |
 | Space, `?` | Pauses, or shows the help. The controls work during a pause. |
+| Enter, `r` | On a day's report, goes on or tries the day again. On the week's, starts the next seed or plays this one afresh. |
 | `q` | Asks whether to quit, on any screen, and stops the clock until you answer. `y` quits, and `n` or Space puts you back where you were. Ctrl-C quits without asking. |
 
 Watch the timeline under the tracks, and shut each gate well before its train is due. If an express is about to pass while tortoises are on another track that's needed soon, yellow usually costs less than the fright would.
+
+## The week and the logbook
+A day's score is its lost minutes, plus 15 for each tortoise who didn't get across. Try a day as often as you like, and its lowest score stands. Enter on Friday's report finishes the week. The week's report totals the five days, compares that with the seed's record, which is its lowest finished week, and lists the last five seeds that you finished.
+
+The logbook is saved on every hour of the station clock, when a week is finished, and when you leave by `y`, Ctrl-C, SIGTERM or closing the terminal. A game that's killed comes back at its last save. If a save fails, play goes on with `Not saved` in the top row until one succeeds. If the save on leaving fails, the game says why, and `y` gives status 1.
+
+A missing or empty file is a new logbook. One that can't be read or written, is damaged, isn't a logbook or is in use by another game is refused with status 1 and left as it was, even with `--new`.
 
 ## What's proved
 These hold for any timetable, any tortoises and any use of the controls. src/promises.stet states many of them for a whole tick, in plain numbers.
@@ -50,6 +65,19 @@ These hold for any timetable, any tortoises and any use of the controls. src/pro
 - Its lost time is exactly the ticks from when each train was due until it reached the crossing, or until nightfall if it never did.
 - It counts every tortoise in the day's plan once, and gives the stars that NOTES.md says. Writing these totals on the screen is only tested.
 
+**The week and the records**
+- Each nightfall adds one try, to its own day, and no other tick or control adds or drops one. A day's lowest-scoring try stands, the earlier on a tie.
+- A day's row has its standing try's figures and its number of tries, and each total is the sum of its five rows.
+- A week is added to the records once, with its seed and total, by Enter on Friday's report. No key, tick or option drops a finished week.
+- A seed's record is its lowest finished week, so finishing another never loses a record or makes it worse. A week is compared with the record that its seed had before.
+- Writing all this on the screen, and the list of recent seeds with their numbers of weeks, are only tested.
+
+**The logbook**
+- The bytes of a saved game read back as the same day, trains, tortoises, controls, tries and records, paused or in the help, and with no question up. Getting those bytes to the disk and back is only tested.
+- Only `--new` drops a week that's under way, and `--seed` is refused exactly when it would drop one.
+- A tick asks for a save exactly when it brings the clock to an hour. That the save is then made, and the other times for one, are only tested.
+- The compiler checks that opening a logbook writes nothing to it, and that only one that was accepted can be saved.
+
 **The news**
 - A refusal counts as news only while the same key would be refused for the same reason.
 - Unless its signal is red, a standing train counts as held up exactly when it isn't about to start.
@@ -57,6 +85,8 @@ These hold for any timetable, any tortoises and any use of the controls. src/pro
 A tick, an action or the making of a day never crashes.
 
 ## What's only tested
-All that's drawn, including the question about quitting, which news is shown and how it's worded, the keys for pausing, help and the next day, the command line, the exit status, putting the terminal back, and the making of each day's timetable and tortoises, including that no timetable makes a train late by itself. Generated runs of keys, pauses, questions and resizes are compared with a plain model, and scripted keepers play whole days to check that skill pays. On generated days, the advice about lettuce is checked by following it, and each page is checked for invisible text in 16 colors and in 256.
+All that's drawn, including the question about quitting, which news is shown and how it's worded, the keys for pausing and help, that Enter and `r` are heeded on a report, reading the command line, practice, the exit status, putting the terminal back, and the making of each day's timetable and tortoises, including that no timetable makes a train late by itself. Generated runs of keys, pauses, questions and resizes are compared with a plain model, and scripted keepers play whole days to check that skill pays. On generated days, the advice about lettuce is checked by following it, and each page is checked for invisible text in 16 colors and in 256.
 
-Drawing isn't proved free of crashes. Its indexes and arithmetic are checked at run time.
+Whole sittings are played on a simulated machine, with signals, kills and a full disk. A save is tried with a failing disk and a power cut at each step, and with other games trying to open the logbook meanwhile. A logbook is checked to be refused with each of its bytes changed in turn, and cut short at each.
+
+Drawing, adding up scores and saving aren't proved free of crashes. Their indexes and arithmetic are checked at run time.
