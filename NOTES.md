@@ -1,7 +1,7 @@
 # Notes
 
 ## Open questions about the spec
-- Should a logbook that can't be written when the game starts be played anyway, with `Not saved`? For now one that's read-only, or missing and impossible to make, is refused with status 1, since it can't be held against a second game.
+- Should `u` reopen a gate in front of a train that can no longer stop? The ticket says that a gate goes back to how it was, but rules 1 and 2 forbid that. For now `u` is refused as the gate's own key would be, with the same news, and works once the train has passed.
 
 ## Rules that must always hold
 1. No train is ever on the crossing while a tortoise is on its track. It starts braking early enough, never stops harder than its brakes allow, and never jumps or vanishes.
@@ -16,6 +16,8 @@
 10. Leaving and coming back changes nothing. The same controls at the same ticks give the same reports, however often the game is put down.
 11. Each try and each finished week counts once, the week's totals are the sums of its rows, and a record is never lost or made worse.
 12. The game never damages a logbook, or overwrites a file that it refused.
+13. `u` changes only the one gate, signal or head of lettuce that it takes back. It never moves the clock, a train or a tortoise.
+14. Taking back never gains lettuce. A head that has done any good stays spent, so at most eight do any good in a day.
 
 ## Other rules
 - A tick is a quarter of a minute on the station clock, and the day runs from 08:00 to 18:00.
@@ -35,6 +37,10 @@
 - About one tortoise in eight basks on a rail for 25 minutes.
 - Lettuce restores patience, and lures a basking tortoise off the rails. It changes neither a tortoise's pace nor its hiding time.
 - A head of lettuce lasts 30 minutes, whether or not anyone is hiding, and a second can't be dropped on top of it.
+- `u` takes back the last control of this try, however long ago it was used, and goes back one step only. A refused control, a refused `u`, a pause and the help don't change which was last.
+- It's too late to take a head back once it has restored any patience, ended any basking or lasted its 30 minutes. A tortoise who is hiding, or who passes with all its patience, doesn't spend it. Even a tick's worth of patience does.
+- A refused `u` says `It's too late to take that lettuce back.` or `There's nothing to take back.` Like any refusal, that shows for 25 ticks, or until the next control or `u`.
+- The last control is saved, so `u` works after coming back. A logbook from before there was a `u` has nothing to take back.
 - The news warns of a tortoise with 15 minutes of patience or less only while it's held up. It names a lettuce key only if a head can be dropped there and the tortoise is out of its shell.
 - There are 40 names, so on a busy day the last tortoises share theirs with the first.
 - A tortoise who is still on the way at nightfall is reported as stranded. For the stars, it counts like one who gave up, as 15 lost minutes. Up to 20 minutes earns five stars, 60 four, 120 three and 240 two.
@@ -49,5 +55,6 @@
 - A failed save isn't tried again until the next is due. If the save on leaving fails, Ctrl-C and signals keep their usual status.
 - `Not saved` and `Practice` are on the top row of every page. A window that's too small shows `Not saved` below its message.
 - Practice goes on from day to day, and from Friday to the next seed's Monday. It ignores `--logbook`.
+- A logbook that can't be written at the start, because it's read-only or is missing and can't be made, is refused with status 1. One that opens for writing is played, and shows `Not saved` if a save then fails, as on a full disk.
 - A missing logbook is made, empty, as the game starts, but its folder isn't. A link to a logbook is followed, and is the same logbook. A folder, a pipe or a device is refused.
 - If the logbook is removed during a game, the next save makes it again. If a different file is moved into its place, that's left alone, and saves fail until it's gone.
