@@ -1,4 +1,5 @@
 // These tests play the real main over several sittings, on a simulated machine.
+import file_details
 import extra/tui
 import server/scenarios {
   HostProcess, read_file_bytes, run_command, set_disk_fault, start_command, write_file,
@@ -176,6 +177,21 @@ test "a file that's damaged or isn't a logbook is refused and left alone, even w
       write_file("book", contents)
       for options in ["", "--new"] { expect_refusal(options, 1, "logbook book: it's {reason}") }
     }
+  })
+}
+
+test "a logbook that's read-only, or missing and can't be made, is refused" with scenarios {
+  on_a_machine(() => {
+    if each(false, true) {
+      write_file("book", logbook_at_dusk(1))
+      scenarios.main_host().run_function(() => {
+        file_details.chmod("book", 0o444) catch e { panic("{e}") }
+      })
+    } else {
+      scenarios.main_host().edit_disk(disk => disk.denied.push("book"))
+    }
+
+    for options in ["", "--new"] { expect_refusal(options, 1, "can't use the logbook") }
   })
 }
 
