@@ -1,3 +1,4 @@
+import codec
 import random
 import ./samples { monday, random_action }
 
@@ -33,4 +34,24 @@ test "a logbook is refused if any byte is changed, or it's cut short anywhere or
   }
 
   expect decode(contents + ['\n']) fails :damaged
+}
+
+// The first release with a logbook wrote this at 08:15. A head of lettuce had fed Doris since
+// 08:12, and a second had just been refused.
+const first_release_logbook: List<Text> = [
+  "VG9ydG9pc2UgQ3Jvc3NpbmcgbG9nYm9vawqF3Rf5TbLFRsfsy2LCNbkAwHwfGDwAhEaydrjYx1XjGDyh",
+  "BkwKvGfBbSFzRocq+oXfMN1l+WldiNjGRURvcmlzwOHL4MBdIwEBAAgAwa1CAKMGcgc8FEo2X0cJXUay",
+  "wKHt4ABgABg8wKHthFA7HagAvMfRwC4DwPqyGDA5fgcAoQRQO8qb1d8E+8AuA+AAGGQBGDzAoe3gAGAA",
+  "GDyCCFePpAdEbgAAAILp7E/0B8DDW4ObQ5yQtpKBO7ZlYGBgYGAAgfTfYBsZ9p0=",
+]
+
+fn first_release_game() -> App {
+  decode(codec.from_base64(first_release_logbook.join("")) else panic("it's not base64"))
+}
+
+test "a logbook that the first release wrote still opens" {
+  app = first_release_game()
+  expect app.shift == monday and app.day.now == 60 and app.day.tortoises[0].visit.name == "Doris"
+  expect app.day.lettuce.heads_left == 7 and app.day.lettuce.ticks_left == [110, 0, 0, 0]
+  expect app.refusal() == :no_lettuce(0, :already_there)
 }
