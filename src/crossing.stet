@@ -80,6 +80,13 @@ pub spec fn Crossing.has_dropped_lettuce(self, before: Crossing, verge: Verge) -
     and @lettuce.has_dropped(before.lettuce, verge)
 }
 
+// Whether a head of lettuce has gone from this verge to the basket, and nothing else has changed.
+pub spec fn Crossing.has_picked_up_lettuce(self, before: Crossing, verge: Verge) -> Bool {
+  @has_same_traffic(before)
+    and @lines == before.lines
+    and @lettuce.has_picked_up(before.lettuce, verge)
+}
+
 // The harm that the rule above prevents, said without any talk of brakes or gates.
 pub proof fn nobody_is_run_over(crossing: Crossing, index: Size, track: Track) {
   require index < crossing.tortoises.size
@@ -144,6 +151,13 @@ pub fn Crossing.drop_lettuce(edit self, verge: Verge) {
   @lettuce.drop_on(verge)
 }
 
+pub fn Crossing.pick_up_lettuce(edit self, verge: Verge) {
+  claim fails == not (old @lettuce).is_untouched[verge]
+  claim if fails { self == old self } else { @has_picked_up_lettuce(old self, verge) }
+
+  @lettuce.pick_up(verge)
+}
+
 pub fn Crossing.tick(edit self) {
   require not @is_over()
 
@@ -188,8 +202,8 @@ pub fn Crossing.tick(edit self) {
   occupied = [@is_occupied(0), @is_occupied(1), @is_occupied(2)]
   @now += 1
   for track in 0..track_count { @lines[track].tick(occupied[track]) }
-  move_tortoises(edit @tortoises, @lines, @lettuce, @now)
-  @lettuce.tick()
+  has_helped = move_tortoises(edit @tortoises, @lines, @lettuce, @now)
+  @lettuce.tick(has_helped)
 }
 
 // The crossing after one call of `tick`, for claims about what a tick does.
@@ -199,13 +213,15 @@ pub spec fn Crossing.ticked(self) -> Crossing {
   after
 }
 
-// Those who came first move first, so they have first claim on a gate.
+// Those who came first move first, so they have first claim on a gate. Returns which verges'
+// lettuce did any of them good.
 fn move_tortoises(
   edit tortoises: [Tortoise],
   lines: [Line; track_count],
   food: Lettuce,
   now: Tick,
-) {
+) -> [Bool; track_count + 1] {
+  var has_helped = [false; track_count + 1]
   for index in 0..tortoises.size {
     invariant if is_single_file(old tortoises) { is_single_file(tortoises) }
     invariant tortoises[index..] == (old tortoises)[index..]
@@ -222,8 +238,15 @@ fn move_tortoises(
       has_lettuce: walker.verge_ahead() is some(verge) and food.is_on(verge),
     }
 
+    wants_lettuce = around.has_lettuce and walker.wants_lettuce()
+    ahead = walker.verge_ahead()
     tortoises[index].tick(now, around)
+    if wants_lettuce and tortoises[index].hiding == 0 and ahead is some(verge) {
+      has_helped[verge] = true
+    }
   }
+
+  has_helped
 }
 
 spec fn surroundings_of(

@@ -119,3 +119,55 @@ test "only lettuce on the verge ahead lures a basking tortoise off the rails" {
   run_until(edit day, 60)
   expect day.places() == [:at(if verge == 1 { 5 } else { 2 })]
 }
+
+test "a head that has done no good can be picked up, until its 30 minutes are over" {
+  var day = crossing_with([], [visit(1)])
+  var without = copy day
+  day.drop_lettuce(1)
+  run_until(edit day, 119)
+  var later = copy day
+  day.pick_up_lettuce(1)
+  run_until(edit without, 119)
+  expect day == without
+  expect day.pick_up_lettuce(1) fails lettuce.Spent {}
+  later.tick()
+  expect later.pick_up_lettuce(1) fails lettuce.Spent {}
+}
+
+test "a tick's worth of patience spends a head, though the tortoise waits it away again at once" {
+  var day = crossing_with([], [visit(1)])
+  day.drop_lettuce(0)
+  run_until(edit day, 9)
+  expect day.tortoises[0].waited == 1 and day.lettuce.is_untouched[0]
+  day.tick()
+  expect day.tortoises[0].waited == 1 and day.pick_up_lettuce(0) fails lettuce.Spent {}
+}
+
+test "a tortoise who passes with all its patience doesn't spend a head" {
+  var day = crossing_with([], [visit(1)])
+  for track in 0..3 { day.work_gate(track) }
+  day.drop_lettuce(1)
+  run_until(edit day, 100)
+  expect day.places() == [:at(12)] and day.lettuce.is_untouched[1]
+}
+
+test "a head isn't spent on a hiding tortoise until it comes out" {
+  var day = crossing_with([(0, :express, 100)], [visit(1)])
+  run_until(edit day, 100)
+  day.drop_lettuce(0)
+  while day.tortoises[0].hiding > 0 {
+    expect day.lettuce.is_untouched[0]
+    day.tick()
+  }
+
+  expect day.now > 110 and day.lettuce.is_on(0) and not day.lettuce.is_untouched[0]
+}
+
+test "a basking tortoise spends only the head that lures it" {
+  var day = crossing_with([], [Visit { ..visit(1), basks_at: 2 }])
+  day.admit_one()
+  run_until(edit day, 30)
+  for verge in 0..=3 { day.drop_lettuce(verge) }
+  day.tick()
+  expect day.lettuce.is_untouched == [true, false, true, true]
+}

@@ -59,6 +59,11 @@ pub fn Tortoise.verge_ahead(self) -> Verge? {
   if @place is :at(row) { route.verge_ahead(row, @visit.heading) } else { none }
 }
 
+// Whether lettuce would end its basking or restore any patience, if it's out of its shell.
+pub fn Tortoise.wants_lettuce(self) -> Bool {
+  @place is :at(row) and (@basking > 0 or (route.track_at(row) is none and @waited > 0))
+}
+
 pub type Mood = content | restless | fed_up
 
 pub fn Tortoise.mood(self) -> Mood {
