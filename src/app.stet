@@ -10,7 +10,11 @@ import ./schedule { Shift, Weekday }
 
 pub type Action = gate(Track) | signal(Track) | lettuce(Verge)
 
-pub type Refusal = gate_locked(Track) | no_lettuce(Verge, lettuce.Refusal)
+pub type Refusal =
+  | gate_locked(Track)
+  | no_lettuce(Verge, lettuce.Refusal)
+  | lettuce_spent
+  | nothing_to_take_back
 
 // The clock runs only while playing. The controls work in a pause too.
 pub type Phase = help | playing | paused
@@ -24,6 +28,8 @@ pub data App {
   // This isn't a phase, so that a player who stays is back in the one that they were in.
   is_asking_to_quit: Bool = false,
   last_refusal: (Refusal, Tick)? = none,
+  // This try's last action that wasn't refused, until it's taken back.
+  last_control: Action? = none,
   // There's none in practice.
   logbook: Logbook? = none,
   // Set when it's time for a save, which main then makes.
@@ -173,6 +179,15 @@ spec fn refusal_of(action: Action, day: Crossing) -> Refusal? {
   }
 }
 
+spec fn refusal_to_take_back(last: Action?, day: Crossing) -> Refusal? {
+  match last {
+    none => :nothing_to_take_back
+    some(:gate(track)) if day.lines[track].is_locked() => :gate_locked(track)
+    some(:lettuce(verge)) if not day.lettuce.is_untouched[verge] => :lettuce_spent
+    else => none
+  }
+}
+
 pub fn App.act(edit self, action: Action) {
   claim never panics
   claim @shift == old @shift and @phase == old @phase and @logbook == old @logbook
@@ -199,6 +214,25 @@ pub fn App.act(edit self, action: Action) {
       @last_refusal = (:no_lettuce(verge, why), @day.now)
     }
   }
+
+  if @last_refusal is none { @last_control = action }
+}
+
+// What u does. A gate that's locked stays shut, as it would for its own key.
+pub fn App.take_back(edit self) {
+  @last_refusal = none
+  match @last_control {
+    some(:gate(track)) => @day.work_gate(track) catch _ {
+      @last_refusal = (:gate_locked(track), @day.now)
+    }
+    some(:signal(track)) => @day.change_signal_back(track)
+    some(:lettuce(verge)) => @day.pick_up_lettuce(verge) catch _ {
+      @last_refusal = (:lettuce_spent, @day.now)
+    }
+    none => @last_refusal = (:nothing_to_take_back, @day.now)
+  }
+
+  if @last_refusal is none { @last_control = none }
 }
 
 // Why the player's last action was refused, if that was a moment ago and is still of use to know.
@@ -207,6 +241,8 @@ pub fn App.refusal(self) -> Refusal? {
   claim match result {
     some(:gate_locked(track)) => refusal_of(:gate(track), @day) == result
     some(:no_lettuce(verge, _)) => refusal_of(:lettuce(verge), @day) == result
+    some(:lettuce_spent | :nothing_to_take_back) =>
+      refusal_to_take_back(@last_control, @day) == result
     none => true
   }
 
@@ -214,6 +250,9 @@ pub fn App.refusal(self) -> Refusal? {
   still_applies = match why {
     :gate_locked(track) => @day.lines[track].is_locked()
     :no_lettuce(verge, reason) => @day.lettuce.refusal(verge) == some(reason)
+    :lettuce_spent =>
+      @last_control is some(:lettuce(verge)) and not @day.lettuce.is_untouched[verge]
+    :nothing_to_take_back => @last_control is none
   }
 
   if still_applies and @day.now < when + refusal_ticks { why } else { none }

@@ -144,6 +144,12 @@ pub fn Crossing.change_signal(edit self, track: Track) {
   @lines[track].change_signal()
 }
 
+pub fn Crossing.change_signal_back(edit self, track: Track) {
+  claim (old self).has_changed_signal(self, track)
+
+  @lines[track].change_signal_back()
+}
+
 pub fn Crossing.drop_lettuce(edit self, verge: Verge) {
   claim fails == ((old @lettuce).is_on(verge) or (old @lettuce).heads_left == 0)
   claim if fails { self == old self } else { @has_dropped_lettuce(old self, verge) }

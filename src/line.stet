@@ -88,6 +88,8 @@ pub fn Line.shut_gate(edit self) { @is_gate_open = false }
 
 pub fn Line.change_signal(edit self) { @signal = @signal.next }
 
+pub fn Line.change_signal_back(edit self) { @signal = @signal.previous }
+
 // The train one tick from now, if there's one and it's still in the section by then.
 spec fn Line.staying_train(self, is_occupied: Bool) -> Train? {
   current = @train else return none

@@ -27,6 +27,8 @@ fn refusal_text(why: Refusal) -> Text {
     :gate_locked(track) => "Gate {track + 1} won't open: it's too late for the train to stop."
     :no_lettuce(_, :basket_empty) => "There's no lettuce left today."
     :no_lettuce(_, :already_there) => "There's still lettuce there."
+    :lettuce_spent => "It's too late to take that lettuce back."
+    :nothing_to_take_back => "There's nothing to take back."
   }
 }
 

@@ -25,6 +25,36 @@ test "a refused head of lettuce is explained, until the last one is gone" {
   expect app.news_at(120).starts_with("Open a gate")
 }
 
+test "a refusal to take back shows for 25 ticks, or until the next control" {
+  (is_spent, text) = each(
+    (true, "It's too late to take that lettuce back."),
+    (false, "There's nothing to take back."),
+  )
+
+  var app = playing(crossing_with([], []))
+  if is_spent { app.act(:lettuce(1)) }
+  _ = app.news_at(120)
+  app.take_back()
+  expect app.news_at(144) == text and app.news_at(145).starts_with("Open a gate")
+  app.take_back()
+  expect app.news_at(145) == text
+  app.act(:signal(0))
+  expect app.news_at(145).starts_with("Open a gate")
+}
+
+test "taking back doesn't reopen a gate in front of a train that can't stop, until it has passed" {
+  var app = playing(crossing_with([(1, :express, 100)], []))
+  for _ in 0..2 { app.act(:gate(1)) }
+  _ = app.news_at(120)
+  locked = copy app.day
+  app.take_back()
+  expect app.day == locked
+  expect app.news_at(127) == "Gate 2 won't open: it's too late for the train to stop."
+  expect app.news_at(128).starts_with("Open a gate")
+  app.take_back()
+  expect app.day.lines[1].is_gate_open
+}
+
 test "the news follows a train through an emergency stop" {
   var app = playing(crossing_with([(0, :local, 100)], []))
   app.act(:gate(0))

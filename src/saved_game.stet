@@ -1,7 +1,7 @@
 // A game that has been put down, as the bytes of a logbook: a title line, the game and a checksum.
 import bytes { Bytes }
 import crc
-import ./app { App, Refusal }
+import ./app { Action, App, Refusal }
 import ./clock { Tick }
 import ./crossing { Crossing }
 import ./logbook { Logbook }
@@ -13,6 +13,7 @@ data SavedGame {
   is_in_help: Bool,
   last_refusal: (Refusal, Tick)?,
   logbook: Logbook,
+  last_control: Action? = none,
 }
 
 SavedGame is Bytes { is_saved = true }
@@ -26,6 +27,7 @@ pub fn encode(app: App) -> List<u8> {
     day: app.day,
     is_in_help: app.phase is :help,
     last_refusal: app.last_refusal,
+    last_control: app.last_control,
     logbook: app.logbook else panic("practice is never saved"),
   })
 
@@ -46,6 +48,7 @@ pub fn decode(contents: [u8]) -> App {
     day: game.day,
     phase: if game.is_in_help { :help } else { :paused },
     last_refusal: game.last_refusal,
+    last_control: game.last_control,
     logbook: game.logbook,
   }
 }

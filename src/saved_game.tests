@@ -8,6 +8,7 @@ test "putting the game down changes nothing, at any point of any week" (seed: u6
   var rng = random.new(seed)
   while kept.shift.seed == seed {
     if kept.day.is_over() { kept.go_on() } else { kept.act(random_action(edit rng)) }
+    if not kept.day.is_over() and rng.chance(0.3) { kept.take_back() }
     for _ in 0..rng.below(400) { kept.tick() }
     expect decode(encode(App { ..kept, is_asking_to_quit: rng.chance(0.5) }))
       == App { ..kept, phase: :paused, is_save_due: false }
@@ -54,4 +55,10 @@ test "a logbook that the first release wrote still opens" {
   expect app.shift == monday and app.day.now == 60 and app.day.tortoises[0].visit.name == "Doris"
   expect app.day.lettuce.heads_left == 7 and app.day.lettuce.ticks_left == [110, 0, 0, 0]
   expect app.refusal() == :no_lettuce(0, :already_there)
+}
+
+test "a game from the first release has nothing to take back, so its lettuce stays spent" {
+  var app = first_release_game()
+  app.take_back()
+  expect app.refusal() == :nothing_to_take_back and app.day == first_release_game().day
 }

@@ -38,10 +38,10 @@ pub const caution_speed = 16
 
 // What a signal shows. It stands at the near edge of the crossing, and can be seen from anywhere in
 // the section.
-pub table Aspect | next: Aspect {
-  green          | :yellow
-  yellow         | :red
-  red            | :green
+pub table Aspect | next: Aspect | previous: Aspect {
+  green          | :yellow      | :red
+  yellow         | :red         | :green
+  red            | :green       | :yellow
 }
 
 // Once the emergency brake is on, it stays on until the train has stopped.
