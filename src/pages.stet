@@ -47,6 +47,8 @@ const controls: List<(Text, Text)> = [
   ("", ""),
   ("z x c v  Lettuce", "Restores the patience of those on its strip of grass, and"),
   ("", "lures a basking tortoise toward it. You have eight heads."),
+  ("", ""),
+  ("u        Undo", "Takes back your last control. Spent lettuce stays spent."),
 ]
 
 const title = "▂▄▂o  ▄▆▄o   T O R T O I S E   C R O S S I N G   o▄▇▇▄"
@@ -77,18 +79,18 @@ pub fn draw_help(edit frame: Frame, app: App) {
     frame.put(19, 6 + index, meaning, ink(palette.gray))
   }
 
-  frame.put(4, 16, "▄▆▄o walking", ink(palette.shell))
-  frame.put(19, 16, "▄▆▄ hiding", ink(palette.gray))
-  frame.put(32, 16, "z▄▆▄_ basking", ink(palette.blue))
-  frame.put(48, 16, "?▄▆▄o restless", ink(palette.yellow))
-  frame.put(65, 16, "!▄▆▄o fed up", ink(palette.red))
-  put_centered(edit frame, 17, "The timeline at the bottom shows what's due.", ink(palette.white))
+  frame.put(4, 18, "▄▆▄o walking", ink(palette.shell))
+  frame.put(19, 18, "▄▆▄ hiding", ink(palette.gray))
+  frame.put(32, 18, "z▄▆▄_ basking", ink(palette.blue))
+  frame.put(48, 18, "?▄▆▄o restless", ink(palette.yellow))
+  frame.put(65, 18, "!▄▆▄o fed up", ink(palette.red))
+  put_centered(edit frame, 19, "The timeline at the bottom shows what's due.", ink(palette.white))
   about = if app.logbook is none { about_practice } else { about_the_week }
   for index, text in about {
-    put_centered(edit frame, 19 + index, text, ink(palette.gray))
+    put_centered(edit frame, 20 + index, text, ink(palette.gray))
   }
 
-  put_choices(edit frame, 22, "Space to play   q to quit", app.is_asking_to_quit)
+  put_choices(edit frame, 23, "Space to play   q to quit", app.is_asking_to_quit)
 }
 
 table verdict(stars: Int) -> Str {

@@ -86,6 +86,19 @@ test "a day comes back paused as it was, however it's left, and ends in the same
   })
 }
 
+test "u works after coming back, and lettuce that was spent stays spent" with scenarios {
+  on_a_machine(() => {
+    (key, outcome) = each(("x", "Lettuce 8"), ("v", "It's too late to take that lettuce back."))
+    var game = Sitting.new("--seed 7")
+    _ = game.press(" ", "08:20")
+    _ = game.press(key, "08:21")
+    game.quit()
+    game = Sitting.new()
+    expect game.press("", "PAUSED").contains("Lettuce 7")
+    _ = game.press("u", outcome)
+  })
+}
+
 test "a report comes back the same each time, and its try or week isn't counted again"
     with scenarios {
   set_time_limit(120s)

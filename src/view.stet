@@ -32,6 +32,11 @@ pub fn show(edit app: App) {
   // Only its own key works a control, and none works behind the help or the report.
   claim before App.act(_, action) { was_asked_for(action) }
   claim before App.act(current, _) { current.phase is not :help and not current.day.is_over() }
+  claim before App.take_back(current) {
+    last ui.is_pressed(:char('u')) returned true
+      and current.phase is not :help
+      and not current.day.is_over()
+  }
 
   // A day isn't thrown away for a new one until it's over.
   claim before App.new(_, _) { last Crossing.is_over returned true }
@@ -68,9 +73,11 @@ pub fn show(edit app: App) {
   // There's no way around the App, which is what knows about pauses.
   claim never uses Crossing.new except [App.new]
   claim never uses Crossing.tick except [App.tick]
-  claim never uses Crossing.work_gate except [App.act]
+  claim never uses Crossing.work_gate except [App.act, App.take_back]
   claim never uses Crossing.change_signal except [App.act]
   claim never uses Crossing.drop_lettuce except [App.act]
+  claim never uses Crossing.change_signal_back except [App.take_back]
+  claim never uses Crossing.pick_up_lettuce except [App.take_back]
 
   ui.with_size((width, height) => {
     has_room = width >= columns and height >= rows
@@ -154,8 +161,9 @@ spec fn was_asked_for(action: Action) -> Bool {
 
 fn read_controls(edit app: App) {
   // Every control's key is listened for, and each press is acted on once.
-  claim App.act.calls.size == ui.is_pressed.calls.count(call => call.result == some(true))
-  claim every key in ['1', '2', '3', 'a', 's', 'd', 'z', 'x', 'c', 'v'] {
+  claim App.act.calls.size + App.take_back.calls.size
+    == ui.is_pressed.calls.count(call => call.result == some(true))
+  claim every key in ['1', '2', '3', 'a', 's', 'd', 'z', 'x', 'c', 'v', 'u'] {
     ui.is_pressed(:char(key)) called
   }
 
@@ -176,6 +184,8 @@ fn read_controls(edit app: App) {
 
     if ui.is_pressed(:char(key)) { app.act(:lettuce(verge)) }
   }
+
+  if ui.is_pressed(:char(keys.take_back)) { app.take_back() }
 }
 
 fn draw(app: App) -> Frame {
@@ -207,10 +217,11 @@ fn draw_day(edit frame: Frame, app: App) {
   if app.is_asking_to_quit {
     frame.put(1, rows - 1, pages.quit_question, pages.question_style)
   } else if app.phase is :paused {
-    frame.put(1, rows - 1, "PAUSED   Space to go on   q to quit   ? for help", bold(palette.green))
+    help = "PAUSED   Space to go on   q to quit   ? for help   u to undo"
+    frame.put(1, rows - 1, help, bold(palette.green))
   } else {
-    help = "1 2 3 gates   a s d signals   z x c v lettuce   Space pause   ? help   q quit"
-    frame.put(1, rows - 1, help, ink(palette.faint))
+    help = "1 2 3 gates  a s d signals  z x c v lettuce  u undo  Space pause  ? help  q quit"
+    frame.put(0, rows - 1, help, ink(palette.faint))
   }
 }
 

@@ -105,6 +105,7 @@ type Input =
   | gate(Track)
   | signal(Track)
   | lettuce(Verge)
+  | take_back
   | stray
   | space
   | help
@@ -117,6 +118,18 @@ type Input =
 type Ticks = Int where 1 <= it <= 40
 type Inputs = List<Input> where it.size <= 40
 
+// Returns whether the control could be taken back.
+fn undo(edit day: Crossing, control: Input) -> Bool {
+  match control {
+    :gate(track) => day.work_gate(track) catch _ { return false }
+    :signal(track) => for _ in 0..2 { day.change_signal(track) }
+    :lettuce(verge) => day.pick_up_lettuce(verge) catch _ { return false }
+    else => panic("it's not a control")
+  }
+
+  true
+}
+
 // The model has no App, and works a crossing of its own as README.md says that the keys do.
 test "any run of keys, pauses and resizes has just the effect that's described" (inputs: Inputs) {
   set_time_limit(120s)
@@ -126,7 +139,7 @@ test "any run of keys, pauses and resizes has just the effect that's described" 
   )
   run_until(edit day, 55)
   var player = Player.new(playing(day)), is_running = true, is_help_shown = false, has_room = true
-  var is_asked = false
+  var is_asked = false, last: Input? = none
   _ = player.screen()
   for input in inputs {
     is_live = has_room and not is_asked
@@ -134,21 +147,30 @@ test "any run of keys, pauses and resizes has just the effect that's described" 
     match input {
       :gate(track) => {
         _ = player.press(["1", "2", "3"][track])
-        if can_work {
-          day.work_gate(track) catch _ {}
+        if can_work and not day.lines[track].is_locked() {
+          day.work_gate(track)
+          last = input
         }
       }
       :signal(track) => {
         _ = player.press(["a", "s", "d"][track])
-        if can_work { day.change_signal(track) }
+        if can_work {
+          day.change_signal(track)
+          last = input
+        }
       }
       :lettuce(verge) => {
         _ = player.press(["z", "x", "c", "v"][verge])
-        if can_work {
-          day.drop_lettuce(verge) catch _ {}
+        if can_work and day.lettuce.refusal(verge) is none {
+          day.drop_lettuce(verge)
+          last = input
         }
       }
-      :stray => _ = player.press("04fbrQYN\r")
+      :take_back => {
+        _ = player.press("u")
+        if can_work and last is some(control) and undo(edit day, control) { last = none }
+      }
+      :stray => _ = player.press("04fbrQYNU\r")
       :space => {
         _ = player.press(" ")
         if is_live { (is_running, is_help_shown) = (not is_running, false) }
@@ -355,7 +377,7 @@ test "every frame of a day can be drawn, and no news is cut off, whatever is pre
   var rng = random.new(each(1, 2))
   while not player.app.day.is_over() {
     at = rng.below(100)
-    if at < 10 { _ = player.press("123asdzxcv"[at..at + 1]) }
+    if at < 11 { _ = player.press("123asdzxcvu"[at..at + 1]) }
     _ = player.wait(1)
     expect news.latest(player.app).text.char_count() < columns
   }
@@ -530,4 +552,105 @@ test "the help says whether the game is saved" {
   var player = new_week(), learner = friday_game()
   expect player.press("?").contains("The logbook saves on the hour")
   expect learner.screen().contains("nothing is saved")
+}
+
+const too_late = "It's too late to take that lettuce back."
+const nothing_to_take_back = "There's nothing to take back."
+
+// Lets a running day go on until the clock first shows this time.
+fn Player.run_to(edit self, time: Str) {
+  while clock.time_of_day(@app.day.now) != time { @app.tick() }
+}
+
+fn expect_shown(screen: Str, texts: [Str]) {
+  for text in texts { expect screen.contains(text) }
+}
+
+test "u is offered in the help, and in the whole line of keys, running or paused" {
+  var player = new_week()
+  expect player.screen().lines()[23]
+    == "1 2 3 gates  a s d signals  z x c v lettuce  u undo  Space pause  ? help  q quit"
+  expect player.press(" ").lines()[23].contains("u to undo")
+  expect_shown(squeezed(player.press("?")), ["u Undo Takes back your last control.", "walking"])
+}
+
+test "u shuts a gate that was opened by a slip, and saves the day's score" {
+  var player = new_week()
+  expect player.press("2u").contains("[2] gate SHUT")
+  expect_shown(squeezed(player.play_day("")), [
+    "lost by trains 0 ",
+    "who gave up 30 ",
+    "This try's score 450\n",
+  ])
+  expect squeezed(player.play_day("r2")).contains("This try's score 2255¼\n")
+}
+
+test "u goes back one step only" {
+  var player = new_week()
+  expect_shown(player.press(" 13u"), ["[1] gate OPEN", "[3] gate SHUT"])
+  expect_shown(player.press("u"), ["[1] gate OPEN", "[3] gate SHUT", nothing_to_take_back])
+  expect player.press("1").contains("[1] gate SHUT")
+  shown = player.press("u")
+  expect shown.contains("[1] gate OPEN") and not shown.contains(nothing_to_take_back)
+}
+
+test "u gives a signal the color that it showed before" {
+  var player = new_week()
+  expect player.press(" ssu").contains("[s] signal ● YELLOW")
+  expect player.press("ssu").contains("[s] signal ● RED")
+}
+
+test "u passes over a refused control, and takes lettuce back until its 30 minutes are over" {
+  (time, basket, is_too_late) = each(("08:29", "Lettuce 8", false), ("08:30", "Lettuce 7", true))
+  var player = new_week()
+  expect player.press("axx").contains("There's still lettuce there.")
+  player.run_to(time)
+  shown = player.press("u")
+  expect_shown(shown, [basket, "[a] signal ● YELLOW"])
+  expect shown.contains(too_late) == is_too_late and not shown.contains("@@@@")
+}
+
+test "lettuce can be taken back from waiting tortoises only before they've had any" {
+  var player = new_week()
+  player.run_to("08:20")
+  waiting = copy player.app.day
+  expect waiting.tortoises.count(walker => walker.place == :at(15)) == 2
+  expect player.press(" vu").contains("Lettuce 8") and player.app.day == waiting
+  _ = player.press("v ")
+  player.run_to("08:21")
+  expect_shown(player.press("u"), [too_late, "@@@@", "Lettuce 7"])
+}
+
+test "lettuce that has lured a basking tortoise can't be taken back" {
+  var player = new_week()
+  _ = player.press("123")
+  player.run_to("08:32")
+  expect player.app.day.tortoises.any(walker => walker.track() == 0 and walker.basking > 0)
+  _ = player.press("z")
+  player.run_to("08:33")
+  expect_shown(player.press("u"), [too_late, "Lettuce 7"])
+}
+
+test "u shuts a gate long afterward, but doesn't call off the emergency stop for it" {
+  var player = new_week()
+  _ = player.press("2")
+  player.run_to("09:17")
+  stopping = "The local train on track 2 is making an emergency stop!"
+  expect player.screen().contains(stopping)
+  expect_shown(player.press("u"), ["[2] gate SHUT", stopping])
+  expect player.wait(20).contains("The local train on track 2 is recharging its brakes.")
+  player.run_to("18:00")
+  expect_shown(squeezed(player.screen()), ["lost by trains 11 ", "This try's score 461\n"])
+}
+
+test "u does nothing in the help, the question or the report, and a new try has nothing for it" {
+  var player = new_week()
+  _ = player.press("d")
+  expect player.press("?u ").contains("[d] signal ● YELLOW")
+  expect player.press("qun").contains("[d] signal ● YELLOW")
+  expect player.press("u").contains("[d] signal ● GREEN")
+  ending = player.play_day("d")
+  at_nightfall = copy player.app
+  expect player.press("u") == ending and player.app == at_nightfall
+  expect_shown(player.press("ru"), ["Monday 08:00", nothing_to_take_back])
 }

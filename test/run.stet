@@ -41,5 +41,5 @@ fn play(steps: [(Str, Str)]) {
 
 fn main() {
   play([("Space to play", " 1"), ("[1] gate OPEN", "qq"), ("Quit the game?", "y")])
-  play([("PAUSED", ""), ("[1] gate OPEN", "qy")])
+  play([("PAUSED", ""), ("[1] gate OPEN", "u"), ("[1] gate SHUT", "qy")])
 }
