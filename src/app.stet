@@ -112,6 +112,7 @@ pub fn App.is_week_under_way(self) -> Bool {
 spec fn App.has_begun(self, before: App, shift: Shift) -> Bool {
   @shift == shift
     and @day.now == 0
+    and @last_control is none
     and (@logbook is none) == (before.logbook is none)
     and not @is_week_finished()
     and @finished_weeks() == before.finished_weeks()
@@ -204,6 +205,9 @@ pub fn App.act(edit self, action: Action) {
     }
   }
 
+  // A refused action isn't the one to take back.
+  claim @last_control == if @last_refusal is none { some(action) } else { old @last_control }
+
   @last_refusal = none
   match action {
     :gate(track) => @day.work_gate(track) catch _ {
@@ -220,6 +224,27 @@ pub fn App.act(edit self, action: Action) {
 
 // What u does. A gate that's locked stays shut, as it would for its own key.
 pub fn App.take_back(edit self) {
+  claim never panics
+  claim self
+    == App { ..old self, day: @day, last_refusal: @last_refusal, last_control: @last_control }
+
+  // It undoes the last control and no other, once, or else changes nothing and says why.
+  spec before = old @day
+  spec refusal = refusal_to_take_back(old @last_control, before)
+  claim if @last_refusal is some((why, when)) {
+    @day == before
+      and @last_control == old @last_control
+      and when == before.now
+      and refusal == some(why)
+  } else {
+    refusal is none and @last_control is none and match old @last_control {
+      some(:gate(track)) => before.has_worked_gate(@day, track)
+      some(:signal(track)) => before.has_changed_signal(@day, track)
+      some(:lettuce(verge)) => @day.has_picked_up_lettuce(before, verge)
+      none => false
+    }
+  }
+
   @last_refusal = none
   match @last_control {
     some(:gate(track)) => @day.work_gate(track) catch _ {

@@ -31,6 +31,9 @@ pub type Crossing {
   // Nothing but a tick moves the clock, a train or a tortoise, or charges for lateness.
   claim every method except [tick] { @has_same_traffic(old self) }
 
+  // Nor does anything else spend a head of lettuce, or gain one.
+  claim every method except [tick] { @lettuce.unspent_heads() == (old @lettuce).unspent_heads() }
+
 pub Crossing is Bytes
 
 // Whether no two tortoises share a row of a track and a lane.
@@ -205,6 +208,16 @@ pub fn Crossing.tick(edit self) {
     }
   }
 
+  // A head is spent as soon as it does any good or runs out, and no sooner.
+  claim every verge in 0..=3 {
+    @lettuce.is_untouched[verge]
+      == ((old @lettuce).is_untouched[verge]
+        and @lettuce.is_on(verge)
+        and not any index, walker in @tortoises {
+          is_helped((old @tortoises)[index], walker, verge)
+        })
+  }
+
   occupied = [@is_occupied(0), @is_occupied(1), @is_occupied(2)]
   @now += 1
   for track in 0..track_count { @lines[track].tick(occupied[track]) }
@@ -217,6 +230,15 @@ pub spec fn Crossing.ticked(self) -> Crossing {
   var after = self
   if not @is_over() { after.tick() }
   after
+}
+
+// Whether lettuce on this verge, if there's any, ends this tortoise's basking or restores some of
+// its patience, in the tick from `before` to `after`.
+spec fn is_helped(before: Tortoise, after: Tortoise, verge: Int) -> Bool {
+  :at(row) = before.place else return false
+  after.hiding == 0
+    and verge == (if before.visit.heading is :south { (row + 4) / 5 } else { row / 5 })
+    and (before.basking > 0 or (row % 5 == 0 and before.waited > 0))
 }
 
 // Those who came first move first, so they have first claim on a gate. Returns which verges'
@@ -235,6 +257,12 @@ fn move_tortoises(
       before = (old tortoises)[done]
       everyone = tortoises[..done] + (old tortoises)[done..]
       tortoises[done] == before.ticked(now, surroundings_of(before, everyone, lines, food))
+    }
+
+    invariant every verge in 0..=3 {
+      has_helped[verge]
+        == (food.is_on(verge)
+          and any done in 0..index { is_helped((old tortoises)[done], tortoises[done], verge) })
     }
 
     walker = tortoises[index]

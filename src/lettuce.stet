@@ -17,6 +17,9 @@ pub type Lettuce {
 
 pub Lettuce is Bytes
 
+// The heads that are in the basket, or could be put back in it.
+pub spec fn Lettuce.unspent_heads(self) -> Int { @heads_left + @is_untouched.count(is_so => is_so) }
+
 pub type Refusal = basket_empty | already_there
 
 pub fn Lettuce.new() -> Lettuce {

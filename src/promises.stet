@@ -2,7 +2,7 @@
 // built into the program. The numbers are written out, so that a slip in a constant can't change a
 // promise along with the code.
 import ./crossing { Crossing }
-import ./route { Track }
+import ./route { Track, Verge }
 import ./train { Train }
 
 // Whether `after` can be the same train as `before`, one tick later.
@@ -237,4 +237,51 @@ pub proof fn each_late_tick_is_charged_once(day: Crossing, track: Track, index: 
     or (index == before.entered - 1 and before.train is some(current) and current.nose <= 0)
   claim day.ticked().lines[track].services[index].late_ticks
     == service.late_ticks + (if is_still_to_come and day.now >= service.due { 1 } else { 0 })
+}
+
+// A head that can still be taken back after a tick has done nobody any good in it. Every tortoise
+// has fared just as it would have if the head had been picked up before.
+pub proof fn lettuce_that_comes_back_has_done_no_good(day: Crossing, verge: Verge) {
+  require not day.is_over(), day.ticked().lettuce.is_untouched[verge]
+
+  claim day.lettuce.is_untouched[verge]
+  claim day.ticked().tortoises == without_lettuce(day, verge).ticked().tortoises
+
+  fare_alike(day, verge, day.tortoises.size)
+}
+
+spec fn without_lettuce(day: Crossing, verge: Verge) -> Crossing {
+  var bare = day
+  bare.pick_up_lettuce(verge) catch _ {}
+  bare
+}
+
+proof fn fare_alike(day: Crossing, verge: Verge, count: Size) {
+  require not day.is_over(), day.ticked().lettuce.is_untouched[verge], count <= day.tortoises.size
+  decreases count
+
+  claim day.ticked().tortoises[..count] == without_lettuce(day, verge).ticked().tortoises[..count]
+
+  if count > 0 {
+    index = count - 1
+    fare_alike(day, verge, index)
+    bare = without_lettuce(day, verge)
+    prove bare.has_picked_up_lettuce(day, verge)
+    prove day.ticked().lines == bare.ticked().lines
+    prove day.ticked().tortoises[..index] + day.tortoises[index..]
+      == bare.ticked().tortoises[..index] + bare.tortoises[index..]
+    prove day.ticked().tortoises[index] == bare.ticked().tortoises[index]
+  }
+}
+
+// A day starts with eight unspent heads, and no control changes their number. A tick gains none,
+// and loses one for each head that it spends, so at most eight are ever spent.
+pub proof fn spent_lettuce_stays_spent(day: Crossing) {
+  require not day.is_over()
+
+  spec before = day.lettuce
+  spec after = day.ticked().lettuce
+  claim 0 <= after.unspent_heads() <= before.unspent_heads() <= 8
+  claim before.unspent_heads() - after.unspent_heads()
+    == range_list(0, 4).count(verge => before.is_untouched[verge] and not after.is_untouched[verge])
 }
