@@ -23,6 +23,7 @@ The days get busier from Monday to Friday. The same day and seed always bring th
 | `1` `2` `3` | Opens or shuts a track's gate. A train makes an emergency stop for an open gate or a tortoise. Once the arrows ahead of it touch the crossing, it can't stop, and the gate is locked. |
 | `a` `s` `d` | Changes a track's signal: green for full speed, yellow for a quiet crawl, red for a gentle stop. |
 | `z` `x` `c` `v` | Drops lettuce on a strip of grass. It restores the patience of those there, and lures a basking tortoise who is heading for it. You have eight heads a day. |
+| `u` | Takes back this try's last control, one step only, without turning back time. It's too late for a head of lettuce that has done any good or lasted its 30 minutes, and a locked gate stays shut until its train has passed. |
 | Space, `?` | Pauses, or shows the help. The controls work during a pause. |
 | Enter, `r` | On a day's report, goes on or tries the day again. On the week's, starts the next seed or plays this one afresh. |
 | `q` | Asks whether to quit, on any screen, and stops the clock until you answer. `y` quits, and `n` or Space puts you back where you were. Ctrl-C quits without asking. |
@@ -56,7 +57,10 @@ These hold for any timetable, any tortoises and any use of the controls. src/pro
 
 **Controls**
 - Each of the ten control keys asks for the action in the table above, once for each press. The action changes its own gate, signal or lettuce and nothing else, or it's refused and the crossing stays as it was.
-- The controls don't work behind the help or the report. Only a tick moves a train or a tortoise, only the timer brings a tick, and there's none in a pause. No new day starts until this one is over.
+- `u` undoes the last control that wasn't refused, once, and a new try has none. It changes only that gate, signal or head of lettuce, and never the clock, a train or a tortoise. It's refused, and the crossing stays as it was, exactly when there's nothing to take back, the head is spent or the gate is locked.
+- A head is spent exactly when it restores any patience, ends any basking or runs out. Until then, each tick leaves every tortoise just as it would have without that head.
+- A day starts with eight unspent heads, and no control, `u` or tick adds to them. So at most eight do any good. This is proved a step at a time.
+- The controls and `u` don't work behind the help or the report. Only a tick moves a train or a tortoise, only the timer brings a tick, and there's none in a pause. No new day starts until this one is over.
 - `q` asks whether to quit, on any screen. The game quits exactly when `y` answers that question, and only `n` or Space takes it down. Ctrl-C and signals are left to the terminal library, and are only tested.
 - Asking and then staying changes nothing in the game: not the clock, a gate, a signal, the lettuce, the report, or whether it's running, paused or in the help. That no ticks are made up afterward is only tested.
 - These proofs start from the terminal library's word that a key was pressed or that the timer is due. That the controls and the timer are live whenever the crossing is on the screen with no question up is only tested.
@@ -73,7 +77,7 @@ These hold for any timetable, any tortoises and any use of the controls. src/pro
 - Writing all this on the screen, and the list of recent seeds with their numbers of weeks, are only tested.
 
 **The logbook**
-- The bytes of a saved game read back as the same day, trains, tortoises, controls, tries and records, paused or in the help, and with no question up. Getting those bytes to the disk and back is only tested.
+- The bytes of a saved game read back as the same day, trains, tortoises, controls, control to take back, tries and records, paused or in the help, and with no question up. Getting those bytes to the disk and back is only tested.
 - Only `--new` drops a week that's under way, and `--seed` is refused exactly when it would drop one.
 - A tick asks for a save exactly when it brings the clock to an hour. That the save is then made, and the other times for one, are only tested.
 - The compiler checks that opening a logbook writes nothing to it, and that only one that was accepted can be saved.
@@ -82,11 +86,11 @@ These hold for any timetable, any tortoises and any use of the controls. src/pro
 - A refusal counts as news only while the same key would be refused for the same reason.
 - Unless its signal is red, a standing train counts as held up exactly when it isn't about to start.
 
-A tick, an action or the making of a day never crashes.
+A tick, an action, taking one back or the making of a day never crashes.
 
 ## What's only tested
-All that's drawn, including the question about quitting, which news is shown and how it's worded, the keys for pausing and help, that Enter and `r` are heeded on a report, reading the command line, practice, the exit status, putting the terminal back, and the making of each day's timetable and tortoises, including that no timetable makes a train late by itself. Generated runs of keys, pauses, questions and resizes are compared with a plain model, and scripted keepers play whole days to check that skill pays. On generated days, the advice about lettuce is checked by following it, and each page is checked for invisible text in 16 colors and in 256.
+All that's drawn, including the question about quitting, which news is shown, for how long and how it's worded, the keys for pausing and help, that Enter and `r` are heeded on a report, reading the command line, practice, the exit status, putting the terminal back, and the making of each day's timetable and tortoises, including that no timetable makes a train late by itself. Generated runs of keys, pauses, questions and resizes are compared with a plain model, and scripted keepers play whole days to check that skill pays. On generated days, the advice about lettuce is checked by following it, and each page is checked for invisible text in 16 colors and in 256.
 
-Whole sittings are played on a simulated machine, with signals, kills and a full disk. A save is tried with a failing disk and a power cut at each step, and with other games trying to open the logbook meanwhile. A logbook is checked to be refused with each of its bytes changed in turn, and cut short at each.
+Whole sittings are played on a simulated machine, with signals, kills and a full disk. A save is tried with a failing disk and a power cut at each step, and with other games trying to open the logbook meanwhile. A logbook is checked to be refused with each of its bytes changed in turn, and cut short at each. One from before there was a `u` is checked to open.
 
 Drawing, adding up scores and saving aren't proved free of crashes. Their indexes and arithmetic are checked at run time.
