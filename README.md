@@ -23,7 +23,7 @@ The days get busier from Monday to Friday. The same day and seed always bring th
 | `1` `2` `3` | Opens or shuts a track's gate. A train makes an emergency stop for an open gate or a tortoise. Once the arrows ahead of it touch the crossing, it can't stop, and the gate is locked. |
 | `a` `s` `d` | Changes a track's signal: green for full speed, yellow for a quiet crawl, red for a gentle stop. |
 | `z` `x` `c` `v` | Drops lettuce on a strip of grass. It restores the patience of those there, and lures a basking tortoise who is heading for it. You have eight heads a day. |
-| `u` | Takes back this try's last control, one step only, without turning back time. It's too late for a head of lettuce that has done any good or lasted its 30 minutes, and a locked gate stays shut until its train has passed. |
+| `u` | Takes back this try's last control, one step only, without turning back time. It's too late for a head of lettuce that has done any good or lasted its 30 minutes, and it won't reopen a gate while that's locked. |
 | Space, `?` | Pauses, or shows the help. The controls work during a pause. |
 | Enter, `r` | On a day's report, goes on or tries the day again. On the week's, starts the next seed or plays this one afresh. |
 | `q` | Asks whether to quit, on any screen, and stops the clock until you answer. `y` quits, and `n` or Space puts you back where you were. Ctrl-C quits without asking. |
