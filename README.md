@@ -44,7 +44,7 @@ These hold for any timetable, any tortoises and any use of the controls. src/pro
 - No train is ever on the crossing while a tortoise is on its track.
 - A train moves once a tick, by its speed, and never slows faster than its brakes allow. It appears out of sight, in the timetable's order, as soon as its time has come and its track is free. It goes only when it's out of sight again.
 - A gate refuses to open exactly when a train on its track can't stop short of the crossing and hasn't yet passed.
-- A red signal that's shown in time stops a train short of the crossing without its emergency brake, and a yellow one has it cross at a crawl. One that's shown too late still slows it.
+- A red signal that's shown in time stops a train short of the crossing without its emergency brake, and a yellow one has it cross at a crawl. One that's shown too late still slows it on its way to the crossing. That it then goes on slowing to a crawl past a red one isn't proved.
 - A train brakes no earlier than it has to, whether for a signal, an open gate or a tortoise.
 - An emergency stop runs its course, and the train then stands for 7½ minutes. With the gate shut, the track empty and the signal not red, it then starts, and doesn't stop again. On green it gathers speed up to its top speed.
 
@@ -57,13 +57,14 @@ These hold for any timetable, any tortoises and any use of the controls. src/pro
 
 **Controls**
 - Each of the ten control keys asks for the action in the table above, once for each press. The action changes its own gate, signal or lettuce and nothing else, or it's refused and the crossing stays as it was.
-- `u` undoes the last control that wasn't refused, once, and a new try has none. It changes only that gate, signal or head of lettuce, and never the clock, a train or a tortoise. It's refused, and the crossing stays as it was, exactly when there's nothing to take back, the head is spent or the gate is locked.
-- A head is spent exactly when it restores any patience, ends any basking or runs out. Until then, each tick leaves every tortoise just as it would have without that head.
+- `u` undoes the last control that wasn't refused, once. It changes only that gate, signal or head of lettuce, and never the clock, a train or a tortoise. A new try has nothing to take back. That `u` still knows the last control after a visit to the help is only tested.
+- `u` is refused exactly when there's nothing to take back, the head of lettuce is spent or the gate is locked. The crossing then stays as it was.
+- A head of lettuce is spent exactly when it restores any patience, ends any basking or runs out. Until then, each tick leaves every tortoise just as it would have without that head.
 - A day starts with eight unspent heads, and no control, `u` or tick adds to them. So at most eight do any good. This is proved a step at a time.
 - The controls and `u` don't work behind the help or the report. Only a tick moves a train or a tortoise, only the timer brings a tick, and there's none in a pause. No new day starts until this one is over.
-- `q` asks whether to quit, on any screen. The game quits exactly when `y` answers that question, and only `n` or Space takes it down. Ctrl-C and signals are left to the terminal library, and are only tested.
+- `q` asks whether to quit. The game quits exactly when `y` answers that question, and only `n` or Space takes it down. Ctrl-C and signals are left to the terminal library, and are only tested.
 - Asking and then staying changes nothing in the game: not the clock, a gate, a signal, the lettuce, the report, or whether it's running, paused or in the help. That no ticks are made up afterward is only tested.
-- These proofs start from the terminal library's word that a key was pressed or that the timer is due. That the controls and the timer are live whenever the crossing is on the screen with no question up is only tested.
+- These proofs say what happens once the game has heard a key or the timer. That it's listening is only tested: for `q` and its answers on every screen, and for the controls, `u` and the timer whenever the crossing is shown with no question up.
 
 **The report**
 - Its lost time is exactly the ticks from when each train was due until it reached the crossing, or until nightfall if it never did.
@@ -77,14 +78,14 @@ These hold for any timetable, any tortoises and any use of the controls. src/pro
 - Writing all this on the screen, and the list of recent seeds with their numbers of weeks, are only tested.
 
 **The logbook**
-- The bytes of a saved game read back as the same day, trains, tortoises, controls, control to take back, tries and records, paused or in the help, and with no question up. Getting those bytes to the disk and back is only tested.
+- The bytes of a saved game read back as the same day, trains, tortoises, controls, tries and records, with the same control for `u` to take back. The game is then paused or in the help, with no question up. Getting those bytes to the disk and back is only tested.
 - Only `--new` drops a week that's under way, and `--seed` is refused exactly when it would drop one.
 - A tick asks for a save exactly when it brings the clock to an hour. That the save is then made, and the other times for one, are only tested.
-- The compiler checks that opening a logbook writes nothing to it, and that only one that was accepted can be saved.
+- The compiler checks that opening a logbook writes nothing to it, and that the game can't save to one that it refused at the start. Leaving alone a different file that's later moved into its place is only tested. One that's copied over it during a game is overwritten.
 
 **The news**
-- A refusal counts as news only while the same key would be refused for the same reason.
-- Unless its signal is red, a standing train counts as held up exactly when it isn't about to start.
+- A refused key is news only while pressing it again would be refused for the same reason.
+- A train that's standing at a green or yellow signal is news exactly when it won't start on the next tick.
 
 A tick, an action, taking one back or the making of a day never crashes.
 
