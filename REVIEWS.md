@@ -25,3 +25,30 @@ Four slips were made in a scratch copy, and all 176 claims still proved. README.
 - `?` forgets the control to take back. The tests catch this.
 - A save overwrites a different file that was moved into the logbook's place. The tests catch this.
 - A train that overruns a red signal gathers full speed once it's on the crossing. `stet test` passes too, so neither a claim nor a test holds it to a crawl there.
+
+## 2027-01-08, at ce2597f
+
+This looked where the review above didn't. Its bug is still there.
+
+### Bugs
+**1. While the terminal isn't taking output, Space, `q` and Ctrl-C do nothing, but the day runs on and is saved.** The bug above is a signal that doesn't save. This one needs no signal, and the game comes back later than it was left.
+- Input: run `tmp/main --seed 7 --logbook FILE`, with a new FILE, on a pseudo-terminal of 80 by 24. Press Space, `1`, `2`, `3` and `z`. Stop reading the game's output, but keep the terminal open, so that it fills up. After 20 seconds, type Space. Wait another 60 seconds, and then read the output again.
+- Right answer: Monday is paused at 08:50, with 11¼ minutes lost, as it is if the output is read throughout. README.md says that Space pauses, that `q` "stops the clock until you answer" and that Ctrl-C quits. A game that can't hear the player could also fairly stop its clock, as it does in a small window.
+- What it did: the clock ran at full speed, and the game saved at 09:00, 10:00 and 11:00. It paused only once the output was read, at 11:19, with over 400 minutes lost. `q` asked only then, and `q` `y` and Ctrl-C ended the game only then, and it came back at 11:19. With a wait of 228 seconds in place of 60, the day ran to nightfall, and the logbook had a try of 4830¾ that the player had paused or quit at 08:50. That happened with each of Space, `q` `y` and Ctrl-C.
+- It also happens without a full buffer, if output is stopped by flow control (`tcflow` with `TCOOFF`). Stopped at 08:10, with Space typed two seconds later and output restarted 30 seconds after that, it paused at 09:29. A terminal that's merely slow, down to 120 bytes a second, paused on time.
+
+### For the owner to decide
+- **A second Enter on Friday's report loses the week's report for good.** With two presses a tenth of a second apart, seed 8's Monday is running, and nothing leads back to the five rows or to `First week on this seed`. The record is kept. `--seed 7` is then refused, since seed 8's week is under way. Should the week's report ignore Enter for a moment?
+- **A slip onto `r` at Friday's report costs a whole day before the week can count.** Friday's try still stands, but Enter, `u` and starting again don't bring the report back, so it takes four more minutes to finish the week.
+- **SIGTERM allows five seconds for the save, which a stalled disk can miss.** With each `fsync` held up for seven seconds, a game that was stopped at 08:20 came back at 08:00, with its logbook whole. It did say that it couldn't save. With three seconds, it saved.
+
+### What was tried, with nothing else found
+- Odd, repeated and joined options, and seeds out of range. An empty, unset or relative `HOME`, other values of `TERM`, windows from 0 by 0 to 500 by 200, and `--new` with its input or output redirected, which drops nothing.
+- Every byte that isn't one of the game's keys, unfinished key sequences, and mouse clicks in both encodings. Held keys and constant resizing don't change the clock's rate. Ctrl-Z with `fg`, `bg`, a resize or no shell, and SIGSTOP, make up no ticks.
+- Real saves with `fsync`, the rename or `fchmod` failing, with a limit on file size, and killed at the `fsync` or the rename. Each left the logbook whole, and no stray file was left after the next game. A save keeps the logbook's permissions.
+- Thirteen ways and mixtures of leaving, such as SIGTERM with SIGHUP or `y` and then closing the terminal, on a fast disk, on a slow one, and during the save that finishes a week. Nothing was lost or counted twice.
+- Four games started at once on a missing logbook, thirty times. Exactly one got it each time.
+- Logbooks that the last release before `u` wrote, in the day and at a report. They came back the same.
+- About 96,000 frames from forty days of random controls, each compared with the game's state: gates, signals, arrows, tortoises, queues, the next train in the timeline, and the length of the news.
+
+README.md's account of what's proved wasn't checked again, as the issue asked.
