@@ -1,0 +1,157 @@
+// These tests run the real main on a terminal that stops taking output, in simulated time.
+import io
+import sockets { FakeSignals }
+import system { FakeDisk, FakeEnv, FakeLog, FakeStdin, FakeStdout }
+import tasks
+import unix { FakeTerminal }
+import extra/tui
+import ./app { App }
+import ./clock
+import ./logbook { Logbook }
+import ./main as program
+import ./samples { monday }
+import ./saved_game
+
+with Env = FakeEnv.new(),
+  Fs, Disk, FileInfo, FileControl = FakeDisk.new(),
+  Log = FakeLog.new(),
+  Signals = FakeSignals.new(),
+  Stdin = FakeStdin { input: [], stays_open: true },
+  Stdout, Console = FakeStdout.new(),
+  Terminal = FakeTerminal.new(),
+  Wire = FakeWire {}
+
+// The way from the game to the player's screen.
+shared port Wire = FakeWire { stall, flow, accept }
+
+// `room` is how many more bytes it will take, or none if it takes them all.
+type FakeWire { room: Size? = none }
+
+const wire_flows = tasks.Notify.new()
+
+fn FakeWire.stall(edit self, room: Size) { @room = room }
+
+fn FakeWire.flow(edit self) {
+  @room = none
+  wire_flows.wake_all()
+}
+
+// Returns how many of these bytes it took.
+fn FakeWire.accept(edit self, size: Size) -> Size {
+  left = @room else return size
+  @room = max(left - size, 0)
+  min(left, size)
+}
+
+type OverWire {}
+
+// Passes on as much as the wire takes before the wait is cut short, and returns how much that was.
+fn send(data: [u8]) -> Int {
+  var sent = 0
+  loop {
+    taken = Wire.accept(data.size - sent)
+    Stdout.write(data[sent..sent + taken])
+    sent += taken
+    if sent == data.size or wire_flows.wait(forever) is not :woke { return sent }
+  }
+}
+
+OverWire is Stdout {
+  forward write, flush
+
+  fn write_unbuffered(self, data: [u8], more_ms: Int) -> Stdout.write_unbuffered {
+    var sent = send(data)
+    if 0 < sent < data.size and more_ms > 0 {
+      sent += tasks.uncanceled(Duration.from_ms(more_ms), () => send(data[sent..]))
+    }
+
+    if sent == data.size { :done } else if sent == 0 { :canceled } else { :torn(sent) }
+  }
+}
+
+fn wait(time: Duration) { _ = tasks.sleep(time) }
+
+fn press(keys: Str) { Stdin.after(0s, keys) }
+
+fn screen() -> Text {
+  var pane = tui.Pane.new(80, 24, 0)
+  _ = pane.push(Stdout.out)
+  pane.frame(0).text()
+}
+
+// Starts seed 7's Monday with three gates open and a head of lettuce down. From 08:00 it's up to
+// the player, who has to end the game. Returns its status.
+fn play(player: concurrent fn()) -> u8 {
+  run_as_written()
+  Env.arguments = ["--logbook", "book", "--seed", "7"]
+  (status, _) = tasks.all(
+    () => with Stdout = OverWire {} { program.main() },
+    () => {
+      wait(50ms)
+      press(" 123z")
+      wait(100ms)
+      player()
+    },
+  )
+
+  status
+}
+
+fn saved() -> App { saved_game.decode(io.read("book")) }
+
+fn saved_time() -> Text { clock.time_of_day(saved().day.now) }
+
+// What the station clock shows on the player's screen.
+fn time_shown() -> Text { screen().words().get(1) else panic("there's no clock") }
+
+fn wait_until(time: Str) {
+  while time_shown() != time { wait(clock.tick_length) }
+}
+
+test "Space on a frozen terminal pauses the day about where it froze" {
+  status = play(() => {
+    wait_until("08:10")
+    Wire.stall(0)
+    wait(5s)
+    press(" ")
+    wait(60s)
+    Wire.flow()
+    wait(5s)
+    expect "08:10" <= time_shown() <= "08:15"
+    expect screen().contains("PAUSED") and screen().contains("Lost 0 min")
+    press("qy")
+  })
+
+  expect status == 0
+}
+
+test "with nothing typed, the day runs on from there at its usual rate" {
+  status = play(() => {
+    wait_until("08:10")
+    Wire.stall(0)
+    wait(65s)
+    Wire.flow()
+    wait(10ms)
+    expect "08:10" <= time_shown() <= "08:15"
+    wait_until("08:20")
+    wait(4s)
+    expect time_shown() == "08:30"
+    press("qy")
+  })
+
+  expect status == 0
+}
+
+test "leaving a terminal that has filled up doesn't play the day out" {
+  (keys, expected_status) = each(("qy", 0), ("\x03", 130))
+  status = play(() => {
+    Wire.stall(16 << 10)
+    wait(20s)
+    press(keys)
+    wait(4m)
+    Wire.flow()
+  })
+
+  expect status == u8(expected_status) and saved().shift == monday and saved_time() <= "08:50"
+  expect saved().logbook == Logbook.new()
+}
