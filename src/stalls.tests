@@ -5,7 +5,7 @@ import system { FakeDisk, FakeEnv, FakeLog, FakeStdin, FakeStdout }
 import tasks
 import unix { FakeTerminal }
 import extra/tui
-import ./app { App }
+import ./app { Action, App }
 import ./clock
 import ./logbook { Logbook }
 import ./main as program
@@ -22,7 +22,7 @@ with Env = FakeEnv.new(),
   Wire = FakeWire {}
 
 // The way from the game to the player's screen.
-shared port Wire = FakeWire { stall, flow, accept }
+shared port Wire = FakeWire { stall, flow, accept, is_full }
 
 // `room` is how many more bytes it will take, or none if it takes them all.
 type FakeWire { room: Size? = none }
@@ -35,6 +35,8 @@ fn FakeWire.flow(edit self) {
   @room = none
   wire_flows.wake_all()
 }
+
+fn FakeWire.is_full(self) -> Bool { @room == 0 }
 
 // Returns how many of these bytes it took.
 fn FakeWire.accept(edit self, size: Size) -> Size {
@@ -154,4 +156,70 @@ test "leaving a terminal that has filled up doesn't play the day out" {
 
   expect status == u8(expected_status) and saved().shift == monday and saved_time() <= "08:50"
   expect saved().logbook == Logbook.new()
+}
+
+// It begins some time into the day, with some room left in a buffer.
+data Stall { start_ms: Moments, room: Room, seconds: u8 }
+type Moments = Int where 0 <= it <= 2000
+type Room = Int where 0 <= it <= 4000
+
+// Returns once the wire has no room, with how many ticks the player can have seen by then.
+fn Stall.begin(self) -> Int {
+  started = Clock.monotonic()
+  wait(Duration.from_ms(@start_ms))
+  Wire.stall(@room)
+  while not Wire.is_full() { wait(10ms) }
+  (Clock.monotonic() - started + 50ms).ms() / 100
+}
+
+table Typed | key: Str {
+  gate      | "1"
+  signal    | "a"
+  take_back | "u"
+  space     | " "
+}
+
+type Typing = List<(Moments, Typed)> where it.size <= 8
+
+test "no stall costs more than two seconds of the day, or loses, repeats or reorders a key" (
+  stall: Stall,
+  typing: Typing,
+) {
+  set_time_limit(120s)
+  var expected = App.new(monday, :playing)
+
+  // The last control is a signal, since it may be too late to take the lettuce back.
+  for action in [Action.gate(0), :signal(1)] { expected.act(action) }
+  for (_, typed) in typing {
+    match typed {
+      :gate => expected.act(:gate(0))
+      :signal => expected.act(:signal(0))
+      :take_back => expected.take_back()
+      :space => expected.play_or_pause()
+    }
+  }
+
+  _ = play(() => {
+    press("s")
+    ticks_seen = stall.begin()
+    for (pause_ms, typed) in typing {
+      wait(Duration.from_ms(pause_ms))
+      press(typed.key)
+    }
+
+    wait(1s * Int(stall.seconds))
+    Wire.flow()
+    wait(3s)
+    expect screen().contains("PAUSED") == (expected.phase is :paused)
+    press("\x03")
+    wait(1s)
+
+    // The timer takes a moment to start again.
+    ticks_since = if expected.phase is :paused { 0 } else { 30 }
+    expect ticks_seen + ticks_since - 2 <= saved().day.now <= ticks_seen + ticks_since + 20
+  })
+
+  (line, expected_line) = (saved().day.lines[0], expected.day.lines[0])
+  expect line.is_gate_open == expected_line.is_gate_open and line.signal == expected_line.signal
+  expect saved().last_control == expected.last_control
 }
