@@ -9,6 +9,7 @@ import settings
 import terminal
 import extra/term_ui as ui
 import ./app { App }
+import ./display { Display }
 import ./logbook_file { LogbookFile }
 import ./saved_game
 import ./schedule { Shift, Weekday }
@@ -45,10 +46,12 @@ fn save_if_due(file: LogbookFile, edit app: App) {
 fn play(take app: App, logbook: LogbookFile?) -> u8 {
   var save_failure: io.Error? = none
   (ending, received) = terminal.full_screen(time_to_stop, screen => with ScreenIo = screen.io() {
-    how = ui.run(edit app, (edit draft, edit provider) => with ui.View = edit provider {
-      if logbook is some(file) { save_if_due(file, edit draft) }
-      view.show(edit draft)
-    })
+    how = with ScreenIo = Display {} {
+      ui.run(edit app, (edit draft, edit provider) => with ui.View = edit provider {
+        if logbook is some(file) { save_if_due(file, edit draft) }
+        view.show(edit draft, display.lag())
+      })
+    }
 
     // A signal cancels this task, and only a cleanup can save after that.
     if logbook is some(file) {

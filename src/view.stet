@@ -24,10 +24,16 @@ const unsaved_notice = "Not saved"
 const no_room_message =
   "The game needs {columns} columns and {rows} rows. Enlarge the window, or press q."
 
-// This runs again after every key or timer, so it changes the state only inside a handler.
-pub fn show(edit app: App) {
+// Once a frame has waited this long, the terminal is frozen and not just slow. A running day draws
+// one at least every 0.4 s, so its clock stops within two seconds.
+const frozen_lag = 1.5s
+
+// This runs again after every key or timer, so it changes the state only inside a handler. `lag` is
+// how long the last frame has been waiting for the terminal. No key is heard meanwhile.
+pub fn show(edit app: App, lag: Duration) {
   // Only the timer moves the clock on, by one tick.
   claim before App.tick(_) { App.tick never called and last ui.every returned true }
+  claim if lag >= 1500ms { App.tick never called }
 
   // Only its own key works a control, and none works behind the help or the report.
   claim before App.act(_, action) { was_asked_for(action) }
@@ -90,7 +96,7 @@ pub fn show(edit app: App) {
       ui.text(if app.is_unsaved { "{message}\n{unsaved_notice}" } else { message })
     }
 
-    respond(edit app, has_room)
+    respond(edit app, has_room, lag)
   })
 }
 
@@ -98,7 +104,7 @@ spec fn was_pressed(key: Char) -> Bool { ui.is_pressed(:char(key)) returned true
 
 // No time passes while the player is being asked, or can't see the crossing. The timer isn't kept
 // then, so it has no tick waiting for them afterward.
-fn respond(edit app: App, has_room: Bool) {
+fn respond(edit app: App, has_room: Bool, lag: Duration) {
   // On any screen q puts the question up, and nothing else does.
   claim if not (old app).is_asking_to_quit {
     ui.is_pressed(:char('q')) called and app.is_asking_to_quit == was_pressed('q')
@@ -118,7 +124,12 @@ fn respond(edit app: App, has_room: Bool) {
   } else if ui.is_pressed(:char('q')) {
     app.is_asking_to_quit = true
   } else if has_room {
-    if ui.every("tick", clock.tick_length) { app.tick() }
+    if lag >= frozen_lag {
+      _ = ui.every("look for a thaw", clock.tick_length)
+    } else if ui.every("tick", clock.tick_length) {
+      app.tick()
+    }
+
     if app.day.is_over() { read_report_keys(edit app) } else { read_keys(edit app) }
   }
 }

@@ -17,7 +17,7 @@ type Player { app: App, session: ui.Session }
 fn Player.new(app: App) -> Player { Player { app, session: ui.Session.new((80, 24)) } }
 
 fn Player.screen(edit self) -> Text {
-  @session.render((edit provider) => with ui.View = edit provider { show(edit @app) }).text()
+  @session.render((edit provider) => with ui.View = edit provider { show(edit @app, 0s) }).text()
 }
 
 // These two return the screen afterward.
