@@ -3,7 +3,7 @@ import io
 import sockets { FakeSignals }
 import system { FakeDisk, FakeEnv, FakeLog, FakeStdin, FakeStdout }
 import tasks
-import unix { FakeTerminal }
+import unix { FakeTerminal, SignalKind }
 import extra/tui
 import ./app { Action, App }
 import ./clock
@@ -22,10 +22,10 @@ with Env = FakeEnv.new(),
   Wire = FakeWire {}
 
 // The way from the game to the player's screen.
-shared port Wire = FakeWire { stall, flow, accept, is_full }
+shared port Wire = FakeWire { stall, flow, accept, is_full, block, logbook_when_blocked }
 
 // `room` is how many more bytes it will take, or none if it takes them all.
-type FakeWire { room: Size? = none }
+type FakeWire { room: Size? = none, logbook: List<u8>? = none }
 
 const wire_flows = tasks.Notify.new()
 
@@ -45,6 +45,14 @@ fn FakeWire.accept(edit self, size: Size) -> Size {
   min(left, size)
 }
 
+// A plain write that finds no room blocks the whole program. If the wire never flows again, the
+// logbook stays as it was at the first of them.
+fn FakeWire.block(edit self, logbook: [u8]) {
+  if @logbook is none { @logbook = copy logbook }
+}
+
+fn FakeWire.logbook_when_blocked(self) -> List<u8>? { @logbook }
+
 type OverWire {}
 
 // Passes on as much as the wire takes before the wait is cut short, and returns how much that was.
@@ -59,7 +67,12 @@ fn send(data: [u8]) -> Int {
 }
 
 OverWire is Stdout {
-  forward write, flush
+  forward flush
+
+  fn write(self, data: [u8]) {
+    if Wire.accept(data.size) < data.size { Wire.block(Fs.files["book"]) }
+    Stdout.write(data)
+  }
 
   fn write_unbuffered(self, data: [u8], more_ms: Int) -> Stdout.write_unbuffered {
     var sent = send(data)
@@ -222,4 +235,22 @@ test "no stall costs more than two seconds of the day, or loses, repeats or reor
   (line, expected_line) = (saved().day.lines[0], expected.day.lines[0])
   expect line.is_gate_open == expected_line.is_gate_open and line.signal == expected_line.signal
   expect saved().last_control == expected.last_control
+}
+
+// The game that's left in the logbook if the wire never flows again.
+fn saved_for_good() -> App {
+  saved_game.decode(Wire.logbook_when_blocked() else io.read("book"))
+}
+
+test "a signal saves the game on a terminal that never comes back" {
+  (signal, delay) = (each(SignalKind.term, :hup), each(15s, 100ms))
+  _ = play(() => {
+    wait_until("08:10")
+    Wire.stall(0)
+    Signals.after(delay, signal)
+  })
+
+  day = saved_for_good().day
+  expect Signals.exit_signal == signal and "08:10" <= clock.time_of_day(day.now) <= "08:15"
+  expect day.lines.all(line => line.is_gate_open) and day.lettuce.heads_left == 7
 }
