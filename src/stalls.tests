@@ -254,3 +254,34 @@ test "a signal saves the game on a terminal that never comes back" {
   expect Signals.exit_signal == signal and "08:10" <= clock.time_of_day(day.now) <= "08:15"
   expect day.lines.all(line => line.is_gate_open) and day.lettuce.heads_left == 7
 }
+
+type Mishap = nothing | keys(Str) | continued | resized
+
+// Only a write that comes after the save may block, whatever led to it and however little room was
+// left. The rooms are close enough together to run out in each of the library's own writes.
+test "no use of a frozen terminal comes between a signal and its save" {
+  set_time_limit(120s)
+  is_paused = each(false, true)
+  room = each(0, 1, 20, 40, 60, 80, 100, 120, 500)
+  mishap = each(Mishap.nothing, :keys("qy"), :keys("\x03"), :keys("\x1a"), :continued, :resized)
+  delay = each(10ms, 3s)
+  _ = play(() => {
+    wait(1s)
+    press(if is_paused { "s " } else { "s" })
+    wait(10ms)
+    Wire.stall(room)
+    match mishap {
+      :nothing => {}
+      :keys(keys) => press(keys)
+      :continued => Signals.after(0s, :cont)
+      :resized => Signals.after(0s, :winch)
+    }
+
+    Signals.after(delay, :term)
+  })
+
+  day = saved_for_good().day
+  expect 10 <= day.now <= if is_paused { 10 } else { 10 + delay.ms() / 100 }
+  expect day.lines.all(line => line.is_gate_open) and day.lines[1].signal is :yellow
+  expect day.lettuce.heads_left == 7
+}
