@@ -13,7 +13,7 @@
 7. A control changes its own gate, signal or lettuce, and nothing else.
 8. Apart from Ctrl-C, no key ends the game except `y` in answer to the question whether to quit.
 9. Asking and then staying changes nothing: not the clock, a gate, a signal, the lettuce or the report.
-10. Leaving and coming back changes nothing. The same controls at the same ticks give the same reports, however often the game is put down.
+10. With a working disk, leaving and coming back changes nothing, whatever state the terminal is in. The same controls at the same ticks give the same reports, however often the game is put down.
 11. Each try and each finished week counts once, the week's totals are the sums of its rows, and a record is never lost or made worse.
 12. The game never damages a logbook, or overwrites a file that it refused.
 13. `u` changes only the one gate, signal or head of lettuce that it takes back. It never moves the clock, a train or a tortoise.
@@ -54,6 +54,8 @@
 - A week counts when Enter is pressed on Friday's report, and not before. A seed's record is its lowest finished week.
 - A week is under way from its first tick until it's finished. With no option the game goes back to where it was left even if no week is under way, but `--seed` then starts afresh, even on the same seed.
 - The save at 08:00 is made as a day begins, so `--new` drops the old week as soon as the help is up. It's made again when the help is left at 08:00, so that a game that's killed in its first hour comes back paused in the day.
+- Ctrl-Z saves too, since a frozen terminal can hold the game for good as it's suspended or resumed.
+- On a frozen terminal, a signal saves at once. The game then waits to put the terminal back, and ends by the signal after about ten seconds if it can't. Keys that it hadn't heard by the signal are dropped.
 - A failed save isn't tried again until the next is due. If the save on leaving fails, Ctrl-C and signals keep their usual status.
 - `Not saved` and `Practice` are on the top row of every page. A window that's too small shows `Not saved` below its message.
 - Practice goes on from day to day, and from Friday to the next seed's Monday. It ignores `--logbook`.

@@ -1,13 +1,23 @@
 // Stands between the view and a terminal that may stop taking output, as on a stalled link.
 //
-// While a frame waits for the terminal, term_ui reads no keys, but its timers go on.
+// While a frame waits for the terminal, term_ui reads no keys, but its timers go on. And its other
+// writes block the whole program, so that not even a signal could get the game saved. Here all
+// output goes into a backlog, which is sent by a wait that a signal can cancel.
 import screen_io { ScreenIo }
+import system { Stdout }
+import terminal { Screen }
 
 // It's shared because the view runs in a task of its own.
-shared port Output = Backlog { set_waiting_since, waiting_since }
+shared port Output = Backlog { add, unsent, drop_first, set_waiting_since, waiting_since }
 default Output = Backlog {}
 
-type Backlog { since: MonotonicTime? = none }
+type Backlog { bytes: List<u8> = [], since: MonotonicTime? = none }
+
+fn Backlog.add(edit self, bytes: [u8]) { @bytes.extend(bytes) }
+
+fn Backlog.unsent(self) -> List<u8> { @bytes }
+
+fn Backlog.drop_first(edit self, count: Size) { @bytes.remove_range(0, count) }
 
 fn Backlog.set_waiting_since(edit self, since: MonotonicTime?) { @since = since }
 
@@ -19,15 +29,58 @@ pub fn lag() -> Duration {
   Clock.monotonic() - since
 }
 
-pub data Display {}
+// Waits until the terminal has taken the backlog, or the task is canceled.
+fn send() {
+  Output.set_waiting_since(Clock.monotonic())
+  bytes = Output.unsent()
+  match Stdout.write_unbuffered(bytes, 0) {
+    // A terminal that fails has hung up, which ends the game.
+    :done | :failed(_) | :malformed => Output.drop_first(bytes.size)
+    :torn(sent) => Output.drop_first(sent)
+    :canceled | :timed_out => {}
+  }
+
+  Output.set_waiting_since(none)
+}
+
+// Writes what's left of the backlog. That may block for good, so save the game first.
+pub fn flush() {
+  bytes = Output.unsent()
+  Stdout.write(bytes)
+  Output.drop_first(bytes.size)
+}
+
+pub data Display { screen: Screen }
 
 pub Display is ScreenIo {
-  forward size, palette, is_full_screen, hold, release, read, write, wait_for_resize, suspend
+  forward size, palette, is_full_screen, hold, release, read
 
   fn draw(self, text: Str) -> ScreenIo.draw {
-    Output.set_waiting_since(Clock.monotonic())
-    outcome = ScreenIo.draw(text)
-    Output.set_waiting_since(none)
-    outcome
+    Output.add(text)
+    send()
+    :done
   }
+
+  fn write(self, text: Str) { Output.add(text) }
+
+  // A program that's continued takes the screen back, and then draws.
+  fn wait_for_resize(self) -> ScreenIo.wait_for_resize {
+    with Stdout = ToBacklog {}, ScreenIo = @screen.io() { ScreenIo.wait_for_resize() }
+  }
+
+  // The shell needs its screen back before the program stops, so this one has to block.
+  fn suspend(self) -> ScreenIo.suspend {
+    flush()
+    ScreenIo.suspend()
+  }
+}
+
+type ToBacklog {}
+
+ToBacklog is Stdout {
+  forward write_unbuffered
+
+  fn write(self, bytes: [u8]) { Output.add(bytes) }
+
+  fn flush(self) -> Stdout.flush { :done }
 }

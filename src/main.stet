@@ -34,6 +34,14 @@ const random_seeds = 1_000_000
 // How long the program has to finish after a signal such as SIGTERM.
 const time_to_stop = 5s
 
+// The key goes on to the library, where suspending or resuming can block on a frozen terminal.
+fn ask_for_save_at_ctrl_z(edit app: App) {
+  ui.intercept_keys(event => {
+    if event is :key(:char('z'), :ctrl) { app.is_save_due = true }
+    false
+  })
+}
+
 // The view runs again after every key or tick, so this is called before there can be another.
 fn save_if_due(file: LogbookFile, edit app: App) {
   if not app.is_save_due { return }
@@ -46,8 +54,9 @@ fn save_if_due(file: LogbookFile, edit app: App) {
 fn play(take app: App, logbook: LogbookFile?) -> u8 {
   var save_failure: io.Error? = none
   (ending, received) = terminal.full_screen(time_to_stop, screen => with ScreenIo = screen.io() {
-    how = with ScreenIo = Display {} {
+    how = with ScreenIo = Display { screen } {
       ui.run(edit app, (edit draft, edit provider) => with ui.View = edit provider {
+        ask_for_save_at_ctrl_z(edit draft)
         if logbook is some(file) { save_if_due(file, edit draft) }
         view.show(edit draft, display.lag())
       })
@@ -58,6 +67,7 @@ fn play(take app: App, logbook: LogbookFile?) -> u8 {
       as_cleanup(() => file.save(app)) catch e { save_failure = e }
     }
 
+    display.flush()
     how
   }) catch e {
     return io.report(1, "tortoise-crossing: can't use the terminal: {e}")

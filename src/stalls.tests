@@ -84,9 +84,27 @@ OverWire is Stdout {
   }
 }
 
+const key_pressed = tasks.Notify.new()
+
+// FakeStdin doesn't wake a read for input that's added while it waits.
+OverWire is Stdin {
+  forward read_into, open_file, stat_file
+
+  fn read(self, max_bytes: Int) -> Stdin.read {
+    if key_pressed.wait_until(() => not Stdin.input.is_empty()) {
+      Stdin.read(max_bytes)
+    } else {
+      :canceled
+    }
+  }
+}
+
 fn wait(time: Duration) { _ = tasks.sleep(time) }
 
-fn press(keys: Str) { Stdin.after(0s, keys) }
+fn press(keys: Str) {
+  Stdin.input.extend(keys)
+  key_pressed.wake_all()
+}
 
 fn screen() -> Text {
   var pane = tui.Pane.new(80, 24, 0)
@@ -100,11 +118,11 @@ fn play(player: concurrent fn()) -> u8 {
   run_as_written()
   Env.arguments = ["--logbook", "book", "--seed", "7"]
   (status, _) = tasks.all(
-    () => with Stdout = OverWire {} { program.main() },
+    () => with Stdin, Stdout = OverWire {} { program.main() },
     () => {
-      wait(50ms)
+      wait(40ms)
       press(" 123z")
-      wait(100ms)
+      wait(10ms)  // The player starts halfway to the first tick.
       player()
     },
   )
@@ -280,8 +298,9 @@ test "no use of a frozen terminal comes between a signal and its save" {
     Signals.after(delay, :term)
   })
 
+  // FakeSignals looks for a new signal only now and then, so one more tick may come first.
   day = saved_for_good().day
-  expect 10 <= day.now <= if is_paused { 10 } else { 10 + delay.ms() / 100 }
+  expect 10 <= day.now <= if is_paused { 10 } else { 11 + delay.ms() / 100 }
   expect day.lines.all(line => line.is_gate_open) and day.lines[1].signal is :yellow
   expect day.lettuce.heads_left == 7
 }
