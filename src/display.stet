@@ -5,6 +5,7 @@
 // output goes into a backlog, which is sent by a wait that a signal can cancel.
 import screen_io { ScreenIo }
 import system { Stdout }
+import tasks
 import terminal { Screen }
 
 // It's shared because the view runs in a task of its own.
@@ -29,15 +30,22 @@ pub fn lag() -> Duration {
   Clock.monotonic() - since
 }
 
+// A pseudo-terminal that has filled up wakes its writer only once it's nearly empty, which makes a
+// slow one look frozen. It has room much sooner, so a write that's waiting is tried afresh.
+const retry_time = 100ms
+
 // Waits until the terminal has taken the backlog, or the task is canceled.
 fn send() {
   Output.set_waiting_since(Clock.monotonic())
-  bytes = Output.unsent()
-  match Stdout.write_unbuffered(bytes, 0) {
-    // A terminal that fails has hung up, which ends the game.
-    :done | :failed(_) | :malformed => Output.drop_first(bytes.size)
-    :torn(sent) => Output.drop_first(sent)
-    :canceled | :timed_out => {}
+  while not tasks.is_canceled() {
+    bytes = Output.unsent()
+    if bytes.is_empty() { break }
+    match tasks.limit_waits(retry_time, () => Stdout.write_unbuffered(bytes, 0)) {
+      // A terminal that fails has hung up, which ends the game.
+      :done | :failed(_) | :malformed => Output.drop_first(bytes.size)
+      :torn(sent) => Output.drop_first(sent)
+      :canceled | :timed_out => {}
+    }
   }
 
   Output.set_waiting_since(none)

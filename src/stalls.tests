@@ -189,6 +189,22 @@ test "leaving a terminal that has filled up doesn't play the day out" {
   expect saved().logbook == Logbook.new()
 }
 
+// A pseudo-terminal makes room about 1,800 bytes at a time, and doesn't say when it has.
+test "a terminal that's only slow plays on, and Space still pauses it" {
+  _ = play(() => {
+    for round in 0..22 {
+      if round == 20 { press(" ") }
+      Wire.stall(1800)
+      wait(1s)
+    }
+
+    Wire.flow()
+    wait(10ms)
+    expect screen().contains("PAUSED") and "08:30" <= time_shown() <= "08:50"
+    press("qy")
+  })
+}
+
 // It begins some time into the day, with some room left in a buffer.
 data Stall { start_ms: Moments, room: Room, seconds: u8 }
 type Moments = Int where 0 <= it <= 2000
