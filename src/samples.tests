@@ -1,5 +1,6 @@
 // Small, hand-made days and other helpers for the tests to share.
 import colors { ColorSupport }
+import io
 import random { Rng }
 import extra/tui { Frame, Run, Style }
 import ./app { Action, App }
@@ -55,4 +56,11 @@ pub fn squeezed(screen: Str) -> Text {
     .filter(row => not row.is_blank())
     .map(row => row.words().list().join(" "))
     .join("\n")
+}
+
+// Changes a file's contents as cp does, and leaves it the same file.
+pub fn overwrite_in_place(path: Path, contents: [u8]) {
+  file = io.open_to_write(path)
+  file.resize(0)
+  file.write_at(0, contents)
 }

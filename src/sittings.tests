@@ -8,8 +8,9 @@ import ./app { App }
 import ./clock
 import ./logbook { Logbook }
 import ./main as program
-import ./samples { monday, squeezed }
+import ./samples { monday, overwrite_in_place, squeezed }
 import ./saved_game
+import ./schedule { Shift }
 
 fn on_a_machine(scene: fn()) { scenarios.run(program.main, autostart: false, scene) }
 
@@ -302,5 +303,53 @@ test "a signal in the middle of a slow save loses nothing, and counts nothing tw
     expect game.process.wait_for_exit(5s) is not none
     expect not game.process.terminal_output().contains("couldn't save")
     expect saved().is_week_finished() and saved().logbook?.records.weeks.size == 1
+  })
+}
+
+// As cp does it, so that it's the same file with new contents.
+fn copy_over_logbook(contents: [u8]) {
+  scenarios.main_host().run_function(() => {
+    overwrite_in_place("book", contents) catch e { panic("{e}") }
+  })
+}
+
+fn logbook_at_weeks_report(seed: u64) -> List<u8> {
+  var app = App.new(Shift { ..monday, seed }, :playing, Logbook.new())
+  while not app.is_week_finished() {
+    if app.day.is_over() { app.go_on() } else { app.tick() }
+  }
+
+  saved_game.encode(app)
+}
+
+test "a backup that's copied over the logbook during a game is left alone" with scenarios {
+  set_time_limit(120s)
+  on_a_machine(() => {
+    is_logbook = each(true, false)
+    backup = if is_logbook { logbook_at_weeks_report(8) } else { copy "hello".bytes }
+    var game = Sitting.new("--seed 7")
+    _ = game.press(" 123z", "08:05")
+    copy_over_logbook(backup)
+    expect game.press("", "09:00").lines()[0].contains("Not saved")
+    game.process.type_text("qy")
+    expect game.process.wait_for_exit(1s) == 1 and read_file_bytes("book") == backup
+    said = game.process.terminal_output()
+    expect said.contains("couldn't save") and said.contains("changed")
+    if is_logbook {
+      game = Sitting.new()
+      _ = game.press("", "THE WEEK'S REPORT FOR SEED 8")
+    }
+  })
+}
+
+test "saves work again once what was copied over the logbook is removed or emptied" with scenarios {
+  set_time_limit(120s)
+  on_a_machine(() => {
+    var game = Sitting.new("--seed 7")
+    _ = game.press(" 123z", "08:05")
+    copy_over_logbook("hello")
+    expect game.press("", "09:30").contains("Not saved")
+    if each(true, false) { scenarios.remove_file("book") } else { copy_over_logbook("") }
+    expect not game.press("", "10:00").contains("Not saved") and saved().day.now == 480
   })
 }
