@@ -1,6 +1,7 @@
 import system { FakeDisk }
 import tasks
 import ./logbook { Logbook }
+import ./samples { overwrite_in_place }
 import ./schedule { Shift }
 
 with Fs, Disk, FileInfo, FileControl = FakeDisk.new()
@@ -92,6 +93,56 @@ test "a different file that has taken the logbook's place is left alone" {
   io.save("book", other)
   expect book.save(game(2)) fails io.Error { reason: :changed, .. }
   expect io.read("book") == other
+}
+
+type Contents = nothing | hello | other_game | first_save | last_save | last_save_altered
+type Step = copy_in(Contents) | move_in(Contents) | remove | save | failed_save
+type Steps = List<Step> where it.size <= 20
+
+fn Contents.as_bytes(self, last_save: [u8]) -> List<u8> {
+  match self {
+    :nothing => []
+    :hello => copy "hello".bytes
+    :other_game => saved_game.encode(game(99))
+    :first_save => saved_game.encode(game(1))
+    :last_save => copy last_save
+    :last_save_altered =>
+      concat([last_save[..last_save.size - 1], [~last_save[last_save.size - 1]]])
+  }
+}
+
+fn on_disk() -> List<u8> {
+  io.read("book") catch io.Error { reason: :missing, .. } { [] }
+}
+
+test "a save replaces nothing or its own last save, and never what anything else put there" (
+  steps: Steps,
+) {
+  book = first_game()
+  var last_save = on_disk()
+  for number, step in steps + [:save] {
+    (before, app) = (on_disk(), game(u64(number + 2)))
+    match step {
+      :copy_in(contents) => overwrite_in_place("book", contents.as_bytes(last_save))
+      :move_in(contents) => io.save("book", contents.as_bytes(last_save))
+      :remove => io.remove("book")
+      :save if before.is_empty() or before == last_save => {
+        book.save(app)
+        last_save = saved_game.encode(app)
+        expect on_disk() == last_save
+      }
+      :save => {
+        expect book.save(app) fails io.Error { reason: :changed, .. }
+        expect on_disk() == before
+      }
+      :failed_save => {
+        Fs.max_file_size = 10
+        expect book.save(app) fails io.Error { .. }
+        expect on_disk() == before
+        Fs.max_file_size = 1 << 30
+      }
+    }
+  }
 }
 
 test "a folder is refused" {
