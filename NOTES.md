@@ -15,7 +15,7 @@
 9. Asking and then staying changes nothing: not the clock, a gate, a signal, the lettuce or the report.
 10. With a working disk, leaving and coming back changes nothing, whatever state the terminal is in. The same controls at the same ticks give the same reports, however often the game is put down.
 11. Each try and each finished week counts once, the week's totals are the sums of its rows, and a record is never lost or made worse.
-12. The game never damages a logbook, or overwrites a file that it refused.
+12. The game never damages a logbook, or overwrites a file that it refused. A save never overwrites what something else has put in the logbook before it.
 13. `u` changes only the one gate, signal or head of lettuce that it takes back. It never moves the clock, a train or a tortoise.
 14. Taking back never gains lettuce. A head that has done any good stays spent, so at most eight do any good in a day.
 15. The day doesn't run on while the game can't show it or hear the keys, beyond two seconds.
@@ -62,4 +62,4 @@
 - Practice goes on from day to day, and from Friday to the next seed's Monday. It ignores `--logbook`.
 - A logbook that can't be written at the start, because it's read-only or is missing and can't be made, is refused with status 1. One that opens for writing is played, and shows `Not saved` if a save then fails, as on a full disk.
 - A missing logbook is made, empty, as the game starts, but its folder isn't. A link to a logbook is followed, and is the same logbook. A folder, a pipe or a device is refused.
-- If the logbook is removed during a game, the next save makes it again. If a different file is moved into its place, that's left alone, and saves fail until it's gone.
+- If the logbook is removed or emptied during a game, the next save makes it again. Any other file that's moved into its place or copied over it is left alone, unless it's what this game last saved, and saves fail until it's gone. One that's copied over it stays in use by this game until that ends.

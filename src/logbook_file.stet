@@ -19,6 +19,7 @@ default Held = Hold {}
 
 type Hold {
   file: (io.File, io.Stat)? = none,
+  // The game that was last saved or opened, even if the logbook has been emptied since.
   contents: List<u8> = [],
   // A save that failed may still have got as far as putting these in the logbook.
   last_attempt: List<u8> = [],
@@ -26,7 +27,7 @@ type Hold {
 
 fn Hold.keep(edit self, take file: io.File, identity: io.Stat, contents: [u8]) {
   @file = (file, identity)
-  @contents = copy contents
+  if not contents.is_empty() { @contents = copy contents }
 }
 
 fn Hold.is_file(self, found: io.Stat) -> Bool {
@@ -53,7 +54,7 @@ pub fn open(path: Path) -> (LogbookFile, App?) {
 // Whatever happens, the logbook is left with this game or with what it had before.
 pub fn LogbookFile.save(self, app: App) {
   path = @path
-  hold_again_if_replaced(path)
+  check_still_own(path)
   contents = saved_game.encode(app)
   Held.note_attempt(contents)
   file_details.with_parent(file_details.resolve_link(path), (folder, name) => {
@@ -81,13 +82,14 @@ fn follow(new_file: OpenFile, path: Path, contents: [u8]) {
   }
 }
 
-// Fails with :changed if a file that this game didn't write has taken the logbook's place.
-fn hold_again_if_replaced(path: Path) {
-  if io.stat(path) is some(found) and Held.is_file(found) { return }
-  file = open_alone(path)
+// Fails with :changed if the logbook has anything in it but this game's last save. If it has been
+// removed or replaced, it's held again.
+fn check_still_own(path: Path) {
+  is_held = io.stat(path) is some(found) and Held.is_file(found)
+  file = if is_held { io.open(path) } else { open_alone(path) }
   contents = read_contents(file)
   if not contents.is_empty() and not Held.is_own(contents) { fail io.error(path, :changed) }
-  hold(file, contents)
+  if not is_held { hold(file, contents) }
 }
 
 fn hold(take file: io.File, contents: [u8]) {

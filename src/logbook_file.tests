@@ -145,6 +145,18 @@ test "a save replaces nothing or its own last save, and never what anything else
   }
 }
 
+test "the last save can be put back after the logbook was removed and a save failed" {
+  book = first_game()
+  backup = on_disk()
+  io.remove("book")
+  Fs.max_file_size = 10
+  expect book.save(game(2)) fails io.Error { .. }
+  Fs.max_file_size = 1 << 30
+  overwrite_in_place("book", backup)
+  book.save(game(3))
+  expect saved_seed() == 3
+}
+
 test "a folder is refused" {
   io.make_folders("book")
   expect open_another("book") fails io.Error { reason: :is_folder, .. }
