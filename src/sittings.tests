@@ -353,3 +353,46 @@ test "saves work again once what was copied over the logbook is removed or empti
     expect not game.press("", "10:00").contains("Not saved") and saved().day.now == 480
   })
 }
+
+fn at_fridays_report() -> Sitting {
+  write_file("book", logbook_at_dusk(5))
+  var game = Sitting.new()
+  _ = game.press(" ", "Enter for the week's report")
+  game
+}
+
+test "a second Enter or an r doesn't skip the week's report, even if saving it takes a while"
+    with scenarios {
+  on_a_machine(() => {
+    var game = at_fridays_report()
+    is_disk_slow = each(false, true)
+    if is_disk_slow { set_disk_fault(:slow(1s)) }
+    for key in ["\r", "\r", "r"] {
+      game.process.type_text(key)
+      scenarios.wait(100ms)
+    }
+
+    _ = game.press("", "THE WEEK'S REPORT")
+    set_disk_fault(:ok)
+    scenarios.wait(2s)
+    shown = squeezed(game.screen())
+    for text in ["170 0 2550 5\nFirst week on this seed", "Seed 7 2550 1\n"] {
+      expect shown.contains(text)
+    }
+
+    _ = game.press("\r", "Monday 08:00")
+    expect saved().shift == Shift { seed: 8, weekday: :monday }
+  })
+}
+
+test "q works at once on the week's report, and so does r on coming back to it" with scenarios {
+  on_a_machine(() => {
+    var game = at_fridays_report()
+    game.process.type_text("\r")
+    game.quit()
+    game = Sitting.new()
+    expect squeezed(game.press("", "First week on this seed")).contains("Seed 7 2550 1\n")
+    _ = game.press("r", "Monday 08:00")
+    expect saved().shift == monday
+  })
+}
