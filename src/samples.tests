@@ -7,7 +7,9 @@ import ./app { Action, App }
 import ./clock { Tick }
 import ./crossing { Crossing, Plan }
 import ./line { Booking }
+import ./logbook { Logbook }
 import ./route { Heading, Track }
+import ./saved_game
 import ./schedule { Shift }
 import ./tortoise { Age, Visit }
 import ./train { Kind }
@@ -29,6 +31,17 @@ pub fn run_until(edit day: Crossing, until: Tick) {
 pub const monday = Shift { seed: 7, weekday: :monday }
 
 pub fn playing(day: Crossing) -> App { App { shift: monday, day, phase: :playing } }
+
+// An idle week on seed 7, a tick before night falls on this many days.
+pub fn logbook_at_dusk(days: Int) -> List<u8> {
+  var app = App.new(monday, :playing, Logbook.new())
+  for _ in 1..days * clock.nightfall {
+    if app.day.is_over() { app.go_on() }
+    app.tick()
+  }
+
+  saved_game.encode(app)
+}
 
 pub fn random_action(edit rng: Rng) -> Action {
   match rng.below(3) {

@@ -8,7 +8,7 @@ import ./app { App }
 import ./clock
 import ./logbook { Logbook }
 import ./main as program
-import ./samples { monday, overwrite_in_place, squeezed }
+import ./samples { logbook_at_dusk, monday, overwrite_in_place, squeezed }
 import ./saved_game
 import ./schedule { Shift }
 
@@ -48,17 +48,6 @@ fn Sitting.quit(self) {
 fn Sitting.kill(self) {
   @process.signal(:kill)
   expect @process.wait_for_exit(1s) is not none
-}
-
-// An idle week on seed 7, a tick before night falls on this many days.
-fn logbook_at_dusk(days: Int) -> List<u8> {
-  var app = App.new(monday, :playing, Logbook.new())
-  for _ in 1..days * clock.nightfall {
-    if app.day.is_over() { app.go_on() }
-    app.tick()
-  }
-
-  saved_game.encode(app)
 }
 
 fn expect_refusal(options: Str, status: Int, message: Str) {

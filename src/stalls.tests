@@ -9,7 +9,7 @@ import ./app { Action, App }
 import ./clock
 import ./logbook { Logbook }
 import ./main as program
-import ./samples { monday }
+import ./samples { logbook_at_dusk, monday }
 import ./saved_game
 
 with Env = FakeEnv.new(),
@@ -112,8 +112,8 @@ fn screen() -> Text {
   pane.frame(0).text()
 }
 
-// Starts seed 7's Monday with three gates open and a head of lettuce down. From 08:00 it's up to
-// the player, who has to end the game. Returns its status.
+// Starts seed 7's Monday, or the logbook's day, with three gates open and a head of lettuce down.
+// From then on it's up to the player, who has to end the game. Returns its status.
 fn play(player: concurrent fn()) -> u8 {
   run_as_written()
   Env.arguments = ["--logbook", "book", "--seed", "7"]
@@ -319,4 +319,49 @@ test "no use of a frozen terminal comes between a signal and its save" {
   expect 10 <= day.now <= if is_paused { 10 } else { 11 + delay.ms() / 100 }
   expect day.lines.all(line => line.is_gate_open) and day.lines[1].signal is :yellow
   expect day.lettuce.heads_left == 7
+}
+
+table Hasty | keys: Str {
+  enter     | "\r"
+  again     | "r"
+  ask_stay  | "qn"
+}
+
+type Gap = Int where 0 <= it <= 330
+type Haste = List<(Gap, Hasty)> where it.size <= 3
+
+test "the week's report is on the screen for a second before any key can leave it" (
+  haste: Haste,
+  frozen_ms: u16?,
+  is_going_on: Bool,
+) {
+  set_time_limit(120s)
+  io.save("book", logbook_at_dusk(5))
+  _ = play(() => {
+    wait(1s)
+    if frozen_ms is not none { Wire.stall(0) }
+    press("\r")
+    var waited = 0s
+    for (gap_ms, hasty) in haste {
+      wait(Duration.from_ms(gap_ms))
+      waited += Duration.from_ms(gap_ms)
+      press(hasty.keys)
+    }
+
+    if frozen_ms is some(ms) {
+      wait(Duration.from_ms(ms))
+      Wire.flow()
+      waited = 0s
+    }
+
+    wait(1010ms - waited)
+    expect screen().contains("THE WEEK'S REPORT")
+    press(if is_going_on { "\r" } else { "r" })
+    wait(10ms)
+    expect screen().contains("Monday 08:00")
+    press("qy")
+  })
+
+  expect saved().shift.seed == if is_going_on { 8 } else { 7 }
+  expect saved().logbook?.records.weeks.size == 1
 }
