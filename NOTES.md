@@ -53,6 +53,7 @@
 - `y` quits with status 0, or 1 if the save on leaving fails. `n` or Space puts the player back exactly where they were and does nothing more, and no ticks are made up. When nothing is asked, `y` and `n` do nothing.
 - A try's score is its lost minutes, plus 15 for each tortoise who didn't get across. It counts at nightfall. A day's lowest-scoring try stands, the earlier on a tie.
 - A week counts when Enter is pressed on Friday's report, and not before. A seed's record is its lowest finished week.
+- For a second after Enter brings up the week's report, Enter and `r` do nothing, then or later. There's no such wait on a day's report, or on coming back to a saved week's report. The second counts from when the report is drawn, so a slow save or a frozen terminal doesn't use it up. It goes on while `q` is asking.
 - A week is under way from its first tick until it's finished. With no option the game goes back to where it was left even if no week is under way, but `--seed` then starts afresh, even on the same seed.
 - The save at 08:00 is made as a day begins, so `--new` drops the old week as soon as the help is up. It's made again when the help is left at 08:00, so that a game that's killed in its first hour comes back paused in the day.
 - Ctrl-Z saves too, since a frozen terminal can hold the game for good as it's suspended or resumed.

@@ -21,6 +21,9 @@ pub type Phase = help | playing | paused
 
 const refusal_ticks = 25
 
+// A second, so that a key that was meant for Friday's report can't skip the week's.
+const report_wait_ticks = 10
+
 pub data App {
   shift: Shift,
   day: Crossing,
@@ -36,6 +39,8 @@ pub data App {
   is_save_due: Bool = false,
   // Whether the last save failed.
   is_unsaved: Bool = false,
+  // How many ticks of the timer the week's report has still to be shown before it can be left.
+  report_wait: Size = 0,
 }
 
 // A day begins at 08:00, which is one of the hours for a save.
@@ -133,13 +138,14 @@ pub fn App.go_on(edit self) {
       and @logbook?.week == some(was.week)
       and @shift == old @shift
       and @day == old @day
+      and @report_wait == 10
   } else {
     @has_begun(old self, (old @shift).next())
   }
 
   if @shift.weekday is :friday and edit @logbook is some(book) and not book.is_week_finished {
     book.finish_week(@shift.seed)
-    @is_save_due = true
+    (@is_save_due, @report_wait) = (true, report_wait_ticks)
     return
   }
 

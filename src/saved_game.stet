@@ -65,5 +65,6 @@ pub fn comes_back_the_same(app: App) -> Bool {
     is_asking_to_quit: false,
     is_save_due: false,
     is_unsaved: false,
+    report_wait: 0,
   }
 }

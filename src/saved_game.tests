@@ -11,7 +11,7 @@ test "putting the game down changes nothing, at any point of any week" (seed: u6
     if not kept.day.is_over() and rng.chance(0.3) { kept.take_back() }
     for _ in 0..rng.below(400) { kept.tick() }
     expect decode(encode(App { ..kept, is_asking_to_quit: rng.chance(0.5) }))
-      == App { ..kept, phase: :paused, is_save_due: false }
+      == App { ..kept, phase: :paused, is_save_due: false, report_wait: 0 }
   }
 }
 

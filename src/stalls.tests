@@ -1,5 +1,6 @@
 // These tests run the real main on a terminal that stops taking output, in simulated time.
 import io
+import sim
 import sockets { FakeSignals }
 import system { FakeDisk, FakeEnv, FakeLog, FakeStdin, FakeStdout }
 import tasks
@@ -336,6 +337,7 @@ test "the week's report is on the screen for a second before any key can leave i
   is_going_on: Bool,
 ) {
   set_time_limit(120s)
+  sim.set_max_delay(0ms)  // The second is timed to the tick.
   io.save("book", logbook_at_dusk(5))
   _ = play(() => {
     wait(1s)

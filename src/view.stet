@@ -32,7 +32,10 @@ const frozen_lag = 1.5s
 // how long the last frame has been waiting for the terminal. No key is heard meanwhile.
 pub fn show(edit app: App, lag: Duration) {
   // Only the timer moves the clock on, by one tick.
-  claim before App.tick(_) { App.tick never called and last ui.every returned true }
+  claim before App.tick(_) {
+    App.tick never called and last ui.every("tick", _) returned true
+  }
+
   claim if lag >= 1500ms { App.tick never called }
 
   // Only its own key works a control, and none works behind the help or the report.
@@ -52,18 +55,21 @@ pub fn show(edit app: App, lag: Duration) {
     (old app).is_asking_to_quit and last ui.is_pressed(:char('y')) returned true
   }
 
-  // Nothing else changes as the question goes up, while it's up or as it comes down.
+  // Nothing else changes as the question goes up, while it's up or as it comes down. But the wait
+  // on the week's report isn't part of the game, and goes on.
   claim if (old app).is_asking_to_quit or app.is_asking_to_quit {
-    app == App { ..old app, is_asking_to_quit: app.is_asking_to_quit }
+    app == App { ..old app, is_asking_to_quit: app.is_asking_to_quit, report_wait: app.report_wait }
   }
 
-  // Only Enter or r, on a report, leaves it, and only the first can finish a week.
+  // Only Enter or r, on a report whose wait is over, leaves it. Only the first can finish a week.
   claim before App.go_on(current) {
-    current.day.is_over() and last ui.is_pressed(:enter) returned true
+    current.day.is_over() and current.report_wait == 0 and last ui.is_pressed(:enter) returned true
   }
 
   claim before App.try_again(current) {
-    current.day.is_over() and last ui.is_pressed(:char('r')) returned true
+    current.day.is_over()
+      and current.report_wait == 0
+      and last ui.is_pressed(:char('r')) returned true
   }
 
   claim never uses Records.add except [App.go_on]
@@ -96,8 +102,17 @@ pub fn show(edit app: App, lag: Duration) {
       ui.text(if app.is_unsaved { "{message}\n{unsaved_notice}" } else { message })
     }
 
+    count_down_report_wait(edit app, lag)
     respond(edit app, has_room, lag)
   })
+}
+
+// It counts beats and doesn't read the time, so that neither a slow save nor a frozen terminal can
+// use the wait up before the report is shown and the keys that were typed meanwhile are heard.
+fn count_down_report_wait(edit app: App, lag: Duration) {
+  if app.report_wait > 0 and ui.every("report", clock.tick_length) and lag == 0s {
+    app.report_wait -= 1
+  }
 }
 
 spec fn was_pressed(key: Char) -> Bool { ui.is_pressed(:char(key)) returned true }
@@ -140,6 +155,7 @@ fn read_answer(edit app: App) {
 }
 
 fn read_report_keys(edit app: App) {
+  if app.report_wait > 0 { return }
   if ui.is_pressed(:enter) { app.go_on() } else if ui.is_pressed(:char('r')) { app.try_again() }
 }
 

@@ -442,11 +442,13 @@ test "practice says so on every page, has a score but no week, and goes on after
   expect player.press("\r").contains("Monday 08:00    Practice") and player.app.shift.seed == 8
 }
 
-// Idles from Monday to Thursday, and presses these keys on Friday. Returns the week's report.
+// Idles from Monday to Thursday, and presses these keys on Friday. Returns the week's report, once
+// it can be left.
 fn Player.play_week(edit self, on_friday: Str) -> Text {
   for typed in ["", "\r", "\r", "\r"] { _ = @play_day(typed) }
   expect @play_day("\r{on_friday}").contains("Enter for the week's report")
-  squeezed(@press("\r"))
+  _ = @press("\r")
+  squeezed(@wait(10))
 }
 
 test "Enter on Friday's report shows the week's, with each day's standing try and the totals" {
