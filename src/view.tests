@@ -656,3 +656,24 @@ test "u does nothing in the help, the question or the report, and a new try has 
   expect player.press("u") == ending and player.app == at_nightfall
   expect_shown(player.press("ru"), ["Monday 08:00", nothing_to_take_back])
 }
+
+test "an express that overruns a red signal crawls over the crossing, and keeps its gate locked" {
+  var player = new_week()
+  player.run_to("08:38")
+  _ = player.press(" dd ")
+  var reached: Text? = none, crawling: Text? = none
+  loop {
+    player.app.tick()
+    express = player.app.day.lines[2].train else panic("it's gone")
+    time = clock.time_of_day(player.app.day.now)
+    if express.has_passed() { break }
+    if express.has_reached_crossing() and reached is none { reached = time }
+    if express.speed == 16 and crawling is none { crawling = time }
+    if crawling is not none { expect express.speed == 16 }
+    if time == "08:50" { expect player.press("3").contains("[3] gate LOCKED") }
+  }
+
+  expect reached == "08:39" and crawling == "08:46"
+  player.run_to("08:55")
+  expect player.press("3").contains("[3] gate OPEN")
+}
