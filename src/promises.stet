@@ -218,6 +218,20 @@ pub proof fn a_train_obeys_its_own_signal(day: Crossing, track: Track) {
   }
 }
 
+// While its signal is red, a train on the crossing loses speed at every tick until it's down to a
+// crawl, and never goes faster than that again until its tail is past.
+pub proof fn a_train_that_overruns_a_red_signal_crawls(day: Crossing, track: Track) {
+  require not day.is_over()
+
+  spec before = day.lines[track]
+  claim if before.signal is :red
+      and before.train is some(was)
+      and 0 < was.nose < 512 + was.kind.length {
+    day.ticked().lines[track].train is some(current)
+      and (current.speed <= 16 or current.speed < was.speed)
+  }
+}
+
 // `is_locked` decides whether a gate refuses to open, and whether the screen says so.
 pub proof fn a_gate_is_locked_only_by_a_train_that_cant_stop(day: Crossing, track: Track) {
   claim day.lines[track].is_locked()

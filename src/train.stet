@@ -198,6 +198,11 @@ pub fn Train.drive(edit self, signal: Aspect, is_obstructed: Bool) {
     @speed < old @speed
   }
 
+  // Once it's on the crossing, a red one slows it to a crawl, and holds it to that until it's past.
+  claim if signal is :red and old @nose > 0 and not (old self).has_passed() {
+    @speed <= max(old @speed - 1, 16)
+  }
+
   // A yellow signal that's shown in time has it down to a crawl by the crossing, and until it's
   // past.
   claim if signal is :yellow
