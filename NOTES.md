@@ -1,7 +1,7 @@
 # Notes
 
 ## Open questions about the spec
-- Should `u` reopen a gate in front of a train that can no longer stop? The ticket says that a gate goes back to how it was, but rules 1 and 2 forbid that. For now `u` is refused as the gate's own key would be, with the same news, and works once the train has passed.
+None.
 
 ## Rules that must always hold
 1. No train is ever on the crossing while a tortoise is on its track. It starts braking early enough, never stops harder than its brakes allow, and never jumps or vanishes.
@@ -27,7 +27,7 @@
 - A train is late for every tick after its timetabled time, until its nose reaches the crossing.
 - A track holds one train at a time. One that's kept waiting behind another is charged for its own late ticks, and no timetable makes a train late by itself.
 - An emergency stop can't be called off, and the train then stands for 7½ minutes while its brakes recharge.
-- A train that can't stop gently for a red signal slows as much as it can and goes through, provided that the crossing is clear.
+- A train that can't stop gently for a red signal slows as much as it can and goes through, provided that the crossing is clear. While its signal is red, a train on the crossing slows to a crawl, and gathers no speed beyond that until it has passed.
 - A gate can always be shut, and lets out those who are already on its track.
 - Tortoises cross a track in single file, with a lane for each direction. The grass has room for everyone.
 - Patience is 50, 70 or 100 minutes, by age. It's spent only by standing at a gate, not by hiding, and it carries over from one gate to the next.
@@ -39,6 +39,7 @@
 - Lettuce restores patience, and lures a basking tortoise off the rails. It changes neither a tortoise's pace nor its hiding time.
 - A head of lettuce lasts 30 minutes, whether or not anyone is hiding, and a second can't be dropped on top of it.
 - `u` takes back the last control of this try, however long ago it was used, and goes back one step only. A refused control, a refused `u`, a pause and the help don't change which was last.
+- `u` is refused at a locked gate, as the gate's own key is and with the same news, and works once the train has passed.
 - It's too late to take a head back once it has restored any patience, ended any basking or lasted its 30 minutes. A tortoise who is hiding, or who passes with all its patience, doesn't spend it. Even a tick's worth of patience does.
 - A refused `u` says `It's too late to take that lettuce back.` or `There's nothing to take back.` Like any refusal, that shows for 25 ticks, or until the next control or `u`.
 - The last control is saved, so `u` works after coming back. A logbook from before there was a `u` has nothing to take back.
@@ -53,14 +54,16 @@
 - `y` quits with status 0, or 1 if the save on leaving fails. `n` or Space puts the player back exactly where they were and does nothing more, and no ticks are made up. When nothing is asked, `y` and `n` do nothing.
 - A try's score is its lost minutes, plus 15 for each tortoise who didn't get across. It counts at nightfall. A day's lowest-scoring try stands, the earlier on a tie.
 - A week counts when Enter is pressed on Friday's report, and not before. A seed's record is its lowest finished week.
+- `r` on Friday's report starts a try, which must reach nightfall before the week can count.
 - For a second after Enter brings up the week's report, Enter and `r` do nothing, then or later. There's no such wait on a day's report, or on coming back to a saved week's report. The second counts from when the report is drawn, so a slow save or a frozen terminal doesn't use it up. It goes on while `q` is asking.
 - A week is under way from its first tick until it's finished. With no option the game goes back to where it was left even if no week is under way, but `--seed` then starts afresh, even on the same seed.
 - The save at 08:00 is made as a day begins, so `--new` drops the old week as soon as the help is up. It's made again when the help is left at 08:00, so that a game that's killed in its first hour comes back paused in the day.
 - Ctrl-Z saves too, since a frozen terminal can hold the game for good as it's suspended or resumed.
 - On a frozen terminal, a signal saves at once. The game then waits to put the terminal back, and ends by the signal after about ten seconds if it can't. Keys that it hadn't heard by the signal are dropped.
+- A disk that stalls for longer than the five seconds after a signal loses that last save, and leaves the logbook whole.
 - A failed save isn't tried again until the next is due. If the save on leaving fails, Ctrl-C and signals keep their usual status.
 - `Not saved` and `Practice` are on the top row of every page. A window that's too small shows `Not saved` below its message.
 - Practice goes on from day to day, and from Friday to the next seed's Monday. It ignores `--logbook`.
 - A logbook that can't be written at the start, because it's read-only or is missing and can't be made, is refused with status 1. One that opens for writing is played, and shows `Not saved` if a save then fails, as on a full disk.
-- A missing logbook is made, empty, as the game starts, but its folder isn't. A link to a logbook is followed, and is the same logbook. A folder, a pipe or a device is refused.
+- A missing logbook is made, empty, as the game starts, but its folder isn't. A symbolic link to a logbook is followed, and is the same logbook. A hard link becomes a separate one at the first save. A folder, a pipe or a device is refused.
 - If the logbook is removed or emptied during a game, the next save makes it again. Any other file that's moved into its place or copied over it is left alone, unless it's what this game last saved, and saves fail until it's gone. One that's copied over it stays in use by this game until that ends.

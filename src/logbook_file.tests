@@ -41,6 +41,13 @@ test "a logbook is held from its opening, by any name, and a link to it stays a 
   expect saved_seed() == 1
 }
 
+test "a hard link becomes a separate logbook at the first save" {
+  book = first_game()
+  file_details.make_hard_link("book", "link")
+  book.save(game(2))
+  expect saved_seed() == 2 and open_another("link")?.shift.seed == 1
+}
+
 test "other games can't get in while the first is saving" {
   book = first_game()
   simulate(() => {

@@ -385,3 +385,29 @@ test "q works at once on the week's report, and so does r on coming back to it" 
     expect saved().shift == monday
   })
 }
+
+test "after r on Friday's report, the week counts only once that try has reached nightfall"
+    with scenarios {
+  set_time_limit(120s)
+  on_a_machine(() => {
+    var game = at_fridays_report()
+    _ = game.press("r", "Friday 08:01")
+    _ = game.press("\ru", "Friday 09:00")
+    expect not saved().is_week_finished()
+    _ = game.press("", "after 2 tries")
+    _ = game.press("\r", "First week on this seed")
+  })
+}
+
+test "a disk that stalls past a signal's five seconds loses that save, and not the logbook"
+    with scenarios {
+  on_a_machine(() => {
+    var game = Sitting.new("--seed 7")
+    _ = game.press(" ", "08:20")
+    set_disk_fault(:slow(7s))
+    game.process.signal(:term)
+    expect game.process.wait_for_exit(20s) is not none
+    set_disk_fault(:ok)
+    expect saved().day.now == 0
+  })
+}
