@@ -190,6 +190,26 @@ test "leaving a terminal that has filled up doesn't play the day out" {
   expect saved().logbook == Logbook.new()
 }
 
+test "an Esc that's typed on a frozen terminal doesn't swallow the next key" {
+  _ = play(() => {
+    Wire.stall(0)
+    for key in ["\x1b", "\x1b", "a", "\x1b[A", "\x1b", " "] {
+      wait(1s)
+      press(key)
+    }
+
+    Wire.flow()
+    wait(1s)
+    expect screen().contains("PAUSED") and screen().contains("[a] signal ● YELLOW")
+
+    // On a terminal that's working, these are Alt and a key, which do nothing.
+    press("\x1ba\x1b ")
+    wait(1s)
+    expect screen().contains("PAUSED") and screen().contains("[a] signal ● YELLOW")
+    press("qy")
+  })
+}
+
 // A pseudo-terminal makes room about 1,800 bytes at a time, and doesn't say when it has.
 test "a terminal that's only slow plays on, and Space still pauses it" {
   _ = play(() => {
