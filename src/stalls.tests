@@ -245,6 +245,7 @@ table Typed | key: Str {
   signal    | "a"
   take_back | "u"
   space     | " "
+  escape    | "\x1b"
 }
 
 type Typing = List<(Moments, Typed)> where it.size <= 8
@@ -264,6 +265,7 @@ test "no stall costs more than two seconds of the day, or loses, repeats or reor
       :signal => expected.act(:signal(0))
       :take_back => expected.take_back()
       :space => expected.play_or_pause()
+      :escape => {}
     }
   }
 
@@ -273,6 +275,7 @@ test "no stall costs more than two seconds of the day, or loses, repeats or reor
     for (pause_ms, typed) in typing {
       wait(Duration.from_ms(pause_ms))
       press(typed.key)
+      if typed is :escape { wait(100ms) }  // Any sooner, and the next key is rightly Alt and that.
     }
 
     wait(1s * Int(stall.seconds))
