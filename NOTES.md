@@ -47,7 +47,7 @@ None.
 - There are 40 names, so on a busy day the last tortoises share theirs with the first.
 - A tortoise who is still on the way at nightfall is reported as stranded. For the stars, it counts like one who gave up, as 15 lost minutes. Up to 20 minutes earns five stars, 60 four, 120 three and 240 two.
 - The clock stops while the window is too small.
-- It also stops once a frame has waited 1½ seconds for the terminal, since no key is heard meanwhile. Keys that were typed by then come before the next tick, and no ticks are made up.
+- It also stops once a frame has waited 1½ seconds for the terminal, since no key is heard meanwhile. Keys that were typed by then come before the next tick, and no ticks are made up. Among them, Alt and a key counts as that key, since it can't be told from an Esc that was typed earlier.
 - A terminal that can't keep up with the game's output, which is about 2.5 KB a second, plays on with fewer frames. Its clock is slower by the time that it spends waiting.
 - `q` asks `Quit the game?   y to quit   n or Space to stay` in a running day, a pause, the help, the report and a window that's too small. The question takes the place of the line that offers the keys, or of the small window's message, and hides nothing else.
 - While it's asked, the clock stands still, and the game heeds only `y`, `n` and Space. Another `q` or a resize leaves it up. The terminal's own keys still work: Ctrl-C ends the game, Ctrl-Z suspends it and Ctrl-L redraws it.

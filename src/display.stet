@@ -8,11 +8,22 @@ import system { Stdout }
 import tasks
 import terminal { Screen }
 
+// term_ui takes an Esc and a key that comes within this time of it for Alt and that key.
+const alt_time = 50ms
+
+// The keys that were typed during a hold-up have all been read by this long after it.
+const catch_up_time = 500ms
+
 // It's shared because the view runs in a task of its own.
-shared port Output = Backlog { add, unsent, drop_first, set_waiting_since, waiting_since }
+shared port Output = Backlog { add, unsent, drop_first, start_wait, end_wait, lag, is_catching_up }
 default Output = Backlog {}
 
-type Backlog { bytes: List<u8> = [], since: MonotonicTime? = none }
+type Backlog {
+  bytes: List<u8> = [],
+  waiting_since: MonotonicTime? = none,
+  // When the last wait ended that was long enough for an Esc and a later key to pile up.
+  held_up_until: MonotonicTime? = none,
+}
 
 fn Backlog.add(edit self, bytes: [u8]) { @bytes.extend(bytes) }
 
@@ -20,15 +31,24 @@ fn Backlog.unsent(self) -> List<u8> { @bytes }
 
 fn Backlog.drop_first(edit self, count: Size) { @bytes.remove_range(0, count) }
 
-fn Backlog.set_waiting_since(edit self, since: MonotonicTime?) { @since = since }
+fn Backlog.start_wait(edit self) { @waiting_since = Clock.monotonic() }
 
-fn Backlog.waiting_since(self) -> MonotonicTime? { @since }
+fn Backlog.end_wait(edit self) {
+  if @lag() >= alt_time { @held_up_until = Clock.monotonic() }
+  @waiting_since = none
+}
 
-// How long the frame that's being drawn has waited for the terminal, or 0 if none is waiting.
-pub fn lag() -> Duration {
-  since = Output.waiting_since() else return 0s
+fn Backlog.lag(self) -> Duration {
+  since = @waiting_since else return 0s
   Clock.monotonic() - since
 }
+
+fn Backlog.is_catching_up(self) -> Bool {
+  @held_up_until is some(end) and Clock.monotonic() - end < catch_up_time
+}
+
+// How long the frame that's being drawn has waited for the terminal, or 0 if none is waiting.
+pub fn lag() -> Duration { Output.lag() }
 
 // A pseudo-terminal that has filled up wakes its writer only once it's nearly empty, which makes a
 // slow one look frozen. It has room much sooner, so a write that's waiting is tried afresh.
@@ -36,7 +56,7 @@ const retry_time = 100ms
 
 // Waits until the terminal has taken the backlog, or the task is canceled.
 fn send() {
-  Output.set_waiting_since(Clock.monotonic())
+  Output.start_wait()
   while not tasks.is_canceled() {
     bytes = Output.unsent()
     if bytes.is_empty() { break }
@@ -48,7 +68,7 @@ fn send() {
     }
   }
 
-  Output.set_waiting_since(none)
+  Output.end_wait()
 }
 
 // Writes what's left of the backlog. That may block for good, so save the game first.
@@ -58,10 +78,29 @@ pub fn flush() {
   Output.drop_first(bytes.size)
 }
 
+// Drops each Esc that would make Alt of the key after it. The game has no use for Esc itself.
+fn without_alt(typed: [u8]) -> List<u8> {
+  var kept = List<u8>()
+  for at, byte in typed {
+    is_alt = byte == '\x1b' and typed.get(at + 1) is some(next) and next is not '[' | 'O'
+    if not is_alt { kept.push(byte) }
+  }
+
+  kept
+}
+
 pub data Display { screen: Screen }
 
 pub Display is ScreenIo {
-  forward size, palette, is_full_screen, hold, release, read
+  forward size, palette, is_full_screen, hold, release
+
+  // Keys that piled up behind a frame come together, however far apart they were typed.
+  fn read(self, max_bytes: Size) -> ScreenIo.read {
+    match ScreenIo.read(max_bytes) {
+      :bytes(typed) if Output.is_catching_up() => :bytes(without_alt(typed))
+      other => other
+    }
+  }
 
   fn draw(self, text: Str) -> ScreenIo.draw {
     Output.add(text)
