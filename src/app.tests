@@ -1,5 +1,5 @@
 import random
-import ./samples { monday, random_action }
+import ./helpers/samples { monday, random_action }
 
 fn App.run_for(edit self, ticks: Int) {
   for _ in 0..ticks { @tick() }

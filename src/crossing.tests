@@ -1,4 +1,4 @@
-import ./samples { crossing_with, run_until, visit }
+import ./helpers/samples { crossing_with, run_until, visit }
 import ./tortoise { Place }
 
 fn Crossing.places(self) -> List<Place> { @tortoises.map(walker => walker.place) }

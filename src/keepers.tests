@@ -4,7 +4,7 @@ import ./clock { Tick }
 import ./crossing { Crossing }
 import ./report { Report }
 import ./route { Heading, Track, Verge }
-import ./samples { crossing_with, run_until, visit }
+import ./helpers/samples { crossing_with, run_until, visit }
 import ./schedule { Weekday }
 import ./tortoise { Age, Visit }
 import ./train

@@ -1,7 +1,7 @@
 import system { FakeDisk }
 import tasks
 import ./logbook { Logbook }
-import ./samples { overwrite_in_place }
+import ./helpers/logbooks { overwrite_in_place, saved }
 import ./schedule { Shift }
 
 with Fs, Disk, FileInfo, FileControl = FakeDisk.new()
@@ -15,7 +15,7 @@ fn open_another(path: Path) -> App? {
   with Held = Hold {} { open(path).1 }
 }
 
-fn saved_seed() -> u64 { saved_game.decode(io.read("book")).shift.seed }
+fn saved_seed() -> u64 { saved().shift.seed }
 
 // Opens the logbook, and saves a game on seed 1.
 fn first_game() -> LogbookFile {

@@ -1,5 +1,5 @@
 import random
-import ./samples { crossing_with, playing, random_action, visit }
+import ./helpers/samples { crossing_with, playing, random_action, visit }
 import ./schedule { Shift }
 import ./tortoise { Visit }
 

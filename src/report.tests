@@ -1,4 +1,4 @@
-import ./samples { crossing_with, run_until, visit }
+import ./helpers/samples { crossing_with, run_until, visit }
 
 test "the report totals every track's late ticks, and says what became of each tortoise" {
   var day = crossing_with(

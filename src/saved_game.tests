@@ -1,6 +1,6 @@
 import codec
 import random
-import ./samples { monday, random_action }
+import ./helpers/samples { monday, random_action }
 
 test "putting the game down changes nothing, at any point of any week" (seed: u64) {
   set_time_limit(120s)

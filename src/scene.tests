@@ -1,4 +1,5 @@
-import ./samples { crossing_with, invisible_text, run_until, visit }
+import ./helpers/samples { crossing_with, run_until, visit }
+import ./helpers/screens { invisible_text }
 import ./tortoise { Age, Mood, Visit }
 
 fn lines_of(day: Crossing) -> List<Text> { draw(day).text().lines().map(text => "{text}") }

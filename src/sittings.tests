@@ -4,12 +4,12 @@ import extra/tui
 import server/scenarios {
   HostProcess, read_file_bytes, run_command, set_disk_fault, start_command, write_file,
 }
-import ./app { App }
 import ./clock
 import ./logbook { Logbook }
 import ./main as program
-import ./samples { logbook_at_dusk, monday, overwrite_in_place, squeezed }
-import ./saved_game
+import ./helpers/logbooks { logbook_at_dusk, logbook_at_weeks_report, overwrite_in_place, saved }
+import ./helpers/samples { monday }
+import ./helpers/screens { expect_shown, squeezed }
 import ./schedule { Shift }
 
 fn on_a_machine(scene: fn()) { scenarios.run(program.main, autostart: false, scene) }
@@ -130,10 +130,6 @@ test "--seed resumes its own week and refuses to drop another, which --new does"
     game.quit()
     expect_refusal("--seed 7", 2, "seed 8 is under way")
   })
-}
-
-fn saved() -> App {
-  saved_game.decode(read_file_bytes("book") else panic("there's no logbook"))
 }
 
 test "a week isn't under way before its first tick or once it's finished, and records are kept"
@@ -302,15 +298,6 @@ fn copy_over_logbook(contents: [u8]) {
   })
 }
 
-fn logbook_at_weeks_report(seed: u64) -> List<u8> {
-  var app = App.new(Shift { ..monday, seed }, :playing, Logbook.new())
-  while not app.is_week_finished() {
-    if app.day.is_over() { app.go_on() } else { app.tick() }
-  }
-
-  saved_game.encode(app)
-}
-
 test "a backup that's copied over the logbook during a game is left alone" with scenarios {
   set_time_limit(120s)
   on_a_machine(() => {
@@ -365,9 +352,7 @@ test "a second Enter or an r doesn't skip the week's report, even if saving it t
     set_disk_fault(:ok)
     scenarios.wait(2s)
     shown = squeezed(game.screen())
-    for text in ["170 0 2550 5\nFirst week on this seed", "Seed 7 2550 1\n"] {
-      expect shown.contains(text)
-    }
+    expect_shown(shown, ["170 0 2550 5\nFirst week on this seed", "Seed 7 2550 1\n"])
 
     _ = game.press("\r", "Monday 08:00")
     expect saved().shift == Shift { seed: 8, weekday: :monday }

@@ -10,7 +10,8 @@ import ./app { Action, App }
 import ./clock
 import ./logbook { Logbook }
 import ./main as program
-import ./samples { logbook_at_dusk, monday }
+import ./helpers/logbooks { logbook_at_dusk, saved }
+import ./helpers/samples { monday }
 import ./saved_game
 
 with Env = FakeEnv.new(),
@@ -130,8 +131,6 @@ fn play(player: concurrent fn()) -> u8 {
 
   status
 }
-
-fn saved() -> App { saved_game.decode(io.read("book")) }
 
 fn saved_time() -> Text { clock.time_of_day(saved().day.now) }
 

@@ -1,4 +1,4 @@
-import ./samples { crossing_with, run_until }
+import ./helpers/samples { crossing_with, run_until }
 
 fn strips(day: Crossing) -> Text { draw(day, 40).text().trim_end() }
 

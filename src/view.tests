@@ -6,9 +6,8 @@ import ./logbook { Logbook }
 import ./records { FinishedWeek }
 import ./route { Track, Verge }
 import ./schedule
-import ./samples {
-  crossing_with, invisible_text, monday, playing, random_action, run_until, squeezed, visit,
-}
+import ./helpers/samples { crossing_with, monday, playing, random_action, run_until, visit }
+import ./helpers/screens { expect_shown, invisible_text, squeezed }
 
 const question = "Quit the game?   y to quit   n or Space to stay"
 
@@ -48,7 +47,7 @@ test "the clock runs" {
 test "each key works its own gate, signal or verge" {
   var player = small_game()
   shown = player.press("13sddc")
-  for text in [
+  expect_shown(shown, [
     "[1] gate OPEN",
     "[2] gate SHUT",
     "[3] gate OPEN",
@@ -56,9 +55,7 @@ test "each key works its own gate, signal or verge" {
     "[s] signal ● YELLOW",
     "[d] signal ● RED",
     "Lettuce 7",
-  ] {
-    expect shown.contains(text)
-  }
+  ])
 
   expect shown.lines()[12].contains("@@@@")
 }
@@ -224,7 +221,7 @@ fn game_at_dusk() -> Player {
 test "nightfall brings the report, which stays as it is" {
   var player = game_at_dusk()
   shown = player.wait(1)
-  for text in [
+  expect_shown(shown, [
     "REPORT FOR MONDAY",
     "★★★★☆",
     "Minutes lost by trains    10¼   1 of 2 trains late",
@@ -233,9 +230,7 @@ test "nightfall brings the report, which stays as it is" {
     "Safely across               0",
     "The worst delay was to the 17:49 express on track 3: 10¼ min.",
     "--day monday --seed 7",
-  ] {
-    expect shown.contains(text)
-  }
+  ])
 
   _ = player.press("3az ?")
   expect player.wait(10) == shown
@@ -299,7 +294,7 @@ test "the other keys do nothing while the question is up" {
   var player = friday_game()
   running = player.press(" ")
   expect player.press("q2sz?\rrn") == running
-  for text in ["[2] gate SHUT", "[s] signal ● GREEN", "Lettuce 8"] { expect running.contains(text) }
+  expect_shown(running, ["[2] gate SHUT", "[s] signal ● GREEN", "Lettuce 8"])
   expect player.wait(4).contains("08:01")
 }
 
@@ -318,9 +313,13 @@ test "a q just as night falls doesn't lose the report" {
   run_until(edit player.app.day, clock.nightfall - 1)
   ending = player.wait(1)
   asking = player.press("q")
-  for text in [question, "★", "Minutes lost by trains", "Safely across", "--day friday --seed 7"] {
-    expect asking.contains(text)
-  }
+  expect_shown(asking, [
+    question,
+    "★",
+    "Minutes lost by trains",
+    "Safely across",
+    "--day friday --seed 7",
+  ])
 
   expect player.press("\rr") == asking
   expect player.press("n") == ending
@@ -562,10 +561,6 @@ const nothing_to_take_back = "There's nothing to take back."
 // Lets a running day go on until the clock first shows this time.
 fn Player.run_to(edit self, time: Str) {
   while clock.time_of_day(@app.day.now) != time { @app.tick() }
-}
-
-fn expect_shown(screen: Str, texts: [Str]) {
-  for text in texts { expect screen.contains(text) }
 }
 
 test "u is offered in the help, and in the whole line of keys, running or paused" {

@@ -1,0 +1,37 @@
+// Logbooks for a test to start from, and ways to read and change the one on its disk.
+import io
+import ../app { App }
+import ../clock
+import ../logbook { Logbook }
+import ../saved_game
+import ../schedule { Shift }
+
+// A week with no controls, a tick before night falls on this many days.
+fn idle_week(seed: u64, days: Int) -> App {
+  var app = App.new(Shift { seed, weekday: :monday }, :playing, Logbook.new())
+  for _ in 1..days * clock.nightfall {
+    if app.day.is_over() { app.go_on() }
+    app.tick()
+  }
+
+  app
+}
+
+pub fn logbook_at_dusk(days: Int) -> List<u8> { saved_game.encode(idle_week(7, days)) }
+
+pub fn logbook_at_weeks_report(seed: u64) -> List<u8> {
+  var app = idle_week(seed, 5)
+  app.tick()
+  app.go_on()
+  saved_game.encode(app)
+}
+
+// The game in the file "book", which is where the tests keep their logbook.
+pub fn saved() -> App { saved_game.decode(io.read("book")) }
+
+// Changes a file's contents as cp does, and leaves it the same file.
+pub fn overwrite_in_place(path: Path, contents: [u8]) {
+  file = io.open_to_write(path)
+  file.resize(0)
+  file.write_at(0, contents)
+}

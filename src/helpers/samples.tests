@@ -1,0 +1,36 @@
+// Small, hand-made days, and ways to play them.
+import random { Rng }
+import ../app { Action, App }
+import ../clock { Tick }
+import ../crossing { Crossing, Plan }
+import ../line { Booking }
+import ../route { Heading, Track }
+import ../schedule { Shift }
+import ../tortoise { Age, Visit }
+import ../train { Kind }
+
+pub fn visit(time: Tick, age: Age = :grown, heading: Heading = :south) -> Visit {
+  Visit { name: "Doris", age, heading, time }
+}
+
+pub fn crossing_with(trains: [(Track, Kind, Tick)], visits: [Visit]) -> Crossing {
+  var plan = Plan { bookings: [[], [], []], visits: copy visits }
+  for (track, kind, due) in trains { plan.bookings[track].push(Booking { kind, due }) }
+  Crossing.new(plan)
+}
+
+pub fn run_until(edit day: Crossing, until: Tick) {
+  while day.now < until { day.tick() }
+}
+
+pub const monday = Shift { seed: 7, weekday: :monday }
+
+pub fn playing(day: Crossing) -> App { App { shift: monday, day, phase: :playing } }
+
+pub fn random_action(edit rng: Rng) -> Action {
+  match rng.below(3) {
+    0 => :gate(rng.below(3))
+    1 => :signal(rng.below(3))
+    else => :lettuce(rng.below(4))
+  }
+}
