@@ -1,9 +1,5 @@
 import random
-import ./helpers/samples { monday, random_action }
-
-fn App.run_for(edit self, ticks: Int) {
-  for _ in 0..ticks { @tick() }
-}
+import ./helpers/samples { monday, play_until, random_action }
 
 test "taking back at once leaves the crossing as it was, at any point of any day" (shift: Shift) {
   set_time_limit(120s)
@@ -17,7 +13,7 @@ test "taking back at once leaves the crossing as it was, at any point of any day
     }
 
     app.act(random_action(edit rng))
-    app.run_for(rng.below(80))
+    play_until(edit app, app.day.now + rng.below(80))
   }
 }
 
@@ -48,7 +44,7 @@ test "a head can be taken back until it makes a difference to a tortoise, or run
     }
 
     app.act(random_action(edit rng))
-    app.run_for(rng.below(40))
+    play_until(edit app, app.day.now + rng.below(40))
   }
 }
 
@@ -57,7 +53,7 @@ test "a keeper who tries to take back every head gets the good of only eight" {
   while not app.day.is_over() {
     app.act(:lettuce(app.day.now / 10 % 4))
     is_dropped = app.refusal() is none
-    app.run_for(10)
+    play_until(edit app, app.day.now + 10)
     if not is_dropped { continue }
     app.take_back()
     if app.refusal() is none { heads_returned += 1 } else { heads_spent += 1 }

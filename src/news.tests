@@ -1,16 +1,16 @@
 import random
-import ./helpers/samples { crossing_with, playing, random_action, visit }
+import ./helpers/samples { crossing_with, play_until, playing, random_action, visit }
 import ./schedule { Shift }
 import ./tortoise { Visit }
 
 fn App.news_at(edit self, until: Int) -> Text {
-  while @day.now < until { @tick() }
+  play_until(edit self, until)
   latest(self).text
 }
 
 test "a refused gate is explained, until it would open" {
   var app = playing(crossing_with([(1, :express, 100)], []))
-  _ = app.news_at(120)
+  play_until(edit app, 120)
   app.act(:gate(1))
   expect app.news_at(127) == "Gate 2 won't open: it's too late for the train to stop."
   expect app.news_at(128).starts_with("Open a gate")
@@ -19,7 +19,7 @@ test "a refused gate is explained, until it would open" {
 test "a refused head of lettuce is explained, until the last one is gone" {
   var app = playing(crossing_with([], []))
   app.act(:lettuce(1))
-  _ = app.news_at(118)
+  play_until(edit app, 118)
   app.act(:lettuce(1))
   expect app.news_at(119) == "There's still lettuce there."
   expect app.news_at(120).starts_with("Open a gate")
@@ -33,7 +33,7 @@ test "a refusal to take back shows for 25 ticks, or until the next control" {
 
   var app = playing(crossing_with([], []))
   if is_spent { app.act(:lettuce(1)) }
-  _ = app.news_at(120)
+  play_until(edit app, 120)
   app.take_back()
   expect app.news_at(144) == text and app.news_at(145).starts_with("Open a gate")
   app.take_back()
@@ -45,7 +45,7 @@ test "a refusal to take back shows for 25 ticks, or until the next control" {
 test "taking back doesn't reopen a gate in front of a train that can't stop, until it has passed" {
   var app = playing(crossing_with([(1, :express, 100)], []))
   for _ in 0..2 { app.act(:gate(1)) }
-  _ = app.news_at(120)
+  play_until(edit app, 120)
   locked = copy app.day
   app.take_back()
   expect app.day == locked
@@ -94,21 +94,21 @@ test "the news doesn't ask for lettuce that would wilt while its tortoise hides"
   var app = playing(crossing_with([(0, :express, 260), (1, :express, 320)], [visit(1)]))
   shown = app.news_at(250)
   app.act(:lettuce(0))
-  _ = app.news_at(370)
+  play_until(edit app, 370)
   expect not app.day.lettuce.is_on(0) and app.day.tortoises[0].mood() is :fed_up
   expect shown == "Doris is about to give up. Lettuce goes unnoticed inside a shell."
 }
 
 test "the news doesn't ask for lettuce that has just been dropped" {
   var app = playing(crossing_with([], [visit(1)]))
-  _ = app.news_at(250)
+  play_until(edit app, 250)
   app.act(:lettuce(0))
   expect app.news_at(250) == "Doris is about to give up. Lettuce is already there."
 }
 
 test "a tortoise who is walking through open gates isn't said to be about to give up" {
   var app = playing(crossing_with([], [visit(1)]))
-  _ = app.news_at(250)
+  play_until(edit app, 250)
   for track in 0..3 { app.act(:gate(track)) }
   for now in 250..400 { expect app.news_at(now).starts_with("Open a gate") }
   expect app.day.tortoises[0].place is :across(_)

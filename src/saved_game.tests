@@ -1,6 +1,6 @@
 import codec
 import random
-import ./helpers/samples { monday, random_action }
+import ./helpers/samples { monday, play_until, random_action }
 
 test "putting the game down changes nothing, at any point of any week" (seed: u64) {
   set_time_limit(120s)
@@ -9,7 +9,7 @@ test "putting the game down changes nothing, at any point of any week" (seed: u6
   while kept.shift.seed == seed {
     if kept.day.is_over() { kept.go_on() } else { kept.act(random_action(edit rng)) }
     if not kept.day.is_over() and rng.chance(0.3) { kept.take_back() }
-    for _ in 0..rng.below(400) { kept.tick() }
+    play_until(edit kept, kept.day.now + rng.below(400))
     expect decode(encode(App { ..kept, is_asking_to_quit: rng.chance(0.5) }))
       == App { ..kept, phase: :paused, is_save_due: false, report_wait: 0 }
   }

@@ -6,7 +6,9 @@ import ./logbook { Logbook }
 import ./records { FinishedWeek }
 import ./route { Track, Verge }
 import ./schedule
-import ./helpers/samples { crossing_with, monday, playing, random_action, run_until, visit }
+import ./helpers/samples {
+  crossing_with, monday, play_until, playing, random_action, run_until, tick_at, visit,
+}
 import ./helpers/screens { expect_shown, invisible_text, squeezed }
 
 const question = "Quit the game?   y to quit   n or Space to stay"
@@ -310,7 +312,7 @@ test "at the opening help, y quits only in answer to the question, and Space onl
 
 test "a q just as night falls doesn't lose the report" {
   var player = Player.new(App.new(friday, :playing))
-  run_until(edit player.app.day, clock.nightfall - 1)
+  play_until(edit player.app, clock.nightfall - 1)
   ending = player.wait(1)
   asking = player.press("q")
   expect_shown(asking, [
@@ -403,7 +405,7 @@ test "all that's drawn stands out from its background, in 16 colors or 256" (
 
   while not app.day.is_over() {
     app.act(random_action(edit rng))
-    for _ in 0..60 { app.tick() }
+    play_until(edit app, app.day.now + 60)
     expect_all_visible(app)
   }
 }
@@ -413,7 +415,7 @@ fn new_week() -> Player { Player.new(App.new(monday, :playing, Logbook.new())) }
 // Presses these keys and then does nothing until nightfall. Returns the report.
 fn Player.play_day(edit self, typed: Str) -> Text {
   _ = @press(typed)
-  for _ in 1..clock.nightfall { @app.tick() }
+  play_until(edit @app, clock.nightfall - 1)
   @wait(1)
 }
 
@@ -529,9 +531,9 @@ test "Not saved hides nothing, on any page or beside the longest header" {
 
   // Every train is held all day. The morning's tortoises give up, and the afternoon's get across.
   _ = player.press(" aassdd")
-  run_until(edit player.app.day, clock.nightfall / 2)
+  play_until(edit player.app, clock.nightfall / 2)
   _ = player.press("123")
-  run_until(edit player.app.day, clock.nightfall - 1)
+  play_until(edit player.app, clock.nightfall - 1)
   player.expect_room_for_not_saved()
   _ = player.wait(1)
   player.expect_room_for_not_saved()
@@ -557,11 +559,6 @@ test "the help says whether the game is saved" {
 
 const too_late = "It's too late to take that lettuce back."
 const nothing_to_take_back = "There's nothing to take back."
-
-// Lets a running day go on until the clock first shows this time.
-fn Player.run_to(edit self, time: Str) {
-  while clock.time_of_day(@app.day.now) != time { @app.tick() }
-}
 
 test "u is offered in the help, and in the whole line of keys, running or paused" {
   var player = new_week()
@@ -601,7 +598,7 @@ test "u passes over a refused control, and takes lettuce back until its 30 minut
   (time, basket, is_too_late) = each(("08:29", "Lettuce 8", false), ("08:30", "Lettuce 7", true))
   var player = new_week()
   expect player.press("axx").contains("There's still lettuce there.")
-  player.run_to(time)
+  play_until(edit player.app, tick_at(time))
   shown = player.press("u")
   expect_shown(shown, [basket, "[a] signal ● YELLOW"])
   expect shown.contains(too_late) == is_too_late and not shown.contains("@@@@")
@@ -609,34 +606,34 @@ test "u passes over a refused control, and takes lettuce back until its 30 minut
 
 test "lettuce can be taken back from waiting tortoises only before they've had any" {
   var player = new_week()
-  player.run_to("08:20")
+  play_until(edit player.app, tick_at("08:20"))
   waiting = copy player.app.day
   expect waiting.tortoises.count(walker => walker.place == :at(15)) == 2
   expect player.press(" vu").contains("Lettuce 8") and player.app.day == waiting
   _ = player.press("v ")
-  player.run_to("08:21")
+  play_until(edit player.app, tick_at("08:21"))
   expect_shown(player.press("u"), [too_late, "@@@@", "Lettuce 7"])
 }
 
 test "lettuce that has lured a basking tortoise can't be taken back" {
   var player = new_week()
   _ = player.press("123")
-  player.run_to("08:32")
+  play_until(edit player.app, tick_at("08:32"))
   expect player.app.day.tortoises.any(walker => walker.track() == 0 and walker.basking > 0)
   _ = player.press("z")
-  player.run_to("08:33")
+  play_until(edit player.app, tick_at("08:33"))
   expect_shown(player.press("u"), [too_late, "Lettuce 7"])
 }
 
 test "u shuts a gate long afterward, but doesn't call off the emergency stop for it" {
   var player = new_week()
   _ = player.press("2")
-  player.run_to("09:17")
+  play_until(edit player.app, tick_at("09:17"))
   stopping = "The local train on track 2 is making an emergency stop!"
   expect player.screen().contains(stopping)
   expect_shown(player.press("u"), ["[2] gate SHUT", stopping])
   expect player.wait(20).contains("The local train on track 2 is recharging its brakes.")
-  player.run_to("18:00")
+  play_until(edit player.app, tick_at("18:00"))
   expect_shown(squeezed(player.screen()), ["lost by trains 11 ", "This try's score 461\n"])
 }
 
@@ -654,7 +651,7 @@ test "u does nothing in the help, the question or the report, and a new try has 
 
 test "an express that overruns a red signal crawls over the crossing, and keeps its gate locked" {
   var player = new_week()
-  player.run_to("08:38")
+  play_until(edit player.app, tick_at("08:38"))
   _ = player.press(" dd ")
   var reached: Text? = none, crawling: Text? = none
   loop {
@@ -669,6 +666,6 @@ test "an express that overruns a red signal crawls over the crossing, and keeps 
   }
 
   expect reached == "08:39" and crawling == "08:46"
-  player.run_to("08:55")
+  play_until(edit player.app, tick_at("08:55"))
   expect player.press("3").contains("[3] gate OPEN")
 }

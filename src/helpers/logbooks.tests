@@ -5,15 +5,17 @@ import ../clock
 import ../logbook { Logbook }
 import ../saved_game
 import ../schedule { Shift }
+import ./samples { play_until }
 
 // A week with no controls, a tick before night falls on this many days.
 fn idle_week(seed: u64, days: Int) -> App {
   var app = App.new(Shift { seed, weekday: :monday }, :playing, Logbook.new())
-  for _ in 1..days * clock.nightfall {
-    if app.day.is_over() { app.go_on() }
-    app.tick()
+  for _ in 1..days {
+    play_until(edit app, clock.nightfall)
+    app.go_on()
   }
 
+  play_until(edit app, clock.nightfall - 1)
   app
 }
 
@@ -21,7 +23,7 @@ pub fn logbook_at_dusk(days: Int) -> List<u8> { saved_game.encode(idle_week(7, d
 
 pub fn logbook_at_weeks_report(seed: u64) -> List<u8> {
   var app = idle_week(seed, 5)
-  app.tick()
+  play_until(edit app, clock.nightfall)
   app.go_on()
   saved_game.encode(app)
 }

@@ -27,6 +27,22 @@ pub const monday = Shift { seed: 7, weekday: :monday }
 
 pub fn playing(day: Crossing) -> App { App { shift: monday, day, phase: :playing } }
 
+// Lets a running game go on until this tick, or until nightfall if that's sooner.
+pub fn play_until(edit app: App, until: Int) {
+  require app.phase is :playing, until >= app.day.now
+
+  while app.day.now < until and not app.day.is_over() { app.tick() }
+}
+
+// The first tick at which the station clock shows this time.
+pub fn tick_at(time: Str) -> Tick {
+  for tick in 0..=clock.nightfall {
+    if clock.time_of_day(tick) == time { return tick }
+  }
+
+  panic("the clock never shows {time}")
+}
+
 pub fn random_action(edit rng: Rng) -> Action {
   match rng.below(3) {
     0 => :gate(rng.below(3))
