@@ -1,4 +1,3 @@
-// A Session runs the view with no terminal.
 import colors { ColorSupport }
 import random
 import ./app { Phase }
@@ -6,40 +5,11 @@ import ./logbook { Logbook }
 import ./records { FinishedWeek }
 import ./route { Track, Verge }
 import ./schedule
+import ./helpers/player { Player, friday_game, game_at_dusk, new_week, small_game }
 import ./helpers/samples {
-  crossing_with, monday, play_until, playing, random_action, run_until, tick_at, visit,
+  crossing_with, friday, monday, play_until, playing, random_action, run_until, tick_at, visit,
 }
-import ./helpers/screens { expect_shown, invisible_text, squeezed }
-
-const question = "Quit the game?   y to quit   n or Space to stay"
-
-type Player { app: App, session: ui.Session }
-
-fn Player.new(app: App) -> Player { Player { app, session: ui.Session.new((80, 24)) } }
-
-fn Player.screen(edit self) -> Text {
-  @session.render((edit provider) => with ui.View = edit provider { show(edit @app, 0s) }).text()
-}
-
-// These two return the screen afterward.
-fn Player.press(edit self, typed: Str) -> Text {
-  @session.send_keys(typed)
-  @screen()
-}
-
-fn Player.wait(edit self, ticks: Int) -> Text {
-  var shown = @screen()
-  for _ in 0..ticks {
-    @session.advance(clock.tick_length)
-    shown = @screen()
-  }
-
-  shown
-}
-
-fn small_game() -> Player {
-  Player.new(playing(crossing_with([(1, :express, 200)], [visit(1)])))
-}
+import ./helpers/screens { expect_shown, invisible_text, question, squeezed }
 
 test "the clock runs" {
   var player = small_game()
@@ -212,14 +182,6 @@ test "any run of keys, pauses and resizes has just the effect that's described" 
   }
 }
 
-// The last gate was left open on an express, and the others were never opened.
-fn game_at_dusk() -> Player {
-  var day = crossing_with([(0, :local, 100), (2, :express, 2359)], [visit(1), visit(2390)])
-  day.work_gate(2)
-  run_until(edit day, clock.nightfall - 1)
-  Player.new(playing(day))
-}
-
 test "nightfall brings the report, which stays as it is" {
   var player = game_at_dusk()
   shown = player.wait(1)
@@ -262,10 +224,6 @@ test "from the report, the player can go on, try again or quit" {
   _ = player.wait(1)
   expect player.press(typed).contains(heading) and player.session.has_quit() == (typed == "qy")
 }
-
-const friday = schedule.Shift { seed: 7, weekday: :friday }
-
-fn friday_game() -> Player { Player.new(App.new(friday)) }
 
 test "a q that slips in a pause only asks, and n goes back to the pause" {
   var player = friday_game()
@@ -410,15 +368,6 @@ test "all that's drawn stands out from its background, in 16 colors or 256" (
   }
 }
 
-fn new_week() -> Player { Player.new(App.new(monday, :playing, Logbook.new())) }
-
-// Presses these keys and then does nothing until nightfall. Returns the report.
-fn Player.play_day(edit self, typed: Str) -> Text {
-  _ = @press(typed)
-  play_until(edit @app, clock.nightfall - 1)
-  @wait(1)
-}
-
 test "the day's report has this try's score, the standing score and the week's total" {
   var player = new_week()
   for (typed, score, standing, total) in [
@@ -441,15 +390,6 @@ test "practice says so on every page, has a score but no week, and goes on after
   shown = squeezed(player.play_day(""))
   expect shown.contains("Practice") and shown.contains("This try's score 645\nEnter for Monday")
   expect player.press("\r").contains("Monday 08:00    Practice") and player.app.shift.seed == 8
-}
-
-// Idles from Monday to Thursday, and presses these keys on Friday. Returns the week's report, once
-// it can be left.
-fn Player.play_week(edit self, on_friday: Str) -> Text {
-  for typed in ["", "\r", "\r", "\r"] { _ = @play_day(typed) }
-  expect @play_day("\r{on_friday}").contains("Enter for the week's report")
-  _ = @press("\r")
-  squeezed(@wait(10))
 }
 
 test "Enter on Friday's report shows the week's, with each day's standing try and the totals" {

@@ -24,6 +24,7 @@ pub fn run_until(edit day: Crossing, until: Tick) {
 }
 
 pub const monday = Shift { seed: 7, weekday: :monday }
+pub const friday = Shift { seed: 7, weekday: :friday }
 
 pub fn playing(day: Crossing) -> App { App { shift: monday, day, phase: :playing } }
 

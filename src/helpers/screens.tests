@@ -2,6 +2,8 @@
 import colors { ColorSupport }
 import extra/tui { Frame, Run, Style }
 
+pub const question = "Quit the game?   y to quit   n or Space to stay"
+
 pub fn expect_shown(screen: Str, texts: [Str]) {
   for text in texts { expect screen.contains(text) }
 }
