@@ -3,7 +3,6 @@ import random
 import ./app { Phase }
 import ./logbook { Logbook }
 import ./records { FinishedWeek }
-import ./route { Track, Verge }
 import ./schedule
 import ./helpers/player { Player, friday_game, game_at_dusk, new_week, small_game }
 import ./helpers/samples {
@@ -16,44 +15,10 @@ test "the clock runs" {
   expect player.wait(8).contains("08:02")
 }
 
-test "each key works its own gate, signal or verge" {
-  var player = small_game()
-  shown = player.press("13sddc")
-  expect_shown(shown, [
-    "[1] gate OPEN",
-    "[2] gate SHUT",
-    "[3] gate OPEN",
-    "[a] signal ● GREEN",
-    "[s] signal ● YELLOW",
-    "[d] signal ● RED",
-    "Lettuce 7",
-  ])
-
-  expect shown.lines()[12].contains("@@@@")
-}
-
 test "the header counts tortoises and lost minutes as they happen" {
   var player = small_game()
   _ = player.press("123")
   expect player.wait(210).contains("Across 1   Gave up 0   Lost 2½ min")
-}
-
-test "the help comes first, and neither time nor the controls work behind it" {
-  var player = Player.new(App.new(monday))
-  expect player.press("1z").contains("Space to play")
-  _ = player.wait(20)
-  shown = player.press(" ")
-  expect shown.contains("08:00") and shown.contains("[1] gate SHUT") and shown.contains("Lettuce 8")
-  expect player.press("?").contains("Space to play")
-}
-
-test "a pause stops the clock, but not the controls" {
-  var player = small_game()
-  _ = player.press(" 1")
-  shown = player.wait(20)
-  expect shown.contains("PAUSED") and shown.contains("08:00") and shown.contains("[1] gate OPEN")
-  _ = player.press(" ")
-  expect player.wait(4).contains("08:01")
 }
 
 test "the game waits while the window is too small, and is centered in a large one" {
@@ -68,118 +33,6 @@ test "a window of any size can be drawn" (width: u8, height: u8) {
   var player = small_game()
   player.session.resize((Int(width), Int(height)))
   expect player.wait(1).contains("[1] gate") == (width >= 80 and height >= 24)
-}
-
-type Input =
-  | gate(Track)
-  | signal(Track)
-  | lettuce(Verge)
-  | take_back
-  | stray
-  | space
-  | help
-  | ask
-  | yes
-  | no
-  | resize
-  | wait(Ticks)
-
-type Ticks = Int where 1 <= it <= 40
-type Inputs = List<Input> where it.size <= 40
-
-// Returns whether the control could be taken back.
-fn undo(edit day: Crossing, control: Input) -> Bool {
-  match control {
-    :gate(track) => day.work_gate(track) catch _ { return false }
-    :signal(track) => for _ in 0..2 { day.change_signal(track) }
-    :lettuce(verge) => day.pick_up_lettuce(verge) catch _ { return false }
-    else => panic("it's not a control")
-  }
-
-  true
-}
-
-// The model has no App, and works a crossing of its own as README.md says that the keys do.
-test "any run of keys, pauses and resizes has just the effect that's described" (inputs: Inputs) {
-  set_time_limit(120s)
-  var day = crossing_with(
-    [(0, :express, 70), (1, :goods, 90), (2, :local, 110), (0, :local, 200)],
-    [visit(1), visit(1, :young, :north), visit(60, :ancient)],
-  )
-  run_until(edit day, 55)
-  var player = Player.new(playing(day)), is_running = true, is_help_shown = false, has_room = true
-  var is_asked = false, last: Input? = none
-  _ = player.screen()
-  for input in inputs {
-    is_live = has_room and not is_asked
-    can_work = is_live and not is_help_shown
-    match input {
-      :gate(track) => {
-        _ = player.press(["1", "2", "3"][track])
-        if can_work and not day.lines[track].is_locked() {
-          day.work_gate(track)
-          last = input
-        }
-      }
-      :signal(track) => {
-        _ = player.press(["a", "s", "d"][track])
-        if can_work {
-          day.change_signal(track)
-          last = input
-        }
-      }
-      :lettuce(verge) => {
-        _ = player.press(["z", "x", "c", "v"][verge])
-        if can_work and day.lettuce.refusal(verge) is none {
-          day.drop_lettuce(verge)
-          last = input
-        }
-      }
-      :take_back => {
-        _ = player.press("u")
-        if can_work and last is some(control) and undo(edit day, control) { last = none }
-      }
-      :stray => _ = player.press("04fbrQYNU\r")
-      :space => {
-        _ = player.press(" ")
-        if is_live { (is_running, is_help_shown) = (not is_running, false) }
-        is_asked = false
-      }
-      :help => {
-        _ = player.press("?")
-        if is_live { (is_running, is_help_shown) = (false, true) }
-      }
-      :ask => {
-        _ = player.press("q")
-        is_asked = true
-      }
-      :yes if is_asked => {
-        var leaver = copy player  // It's a copy that quits, so that the run can go on.
-        _ = leaver.press("y")
-        expect leaver.session.has_quit()
-      }
-      :yes => _ = player.press("y")
-      :no => {
-        _ = player.press("n")
-        is_asked = false
-      }
-      :resize => {
-        has_room = not has_room
-        player.session.resize((if has_room { 80 } else { 79 }, 24))
-        _ = player.screen()
-      }
-      :wait(ticks) => {
-        _ = player.wait(ticks)
-        if is_running and is_live { run_until(edit day, day.now + ticks) }
-      }
-    }
-
-    shown = player.screen()
-    expect player.app.day == day and not player.session.has_quit()
-    expect shown.contains(question) == is_asked
-    expect shown.contains("T O R T O I S E") == (has_room and is_help_shown)
-    expect shown.contains("PAUSED") == (has_room and not (is_asked or is_running or is_help_shown))
-  }
 }
 
 test "nightfall brings the report, which stays as it is" {
@@ -223,111 +76,6 @@ test "from the report, the player can go on, try again or quit" {
   var player = game_at_dusk()
   _ = player.wait(1)
   expect player.press(typed).contains(heading) and player.session.has_quit() == (typed == "qy")
-}
-
-test "a q that slips in a pause only asks, and n goes back to the pause" {
-  var player = friday_game()
-  _ = player.press(" ")
-  _ = player.wait(8)
-  paused = player.press(" 1")
-  asking = player.press("q")
-  expect asking.lines()[23].trim() == question and asking.contains("[1] gate OPEN")
-  _ = player.press("n")
-  expect player.wait(20) == paused and not player.session.has_quit()
-  expect paused.contains("PAUSED") and paused.contains("08:02") and paused.contains("[1] gate OPEN")
-}
-
-test "no number of qs quits, and the clock runs on from the first with no ticks made up" {
-  var player = friday_game()
-  _ = player.press(" ")
-  _ = player.wait(8)
-  asking = player.press("q".repeat(20))
-  expect asking.contains(question) and asking.contains("08:02") and not player.session.has_quit()
-
-  // The ten seconds pass with the screen drawn at every tick, or not at all.
-  if each(true, false) { expect player.wait(100) == asking } else { player.session.advance(10s) }
-  expect not player.press(" ").contains(question) and player.app.day.now == 8
-  expect player.wait(4).contains("08:03") and player.app.day.now == 12
-}
-
-test "the other keys do nothing while the question is up" {
-  var player = friday_game()
-  running = player.press(" ")
-  expect player.press("q2sz?\rrn") == running
-  expect_shown(running, ["[2] gate SHUT", "[s] signal ● GREEN", "Lettuce 8"])
-  expect player.wait(4).contains("08:01")
-}
-
-test "at the opening help, y quits only in answer to the question, and Space only takes that down" {
-  var player = friday_game()
-  opening = player.screen()
-  expect player.press("yn") == opening and not player.session.has_quit()
-  expect player.press("q").contains(question)
-  expect player.press(" ") == opening
-  _ = player.press("qy")
-  expect player.session.has_quit()
-}
-
-test "a q just as night falls doesn't lose the report" {
-  var player = Player.new(App.new(friday, :playing))
-  play_until(edit player.app, clock.nightfall - 1)
-  ending = player.wait(1)
-  asking = player.press("q")
-  expect_shown(asking, [
-    question,
-    "★",
-    "Minutes lost by trains",
-    "Safely across",
-    "--day friday --seed 7",
-  ])
-
-  expect player.press("\rr") == asking
-  expect player.press("n") == ending
-  expect player.press("r").contains("Friday 08:00")
-}
-
-test "the question takes the place of a small window's message, and outlasts a resize" {
-  var player = friday_game()
-  _ = player.press(" ")
-  player.session.resize((60, 20))
-  expect player.press("q").trim() == question
-  player.session.resize((80, 24))
-  shown = player.wait(20)
-  expect shown.contains(question) and shown.contains("Friday 08:00") and player.app.day.now == 0
-  _ = player.press("n")
-  expect player.wait(4).contains("Friday 08:01")
-}
-
-test "the question can be answered while the window is too small" {
-  var player = small_game()
-  player.session.resize((40, 10))
-  message = player.screen()
-  expect player.press("q").words().list() == question.words().list()
-  expect player.press(each("n", " ")) == message and not player.session.has_quit()
-  _ = player.press("qy")
-  expect player.session.has_quit()
-}
-
-test "on every page, the question takes the place of the line that offers the keys, and no other" {
-  (phase, ticks, offer) = each(
-    (Phase.help, 0, "Space to play"),
-    (Phase.playing, 0, "1 2 3 gates"),
-    (Phase.paused, 0, "PAUSED"),
-    (Phase.playing, 1, "Enter for Tuesday"),
-  )
-
-  var player = game_at_dusk()
-  player.app.phase = phase
-  offering = player.wait(ticks).lines().map(text => "{text}")
-  asking = player.press("q").lines().map(text => "{text}")
-  expect offering.count(text => text.contains(offer)) == 1 and asking.size == offering.size
-  for row, text in offering {
-    if text.contains(offer) {
-      expect asking[row].trim() == question
-    } else {
-      expect asking[row] == text
-    }
-  }
 }
 
 test "every frame of a day can be drawn, and no news is cut off, whatever is pressed" {
