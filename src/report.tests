@@ -1,4 +1,6 @@
-import ./helpers/samples { crossing_with, run_until, visit }
+import ./helpers/player { Player, game_at_dusk }
+import ./helpers/samples { crossing_with, playing, run_until, visit }
+import ./helpers/screens { expect_shown }
 
 test "the report totals every track's late ticks, and says what became of each tortoise" {
   var day = crossing_with(
@@ -37,4 +39,47 @@ test "lost minutes and lost tortoises both cost stars" {
   expect Report { ..perfect, late_ticks: 81 }.stars() == 4
   expect Report { ..perfect, gave_up: 3, unfinished: 2 }.stars() == 3
   expect Report { ..perfect, late_ticks: 9999 }.stars() == 1
+}
+
+test "nightfall brings the report, which stays as it is" {
+  var player = game_at_dusk()
+  shown = player.wait(1)
+  expect_shown(shown, [
+    "REPORT FOR MONDAY",
+    "★★★★☆",
+    "Minutes lost by trains    10¼   1 of 2 trains late",
+    "Tortoises who gave up       1   Doris",
+    "Stranded at nightfall       1",
+    "Safely across               0",
+    "The worst delay was to the 17:49 express on track 3: 10¼ min.",
+    "--day monday --seed 7",
+  ])
+
+  _ = player.press("3az ?")
+  expect player.wait(10) == shown
+}
+
+test "the report page writes the lost minutes, and the stars and verdict that they earn" {
+  (late_ticks, minutes, stars, verdict) = each(
+    (80, "20", "★★★★★", "Slow and steady"),
+    (81, "20¼", "★★★★☆", "A good day's work"),
+    (242, "60½", "★★★☆☆", "The stationmaster sighs"),
+    (483, "120¾", "★★☆☆☆", "building a tunnel"),
+    (961, "240¼", "★☆☆☆☆", "A hare has applied"),
+  )
+
+  var day = crossing_with([(0, :local, clock.nightfall - late_ticks)], [])
+  day.work_gate(0)
+  run_until(edit day, clock.nightfall)
+  var player = Player.new(playing(day))
+  shown = player.screen()
+  expect shown.contains(" {minutes}   1 of 1 trains late")
+  expect shown.contains(stars) and shown.contains(verdict)
+}
+
+test "from the report, the player can go on, try again or quit" {
+  (typed, heading) = each(("\r", "Tuesday 08:00"), ("r", "Monday 08:00"), ("qy", "REPORT"))
+  var player = game_at_dusk()
+  _ = player.wait(1)
+  expect player.press(typed).contains(heading) and player.session.has_quit() == (typed == "qy")
 }
