@@ -2,9 +2,9 @@
 // all the parts work together.
 import ./clock { Tick }
 import ./crossing { Crossing }
+import ./helpers/samples { crossing_with, run_until, visit }
 import ./report { Report }
 import ./route { Heading, Track, Verge }
-import ./helpers/samples { crossing_with, run_until, visit }
 import ./schedule { Weekday }
 import ./tortoise { Age, Visit }
 import ./train

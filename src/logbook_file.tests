@@ -1,7 +1,7 @@
 import system { FakeDisk }
 import tasks
-import ./logbook { Logbook }
 import ./helpers/logbooks { overwrite_in_place, saved }
+import ./logbook { Logbook }
 import ./schedule { Shift }
 
 with Fs, Disk, FileInfo, FileControl = FakeDisk.new()

@@ -1,7 +1,7 @@
 import ./crossing { Crossing }
+import ./helpers/samples { run_until }
 import ./line { Line }
 import ./report { Report }
-import ./helpers/samples { run_until }
 
 test "a seed repeats its day, and other seeds and weekdays differ" {
   expect plan(7, :monday) == plan(7, :monday)

@@ -1,73 +1,25 @@
 // These tests play the real main over several sittings, on a simulated machine.
 import file_details
-import extra/tui
-import server/scenarios {
-  HostProcess, read_file_bytes, run_command, set_disk_fault, start_command, write_file,
+import server/scenarios { read_file_bytes, set_disk_fault, write_file }
+import ./helpers/logbooks { logbook_at_dusk, logbook_at_weeks_report, saved }
+import ./helpers/machine {
+  GameProcess, at_fridays_report, copy_over_logbook, expect_refusal, on_a_machine,
 }
-import ./clock
-import ./logbook { Logbook }
-import ./main as program
-import ./helpers/logbooks { logbook_at_dusk, logbook_at_weeks_report, overwrite_in_place, saved }
 import ./helpers/samples { monday }
 import ./helpers/screens { expect_shown, squeezed }
+import ./logbook { Logbook }
 import ./schedule { Shift }
-
-fn on_a_machine(scene: fn()) { scenarios.run(program.main, autostart: false, scene) }
-
-type Sitting { process: HostProcess, pane: tui.Pane, bytes_seen: Size = 0 }
-
-fn Sitting.new(options: Str = "") -> Sitting {
-  process = start_command("--logbook book {options}", has_terminal: true)
-  Sitting { process, pane: tui.Pane.new(80, 24, 0) }
-}
-
-fn Sitting.screen(edit self) -> Text {
-  output = @process.terminal_output()
-  _ = @pane.push(output.bytes[@bytes_seen..])
-  @bytes_seen = output.size
-  @pane.frame(0).text()
-}
-
-// Types the keys, and returns the first screen that has the text.
-fn Sitting.press(edit self, keys: Str, until: Str) -> Text {
-  @process.type_text(keys)
-  for _ in 0..=clock.nightfall {
-    scenarios.wait(clock.tick_length)
-    shown = @screen()
-    if shown.contains(until) { return shown }
-  }
-
-  panic("it didn't show {until}, but {@screen()}")
-}
-
-fn Sitting.quit(self) {
-  @process.type_text("qy")
-  expect @process.wait_for_exit(1s) == 0
-}
-
-fn Sitting.kill(self) {
-  @process.signal(:kill)
-  expect @process.wait_for_exit(1s) is not none
-}
-
-fn expect_refusal(options: Str, status: Int, message: Str) {
-  before = read_file_bytes("book")
-  ended = run_command("--logbook book {options}", has_terminal: true)
-  said = ended.stdout + ended.stderr
-  expect ended.exit_code == status and said.contains(message) and not said.contains("\x1b[?1049h")
-  expect read_file_bytes("book") == before
-}
 
 test "a day comes back paused as it was, however it's left, and ends in the same report"
     with scenarios {
   set_time_limit(120s)
   on_a_machine(() => {
-    var game = Sitting.new("--seed 7"), keys = " 123"
+    var game = GameProcess.new("--seed 7"), keys = " 123"
     for (moment, way_out) in [("emergency stop", "qy"), ("11:10", "\x03"), ("15:20", "")] {
       left = game.press(keys, moment)
       if way_out.is_empty() { game.process.signal(:term) } else { game.process.type_text(way_out) }
       expect game.process.wait_for_exit(1s) is not none
-      (game, keys) = (Sitting.new(), " ")
+      (game, keys) = (GameProcess.new(), " ")
       expect game.press("", "PAUSED").lines()[..23] == left.lines()[..23]
     }
 
@@ -79,11 +31,11 @@ test "a day comes back paused as it was, however it's left, and ends in the same
 test "u works after coming back, and lettuce that was spent stays spent" with scenarios {
   on_a_machine(() => {
     (key, outcome) = each(("x", "Lettuce 8"), ("v", "It's too late to take that lettuce back."))
-    var game = Sitting.new("--seed 7")
+    var game = GameProcess.new("--seed 7")
     _ = game.press(" ", "08:20")
     _ = game.press(key, "08:21")
     game.quit()
-    game = Sitting.new()
+    game = GameProcess.new()
     expect game.press("", "PAUSED").contains("Lettuce 7")
     _ = game.press("u", outcome)
   })
@@ -94,12 +46,12 @@ test "a report comes back the same each time, and its try or week isn't counted 
   set_time_limit(120s)
   on_a_machine(() => {
     write_file("book", logbook_at_dusk(5))
-    var game = Sitting.new()
+    var game = GameProcess.new()
     for (keys, page) in [(" ", "after 1 try"), ("\r", "First week on this seed")] {
       left = game.press(keys, page)
       for _ in 0..2 {
         game.quit()
-        game = Sitting.new()
+        game = GameProcess.new()
         expect game.press("", page) == left
       }
     }
@@ -116,14 +68,14 @@ test "--seed resumes its own week and refuses to drop another, which --new does"
       2,
       "seed 7 is under way. Leave out --seed to go on with it, or add --new",
     )
-    var game = Sitting.new("--seed 7")
+    var game = GameProcess.new("--seed 7")
     expect game.press("", "PAUSED").contains("Tuesday 17:59")
     _ = game.press(" ", "REPORT")
     _ = game.press("\r ", "Wednesday 08:00")
     game.quit()
     expect_refusal("--seed 8", 2, "seed 7 is under way")
 
-    game = Sitting.new("--new --seed 8")
+    game = GameProcess.new("--new --seed 8")
     _ = game.press("", "Space to play")
     _ = game.press(" ", "Monday 08:00")
     _ = game.press("", "08:01")
@@ -136,13 +88,13 @@ test "a week isn't under way before its first tick or once it's finished, and re
     with scenarios {
   on_a_machine(() => {
     write_file("book", logbook_at_dusk(5))
-    var game = Sitting.new()
+    var game = GameProcess.new()
     _ = game.press(" ", "REPORT")
     _ = game.press("\r", "First week")
     game.quit()
     records = saved().logbook?.records else panic("it's not practice")
     for (options, seed) in [("--seed 7", 7), ("--seed 9", 9), ("", 9), ("--new --seed 3", 3)] {
-      game = Sitting.new(options)
+      game = GameProcess.new(options)
       _ = game.press("", "Space to play")
       game.quit()
       expect saved().shift.seed == u64(seed) and saved().logbook == Logbook.new(records)
@@ -154,7 +106,7 @@ test "practice neither reads nor writes the logbook, and can't be --new" with sc
   on_a_machine(() => {
     if each(false, true) { write_file("book", "hello") }
     before = read_file_bytes("book")
-    var game = Sitting.new("--day friday --seed 7")
+    var game = GameProcess.new("--day friday --seed 7")
     expect game.press(" ", "Friday 09:01").contains("Practice")
     game.quit()
     expect read_file_bytes("book") == before
@@ -196,7 +148,7 @@ test "a logbook that's read-only, or missing and can't be made, is refused" with
 
 test "a second game on a logbook is refused, and the first plays on" with scenarios {
   on_a_machine(() => {
-    var game = Sitting.new("--seed 7")
+    var game = GameProcess.new("--seed 7")
     _ = game.press(" ", "08:01")
     for options in ["", "--new"] { expect_refusal(options, 1, "logbook book: it's in use") }
     _ = game.press("", "08:10")
@@ -208,13 +160,13 @@ test "a second game on a logbook is refused, and the first plays on" with scenar
 test "a game that's killed comes back at the last whole hour" with scenarios {
   set_time_limit(120s)
   on_a_machine(() => {
-    var game = Sitting.new("--seed 7")
+    var game = GameProcess.new("--seed 7")
     for (keys, until) in [(" ", "09:50"), ("z", "10:10"), ("v", "10:30")] {
       _ = game.press(keys, until)
     }
 
     game.kill()
-    game = Sitting.new()
+    game = GameProcess.new()
     shown = game.press("", "PAUSED")
     expect shown.contains("Monday 10:00") and shown.contains("Lettuce 7")
     expect shown.count("@@@@") == 1 and shown.lines()[2].contains("@@@@") and saved().day.now == 480
@@ -222,10 +174,10 @@ test "a game that's killed comes back at the last whole hour" with scenarios {
 }
 
 fn expect_back_after_kill(options: Str, keys: Str, until: Str, back_at: Str) {
-  var game = Sitting.new(options)
+  var game = GameProcess.new(options)
   _ = game.press(keys, until)
   game.kill()
-  game = Sitting.new()
+  game = GameProcess.new()
   expect game.press("", "q to quit").contains(back_at)
   game.kill()
 }
@@ -248,7 +200,7 @@ test "there's a save at 08:00, at 18:00 and when the week is finished" with scen
 test "Not saved shows until a save works, and a failed save on leaving says why" with scenarios {
   set_time_limit(120s)
   on_a_machine(() => {
-    var game = Sitting.new("--seed 7")
+    var game = GameProcess.new("--seed 7")
     _ = game.press(" ", "08:30")
     set_disk_fault(:full)
     expect not game.press("", "08:59").contains("Not saved")
@@ -269,7 +221,7 @@ test "Not saved shows until a save works, and a failed save on leaving says why"
       and said.contains("full")
 
     set_disk_fault(:ok)
-    game = Sitting.new()
+    game = GameProcess.new()
     shown = game.press("", "PAUSED")
     expect shown.contains("Monday 10:00") and not shown.contains("Not saved")
   })
@@ -279,7 +231,7 @@ test "a signal in the middle of a slow save loses nothing, and counts nothing tw
     with scenarios {
   on_a_machine(() => {
     write_file("book", logbook_at_dusk(5))
-    var game = Sitting.new()
+    var game = GameProcess.new()
     _ = game.press(" ", "REPORT")
     set_disk_fault(:slow(200ms))
     game.process.type_text("\r")
@@ -291,19 +243,12 @@ test "a signal in the middle of a slow save loses nothing, and counts nothing tw
   })
 }
 
-// As cp does it, so that it's the same file with new contents.
-fn copy_over_logbook(contents: [u8]) {
-  scenarios.main_host().run_function(() => {
-    overwrite_in_place("book", contents) catch e { panic("{e}") }
-  })
-}
-
 test "a backup that's copied over the logbook during a game is left alone" with scenarios {
   set_time_limit(120s)
   on_a_machine(() => {
     is_logbook = each(true, false)
     backup = if is_logbook { logbook_at_weeks_report(8) } else { copy "hello".bytes }
-    var game = Sitting.new("--seed 7")
+    var game = GameProcess.new("--seed 7")
     _ = game.press(" 123z", "08:05")
     copy_over_logbook(backup)
     expect game.press("", "09:00").lines()[0].contains("Not saved")
@@ -312,7 +257,7 @@ test "a backup that's copied over the logbook during a game is left alone" with 
     said = game.process.terminal_output()
     expect said.contains("couldn't save") and said.contains("changed")
     if is_logbook {
-      game = Sitting.new()
+      game = GameProcess.new()
       _ = game.press("", "THE WEEK'S REPORT FOR SEED 8")
     }
   })
@@ -321,20 +266,13 @@ test "a backup that's copied over the logbook during a game is left alone" with 
 test "saves work again once what was copied over the logbook is removed or emptied" with scenarios {
   set_time_limit(120s)
   on_a_machine(() => {
-    var game = Sitting.new("--seed 7")
+    var game = GameProcess.new("--seed 7")
     _ = game.press(" 123z", "08:05")
     copy_over_logbook("hello")
     expect game.press("", "09:30").contains("Not saved")
     if each(true, false) { scenarios.remove_file("book") } else { copy_over_logbook("") }
     expect not game.press("", "10:00").contains("Not saved") and saved().day.now == 480
   })
-}
-
-fn at_fridays_report() -> Sitting {
-  write_file("book", logbook_at_dusk(5))
-  var game = Sitting.new()
-  _ = game.press(" ", "Enter for the week's report")
-  game
 }
 
 test "a second Enter or an r doesn't skip the week's report, even if saving it takes a while"
@@ -364,7 +302,7 @@ test "q works at once on the week's report, and so does r on coming back to it" 
     var game = at_fridays_report()
     game.process.type_text("\r")
     game.quit()
-    game = Sitting.new()
+    game = GameProcess.new()
     expect squeezed(game.press("", "First week on this seed")).contains("Seed 7 2550 1\n")
     _ = game.press("r", "Monday 08:00")
     expect saved().shift == monday
@@ -387,7 +325,7 @@ test "after r on Friday's report, the week counts only once that try has reached
 test "a disk that stalls past a signal's five seconds loses that save, and not the logbook"
     with scenarios {
   on_a_machine(() => {
-    var game = Sitting.new("--seed 7")
+    var game = GameProcess.new("--seed 7")
     _ = game.press(" ", "08:20")
     set_disk_fault(:slow(7s))
     game.process.signal(:term)

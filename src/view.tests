@@ -1,13 +1,11 @@
 import colors { ColorSupport }
 import random
 import ./app { Phase }
+import ./helpers/player { Player, friday_game, new_week, small_game }
+import ./helpers/samples { play_until, random_action, tick_at }
+import ./helpers/screens { invisible_text, question, squeezed }
 import ./logbook { Logbook }
 import ./schedule
-import ./helpers/player { Player, friday_game, game_at_dusk, new_week, small_game }
-import ./helpers/samples {
-  crossing_with, friday, monday, play_until, playing, random_action, run_until, tick_at, visit,
-}
-import ./helpers/screens { expect_shown, invisible_text, question, squeezed }
 
 test "the clock runs" {
   var player = small_game()
