@@ -1,7 +1,9 @@
 // Taking a control back with u.
 import random
+import server/scenarios
 import ./app { App }
 import ./clock
+import ./helpers/machine { GameProcess, on_a_machine }
 import ./helpers/player { new_week }
 import ./helpers/samples { monday, play_until, random_action, tick_at }
 import ./helpers/screens { expect_shown, squeezed }
@@ -159,4 +161,17 @@ test "a keeper who tries to take back every head gets the good of only eight" {
   }
 
   expect heads_spent == 8 and heads_returned > 8
+}
+
+test "u works after coming back, and lettuce that was spent stays spent" with scenarios {
+  on_a_machine(() => {
+    (key, outcome) = each(("x", "Lettuce 8"), ("v", "It's too late to take that lettuce back."))
+    var game = GameProcess.new("--seed 7")
+    _ = game.press(" ", "08:20")
+    _ = game.press(key, "08:21")
+    game.quit()
+    game = GameProcess.new()
+    expect game.press("", "PAUSED").contains("Lettuce 7")
+    _ = game.press("u", outcome)
+  })
 }

@@ -1,9 +1,13 @@
+import server/scenarios { set_disk_fault }
 import ./app { App }
+import ./helpers/logbooks { saved }
+import ./helpers/machine { GameProcess, at_fridays_report, on_a_machine }
 import ./helpers/player { Player, friday_game, new_week }
 import ./helpers/samples { monday }
-import ./helpers/screens { question, squeezed }
+import ./helpers/screens { expect_shown, question, squeezed }
 import ./logbook { Logbook }
 import ./records { FinishedWeek }
+import ./schedule { Shift }
 
 fn try_with(late_ticks: Int, gave_up: Size = 0, unfinished: Size = 0) -> Report {
   Report { trains: 9, late_trains: 1, late_ticks, across: 9, gave_up, unfinished }
@@ -106,10 +110,57 @@ test "the week's report has room for five of the longest seeds" {
     book.records.add(FinishedWeek { seed: last - u64(back), score: 399_999 })
   }
 
-  var player = Player.new(App.new(schedule.Shift { ..monday, seed: last }, :playing, book))
+  var player = Player.new(App.new(Shift { ..monday, seed: last }, :playing, book))
   shown = player.play_week("123")
   expect shown.count("\nSeed ") == 5 and shown.contains("SEED {last} o▄▆▄")
   expect shown.ends_with(
     "Seed {last - 4} 99999¾ 1\nEnter for seed {last + 1} r to play this week again q to quit"
   )
+}
+
+test "after r on Friday's report, the week counts only once that try has reached nightfall"
+    with scenarios {
+  set_time_limit(120s)
+  on_a_machine(() => {
+    var game = at_fridays_report()
+    _ = game.press("r", "Friday 08:01")
+    _ = game.press("\ru", "Friday 09:00")
+    expect not saved().is_week_finished()
+    _ = game.press("", "after 2 tries")
+    _ = game.press("\r", "First week on this seed")
+  })
+}
+
+test "a second Enter or an r doesn't skip the week's report, even if saving it takes a while"
+    with scenarios {
+  on_a_machine(() => {
+    var game = at_fridays_report()
+    is_disk_slow = each(false, true)
+    if is_disk_slow { set_disk_fault(:slow(1s)) }
+    for key in ["\r", "\r", "r"] {
+      game.process.type_text(key)
+      scenarios.wait(100ms)
+    }
+
+    _ = game.press("", "THE WEEK'S REPORT")
+    set_disk_fault(:ok)
+    scenarios.wait(2s)
+    shown = squeezed(game.screen())
+    expect_shown(shown, ["170 0 2550 5\nFirst week on this seed", "Seed 7 2550 1\n"])
+
+    _ = game.press("\r", "Monday 08:00")
+    expect saved().shift == Shift { seed: 8, weekday: :monday }
+  })
+}
+
+test "q works at once on the week's report, and so does r on coming back to it" with scenarios {
+  on_a_machine(() => {
+    var game = at_fridays_report()
+    game.process.type_text("\r")
+    game.quit()
+    game = GameProcess.new()
+    expect squeezed(game.press("", "First week on this seed")).contains("Seed 7 2550 1\n")
+    _ = game.press("r", "Monday 08:00")
+    expect saved().shift == monday
+  })
 }

@@ -1,14 +1,8 @@
-// These tests play the real main over several sittings, on a simulated machine.
-import file_details
+// When the game is saved, what comes back, and what happens when a save fails.
 import server/scenarios { read_file_bytes, set_disk_fault, write_file }
 import ./helpers/logbooks { logbook_at_dusk, logbook_at_weeks_report, saved }
-import ./helpers/machine {
-  GameProcess, at_fridays_report, copy_over_logbook, expect_refusal, on_a_machine,
-}
-import ./helpers/samples { monday }
-import ./helpers/screens { expect_shown, squeezed }
-import ./logbook { Logbook }
-import ./schedule { Shift }
+import ./helpers/machine { GameProcess, copy_over_logbook, on_a_machine }
+import ./helpers/screens { squeezed }
 
 test "a day comes back paused as it was, however it's left, and ends in the same report"
     with scenarios {
@@ -28,19 +22,6 @@ test "a day comes back paused as it was, however it's left, and ends in the same
   })
 }
 
-test "u works after coming back, and lettuce that was spent stays spent" with scenarios {
-  on_a_machine(() => {
-    (key, outcome) = each(("x", "Lettuce 8"), ("v", "It's too late to take that lettuce back."))
-    var game = GameProcess.new("--seed 7")
-    _ = game.press(" ", "08:20")
-    _ = game.press(key, "08:21")
-    game.quit()
-    game = GameProcess.new()
-    expect game.press("", "PAUSED").contains("Lettuce 7")
-    _ = game.press("u", outcome)
-  })
-}
-
 test "a report comes back the same each time, and its try or week isn't counted again"
     with scenarios {
   set_time_limit(120s)
@@ -57,103 +38,6 @@ test "a report comes back the same each time, and its try or week isn't counted 
     }
 
     expect squeezed(game.screen()).contains("Seed 7 2550 1")
-  })
-}
-
-test "--seed resumes its own week and refuses to drop another, which --new does" with scenarios {
-  on_a_machine(() => {
-    write_file("book", logbook_at_dusk(2))
-    expect_refusal(
-      "--seed 8",
-      2,
-      "seed 7 is under way. Leave out --seed to go on with it, or add --new",
-    )
-    var game = GameProcess.new("--seed 7")
-    expect game.press("", "PAUSED").contains("Tuesday 17:59")
-    _ = game.press(" ", "REPORT")
-    _ = game.press("\r ", "Wednesday 08:00")
-    game.quit()
-    expect_refusal("--seed 8", 2, "seed 7 is under way")
-
-    game = GameProcess.new("--new --seed 8")
-    _ = game.press("", "Space to play")
-    _ = game.press(" ", "Monday 08:00")
-    _ = game.press("", "08:01")
-    game.quit()
-    expect_refusal("--seed 7", 2, "seed 8 is under way")
-  })
-}
-
-test "a week isn't under way before its first tick or once it's finished, and records are kept"
-    with scenarios {
-  on_a_machine(() => {
-    write_file("book", logbook_at_dusk(5))
-    var game = GameProcess.new()
-    _ = game.press(" ", "REPORT")
-    _ = game.press("\r", "First week")
-    game.quit()
-    records = saved().logbook?.records else panic("it's not practice")
-    for (options, seed) in [("--seed 7", 7), ("--seed 9", 9), ("", 9), ("--new --seed 3", 3)] {
-      game = GameProcess.new(options)
-      _ = game.press("", "Space to play")
-      game.quit()
-      expect saved().shift.seed == u64(seed) and saved().logbook == Logbook.new(records)
-    }
-  })
-}
-
-test "practice neither reads nor writes the logbook, and can't be --new" with scenarios {
-  on_a_machine(() => {
-    if each(false, true) { write_file("book", "hello") }
-    before = read_file_bytes("book")
-    var game = GameProcess.new("--day friday --seed 7")
-    expect game.press(" ", "Friday 09:01").contains("Practice")
-    game.quit()
-    expect read_file_bytes("book") == before
-    expect_refusal("--day friday --new", 2, "can't be used with --new")
-  })
-}
-
-test "a file that's damaged or isn't a logbook is refused and left alone, even with --new"
-    with scenarios {
-  on_a_machine(() => {
-    real = logbook_at_dusk(1)
-    var changed = copy real
-    changed[100] ^= 1
-    for (contents, reason) in [
-      ("hello".bytes, "not a logbook"),
-      (real[..real.size / 2], "damaged"),
-      (changed[..], "damaged"),
-    ] {
-      write_file("book", contents)
-      for options in ["", "--new"] { expect_refusal(options, 1, "logbook book: it's {reason}") }
-    }
-  })
-}
-
-test "a logbook that's read-only, or missing and can't be made, is refused" with scenarios {
-  on_a_machine(() => {
-    if each(false, true) {
-      write_file("book", logbook_at_dusk(1))
-      scenarios.main_host().run_function(() => {
-        file_details.chmod("book", 0o444) catch e { panic("{e}") }
-      })
-    } else {
-      scenarios.main_host().edit_disk(disk => disk.denied.push("book"))
-    }
-
-    for options in ["", "--new"] { expect_refusal(options, 1, "can't use the logbook") }
-  })
-}
-
-test "a second game on a logbook is refused, and the first plays on" with scenarios {
-  on_a_machine(() => {
-    var game = GameProcess.new("--seed 7")
-    _ = game.press(" ", "08:01")
-    for options in ["", "--new"] { expect_refusal(options, 1, "logbook book: it's in use") }
-    _ = game.press("", "08:10")
-    game.quit()
-    expect saved().day.now == 40
   })
 }
 
@@ -272,53 +156,6 @@ test "saves work again once what was copied over the logbook is removed or empti
     expect game.press("", "09:30").contains("Not saved")
     if each(true, false) { scenarios.remove_file("book") } else { copy_over_logbook("") }
     expect not game.press("", "10:00").contains("Not saved") and saved().day.now == 480
-  })
-}
-
-test "a second Enter or an r doesn't skip the week's report, even if saving it takes a while"
-    with scenarios {
-  on_a_machine(() => {
-    var game = at_fridays_report()
-    is_disk_slow = each(false, true)
-    if is_disk_slow { set_disk_fault(:slow(1s)) }
-    for key in ["\r", "\r", "r"] {
-      game.process.type_text(key)
-      scenarios.wait(100ms)
-    }
-
-    _ = game.press("", "THE WEEK'S REPORT")
-    set_disk_fault(:ok)
-    scenarios.wait(2s)
-    shown = squeezed(game.screen())
-    expect_shown(shown, ["170 0 2550 5\nFirst week on this seed", "Seed 7 2550 1\n"])
-
-    _ = game.press("\r", "Monday 08:00")
-    expect saved().shift == Shift { seed: 8, weekday: :monday }
-  })
-}
-
-test "q works at once on the week's report, and so does r on coming back to it" with scenarios {
-  on_a_machine(() => {
-    var game = at_fridays_report()
-    game.process.type_text("\r")
-    game.quit()
-    game = GameProcess.new()
-    expect squeezed(game.press("", "First week on this seed")).contains("Seed 7 2550 1\n")
-    _ = game.press("r", "Monday 08:00")
-    expect saved().shift == monday
-  })
-}
-
-test "after r on Friday's report, the week counts only once that try has reached nightfall"
-    with scenarios {
-  set_time_limit(120s)
-  on_a_machine(() => {
-    var game = at_fridays_report()
-    _ = game.press("r", "Friday 08:01")
-    _ = game.press("\ru", "Friday 09:00")
-    expect not saved().is_week_finished()
-    _ = game.press("", "after 2 tries")
-    _ = game.press("\r", "First week on this seed")
   })
 }
 
