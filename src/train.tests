@@ -1,4 +1,6 @@
 import ./clock
+import ./helpers/player { new_week }
+import ./helpers/samples { play_until, tick_at }
 
 fn Train.drive_for(edit self, ticks: Int, is_obstructed: Bool, signal: Aspect = :green) {
   for _ in 0..ticks {
@@ -80,11 +82,37 @@ test "a yellow signal takes a train over the crossing at a crawl, and then lets 
   expect train.has_left() and train.speed == train.kind.top_speed
 }
 
-test "a train overruns a signal that turns red too late, and doesn't stop on the crossing" {
+test "a train overruns a signal that turns red too late, and slows to a crawl without stopping" {
   var train = Train.new(:express)
   train.drive_for(55, false)
-  train.drive_for(300, false, :red)
+  for ticks in 1..=300 {
+    had_passed = train.has_passed()
+    train.drive_for(1, false, :red)
+    if not had_passed { expect train.speed == max(48 - ticks, 16) }
+  }
+
   expect train.has_left()
+}
+
+test "an express that overruns a red signal crawls over the crossing, and keeps its gate locked" {
+  var player = new_week()
+  play_until(edit player.app, tick_at("08:38"))
+  _ = player.press(" dd ")
+  var reached: Text? = none, crawling: Text? = none
+  loop {
+    player.app.tick()
+    express = player.app.day.lines[2].train else panic("it's gone")
+    time = clock.time_of_day(player.app.day.now)
+    if express.has_passed() { break }
+    if express.has_reached_crossing() and reached is none { reached = time }
+    if express.speed == 16 and crawling is none { crawling = time }
+    if crawling is not none { expect express.speed == 16 }
+    if time == "08:50" { expect player.press("3").contains("[3] gate LOCKED") }
+  }
+
+  expect reached == "08:39" and crawling == "08:46"
+  play_until(edit player.app, tick_at("08:55"))
+  expect player.press("3").contains("[3] gate OPEN")
 }
 
 test "a train stands for seven and a half minutes after an emergency stop" {

@@ -2,7 +2,7 @@ import colors { ColorSupport }
 import random
 import ./app { Phase }
 import ./helpers/player { Player, friday_game, new_week, small_game }
-import ./helpers/samples { play_until, random_action, tick_at }
+import ./helpers/samples { play_until, random_action }
 import ./helpers/screens { invisible_text, question, squeezed }
 import ./logbook { Logbook }
 import ./schedule
@@ -111,25 +111,4 @@ test "the help says whether the game is saved" {
   var player = new_week(), learner = friday_game()
   expect player.press("?").contains("The logbook saves on the hour")
   expect learner.screen().contains("nothing is saved")
-}
-
-test "an express that overruns a red signal crawls over the crossing, and keeps its gate locked" {
-  var player = new_week()
-  play_until(edit player.app, tick_at("08:38"))
-  _ = player.press(" dd ")
-  var reached: Text? = none, crawling: Text? = none
-  loop {
-    player.app.tick()
-    express = player.app.day.lines[2].train else panic("it's gone")
-    time = clock.time_of_day(player.app.day.now)
-    if express.has_passed() { break }
-    if express.has_reached_crossing() and reached is none { reached = time }
-    if express.speed == 16 and crawling is none { crawling = time }
-    if crawling is not none { expect express.speed == 16 }
-    if time == "08:50" { expect player.press("3").contains("[3] gate LOCKED") }
-  }
-
-  expect reached == "08:39" and crawling == "08:46"
-  play_until(edit player.app, tick_at("08:55"))
-  expect player.press("3").contains("[3] gate OPEN")
 }
