@@ -1,5 +1,6 @@
 import random
-import ./helpers/samples { crossing_with, play_until, playing, random_action, visit }
+import ./helpers/player { new_week }
+import ./helpers/samples { crossing_with, play_until, playing, random_action, tick_at, visit }
 import ./schedule { Shift }
 import ./tortoise { Visit }
 
@@ -23,6 +24,17 @@ test "a refused head of lettuce is explained, until the last one is gone" {
   app.act(:lettuce(1))
   expect app.news_at(119) == "There's still lettuce there."
   expect app.news_at(120).starts_with("Open a gate")
+}
+
+test "an empty basket is the reason for a refusal only once the lettuce that's there has gone" {
+  var player = new_week()
+  _ = player.press("zxcv")
+  play_until(edit player.app, tick_at("08:30"))
+  expect player.press("zxcv").lines()[0].contains("Lettuce 0")
+  play_until(edit player.app, tick_at("08:59"))
+  expect player.press("z").contains("There's still lettuce there.")
+  play_until(edit player.app, tick_at("09:00"))
+  expect player.press("z").contains("There's no lettuce left today.")
 }
 
 test "a refusal to take back shows for 25 ticks, or until the next control" {
@@ -72,6 +84,19 @@ test "a train that stopped gently isn't said to be recharging when its signal tu
   expect app.news_at(200).ends_with("is waiting at your red signal: [a]")
   app.act(:signal(0))
   expect app.news_at(200).starts_with("Open a gate")
+}
+
+test "the news counts those who are hiding on the tracks, and says when a train waits for one" {
+  var player = new_week()
+  _ = player.press("123")
+  play_until(edit player.app, tick_at("08:20"))
+  _ = player.press("3")
+  play_until(edit player.app, tick_at("09:14"))
+  hiding = "3 tortoises are hiding on the tracks. Trains on yellow are less alarming."
+  expect player.screen().contains(hiding)
+  _ = player.press("2")
+  play_until(edit player.app, tick_at("09:20"))
+  expect player.screen().contains("The local train on track 2 is waiting for a tortoise.")
 }
 
 test "the news says which lettuce a basker needs, even once it has stopped a train" {

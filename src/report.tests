@@ -1,4 +1,4 @@
-import ./helpers/player { Player, game_at_dusk }
+import ./helpers/player { Player, game_at_dusk, new_week }
 import ./helpers/samples { crossing_with, playing, run_until, visit }
 import ./helpers/screens { expect_shown }
 
@@ -75,6 +75,17 @@ test "the report page writes the lost minutes, and the stars and verdict that th
   shown = player.screen()
   expect shown.contains(" {minutes}   1 of 1 trains late")
   expect shown.contains(stars) and shown.contains(verdict)
+}
+
+test "the report says when every train ran on time, and names the first three who gave up" {
+  var player = new_week()
+  for typed in ["", "\r", "\r", "\r"] { _ = player.play_day(typed) }
+  expect_shown(player.play_day("\r"), [
+    "REPORT FOR FRIDAY",
+    "0 of 22 trains late",
+    "Every train ran on time.",
+    "Tortoises who gave up      43   Ivor, Bertha, Norman and 40 more",
+  ])
 }
 
 test "from the report, the player can go on, try again or quit" {

@@ -1,8 +1,9 @@
 // When the game is saved, what comes back, and what happens when a save fails.
+import io
 import server/scenarios { read_file_bytes, set_disk_fault, write_file }
 import ./helpers/logbooks { logbook_at_dusk, logbook_at_weeks_report, saved }
-import ./helpers/machine { GameProcess, copy_over_logbook, on_a_machine }
-import ./helpers/screens { squeezed }
+import ./helpers/machine { GameProcess, copy_over_logbook, expect_refusal, on_a_machine }
+import ./helpers/screens { expect_shown, squeezed }
 
 test "a day comes back paused as it was, however it's left, and ends in the same report"
     with scenarios {
@@ -81,6 +82,21 @@ test "there's a save at 08:00, at 18:00 and when the week is finished" with scen
   })
 }
 
+test "Ctrl-Z saves, so a game that's then killed comes back where it was" with scenarios {
+  on_a_machine(() => {
+    var game = GameProcess.new("--seed 7")
+    _ = game.press(" 123z", "08:20")
+    _ = game.press(" ", "PAUSED")
+    game.process.type_text("\x1a")
+    scenarios.wait(100ms)
+    game.kill()
+    game = GameProcess.new()
+    shown = game.press("", "PAUSED")
+    expect_shown(shown, ["Monday 08:20", "Lettuce 7"])
+    expect shown.count("gate OPEN") == 3
+  })
+}
+
 test "Not saved shows until a save works, and a failed save on leaving says why" with scenarios {
   set_time_limit(120s)
   on_a_machine(() => {
@@ -98,11 +114,7 @@ test "Not saved shows until a save works, and a failed save on leaving says why"
     _ = game.press("", "10:30")
     game.process.type_text("qy")
     expect game.process.wait_for_exit(1s) == 1
-    output = game.process.terminal_output()
-    (_, after_the_screen) = output.cut_text("\x1b[?1049l")
-    expect after_the_screen is some(said)
-      and said.contains("couldn't save")
-      and said.contains("full")
+    expect_shown(game.last_words(), ["couldn't save", "full"])
 
     set_disk_fault(:ok)
     game = GameProcess.new()
@@ -169,5 +181,40 @@ test "a disk that stalls past a signal's five seconds loses that save, and not t
     expect game.process.wait_for_exit(20s) is not none
     set_disk_fault(:ok)
     expect saved().day.now == 0
+  })
+}
+
+test "Ctrl-C and SIGTERM keep their status when the last save fails, and it says so"
+    with scenarios {
+  on_a_machine(() => {
+    var game = GameProcess.new("--seed 7")
+    _ = game.press(" ", "08:05")
+    copy_over_logbook("hello")
+    is_ctrl_c = each(true, false)
+    if is_ctrl_c { game.process.type_text("\x03") } else { game.process.signal(:term) }
+
+    // As in a shell, 143 stands for an end by SIGTERM.
+    expect game.process.wait_for_exit(1s) == if is_ctrl_c { 130 } else { 143 }
+    expect game.last_words().contains("couldn't save the logbook")
+    expect scenarios.read_file("book") == "hello"
+  })
+}
+
+test "a backup that's copied over a game's logbook is in use, and one that's moved there isn't"
+    with scenarios {
+  set_time_limit(120s)
+  on_a_machine(() => {
+    backup = logbook_at_weeks_report(8)
+    var game = GameProcess.new("--seed 7")
+    _ = game.press(" ", "08:05")
+    if each(true, false) {
+      copy_over_logbook(backup)
+      expect_refusal("", 1, "it's in use by another game")
+    } else {
+      write_file("backup", backup)
+      io.rename("backup", "book")
+      var second = GameProcess.new()
+      _ = second.press("", "THE WEEK'S REPORT FOR SEED 8")
+    }
   })
 }

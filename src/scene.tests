@@ -1,4 +1,5 @@
-import ./helpers/samples { crossing_with, run_until, visit }
+import ./helpers/player { new_week }
+import ./helpers/samples { crossing_with, play_until, run_until, tick_at, visit }
 import ./helpers/screens { invisible_text }
 import ./tortoise { Age, Mood, Visit }
 
@@ -29,6 +30,22 @@ test "a long queue is counted, and shows its impatience until it's fed" {
   day.drop_lettuce(0)
   day.tick()
   expect lines_of(day)[1].contains("@@@@") and not lines_of(day)[1].contains("!")
+}
+
+test "a restless tortoise has a ?, until there's lettuce on its own strip" {
+  var player = new_week()
+  for (time, on_top, at_bottom, typed) in [
+    ("09:09", 0, 0, ""),
+    ("09:10", 0, 1, ""),
+    ("09:12", 1, 1, "v"),
+    ("09:13", 1, 0, ""),
+  ] {
+    play_until(edit player.app, tick_at(time))
+    marks = player.screen().lines().map(text => text.count("?"))
+    expect marks[2] == on_top and marks[17] == at_bottom
+    expect marks[..23].sum() == on_top + at_bottom
+    _ = player.press(typed)
+  }
 }
 
 test "tortoises who are across walk off without overlapping" {

@@ -50,6 +50,13 @@ pub fn GameProcess.kill(self) {
   expect @process.wait_for_exit(1s) is not none
 }
 
+// What it wrote once it had put the terminal back.
+pub fn GameProcess.last_words(self) -> Text {
+  output = @process.terminal_output()
+  (_, after_the_screen) = output.cut_text("\x1b[?1049l")
+  after_the_screen else panic("it didn't put the terminal back")
+}
+
 pub fn expect_refusal(options: Str, status: Int, message: Str) {
   before = read_file_bytes("book")
   ended = run_command("--logbook book {options}", has_terminal: true)
