@@ -90,7 +90,8 @@ pub spec fn Crossing.has_picked_up_lettuce(self, before: Crossing, verge: Verge)
     and @lettuce.has_picked_up(before.lettuce, verge)
 }
 
-// The harm that the rule above prevents, said without any talk of brakes or gates.
+// Crossing claims that a train can always stop for a tortoise on its track. This is the harm which
+// that prevents, said without any talk of brakes or gates.
 pub proof fn nobody_is_run_over(crossing: Crossing, index: Size, track: Track) {
   require index < crossing.tortoises.size
 

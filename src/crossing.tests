@@ -1,4 +1,4 @@
-import ./helpers/samples { crossing_with, run_until, visit }
+import ./helpers/samples { arrivals, crossing_with, run_until, visit }
 import ./tortoise { Place }
 
 fn Crossing.places(self) -> List<Place> { @tortoises.map(walker => walker.place) }
@@ -38,7 +38,7 @@ test "a train halts for a tortoise on its track, though the gate is shut behind 
   run_until(edit day, 115)
   expect day.is_occupied(0) and day.lines[0].train?.speed == 0
   run_until(edit day, 300)
-  expect day.lines[0].arrivals() == 1 and day.places() == [:at(5)]
+  expect arrivals(day.lines[0]) == 1 and day.places() == [:at(5)]
 }
 
 test "a train doesn't halt for a tortoise on another track" {

@@ -2,7 +2,7 @@
 // all the parts work together.
 import ./clock { Tick }
 import ./crossing { Crossing }
-import ./helpers/samples { crossing_with, run_until, visit }
+import ./helpers/samples { arrivals, crossing_with, run_until, visit }
 import ./report { Report }
 import ./route { Heading, Track, Verge }
 import ./schedule { Weekday }
@@ -111,7 +111,7 @@ fn watch_tick(edit day: Crossing) -> Int {
   }
 
   before.lines.sum(
-    track => track.services[track.arrivals()..].count(service => service.due <= before.now)
+    track => track.services[arrivals(track)..].count(service => service.due <= before.now)
   )
 }
 
@@ -178,7 +178,7 @@ fn after_a_mess(moves: [Move]) -> Crossing {
 test "whatever mess the keeper makes, shut gates and green signals clear it" (moves: List<Move>) {
   set_time_limit(120s)
   day = after_a_mess(moves)
-  expect day.lines.all(state => state.arrivals() == 3 and state.train is none)
+  expect day.lines.all(state => arrivals(state) == 3 and state.train is none)
 
   // Anyone who is left is on the grass, and stays only until its patience has run out.
   for index, walker in day.tortoises {

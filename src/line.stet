@@ -55,15 +55,6 @@ pub fn Line.new(bookings: [Booking]) -> Line {
   Line { services: bookings.map(booking => Service { kind: booking.kind, due: booking.due }) }
 }
 
-// How many trains have reached the crossing.
-pub fn Line.arrivals(self) -> Int {
-  if @train is some(current) and not current.has_reached_crossing() {
-    @entered - 1
-  } else {
-    @entered
-  }
-}
-
 pub fn Line.late_ticks(self) -> Int {
   claim 0 <= result <= 2400 * @services.size
 

@@ -1,3 +1,5 @@
+import ./helpers/samples { arrivals }
+
 fn Line.run_until(edit self, until: Tick, is_occupied: Bool = false) {
   while @now < until { @tick(is_occupied) }
 }
@@ -29,7 +31,7 @@ test "a train halts for an open gate, and goes on once it's shut" {
   var line = line_with_express(100)
   line.open_gate()
   line.run_until(300)
-  expect line.train?.speed == 0 and line.arrivals() == 0 and line.late_ticks() == 200
+  expect line.train?.speed == 0 and arrivals(line) == 0 and line.late_ticks() == 200
   line.shut_gate()
   line.run_until(500)
   arrival = line.services[0].arrival else panic("it never arrived")

@@ -1,5 +1,5 @@
 import ./crossing { Crossing }
-import ./helpers/samples { run_until }
+import ./helpers/samples { arrivals, run_until }
 import ./line { Line }
 import ./report { Report }
 
@@ -22,7 +22,7 @@ test "with the gates left shut, every train is on time and no tortoise gets acro
   run_until(edit day, clock.nightfall)
   totals = Report.new(day)
   expect totals.late_ticks == 0 and totals.across == 0
-  expect day.lines.all(each_line => each_line.arrivals() == each_line.services.size)
+  expect day.lines.all(each_line => arrivals(each_line) == each_line.services.size)
 }
 
 test "no seed's timetable makes a train late" (seed: u64, weekday: Weekday) {

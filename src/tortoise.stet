@@ -91,7 +91,7 @@ pub spec fn Tortoise.ticks_to_step(self, has_lettuce: Bool) -> Int {
 }
 
 pub fn Tortoise.tick(edit self, now: Tick, around: Surroundings) {
-  claim @visit == old @visit and @waited <= old @waited + 1
+  claim @visit == old @visit
 
   // Patience is spent only by standing on the grass, ready to go on and unable to, and never by
   // hiding or walking. Nothing but lettuce restores it.

@@ -3,7 +3,7 @@ import random { Rng }
 import ../app { Action, App }
 import ../clock { Tick }
 import ../crossing { Crossing, Plan }
-import ../line { Booking }
+import ../line { Booking, Line }
 import ../route { Heading, Track }
 import ../schedule { Shift }
 import ../tortoise { Age, Visit }
@@ -21,6 +21,12 @@ pub fn crossing_with(trains: [(Track, Kind, Tick)], visits: [Visit]) -> Crossing
 
 pub fn run_until(edit day: Crossing, until: Tick) {
   while day.now < until { day.tick() }
+}
+
+// How many trains have reached the crossing, going by where they are and not by what's recorded.
+pub fn arrivals(state: Line) -> Int {
+  is_coming = state.train is some(current) and not current.has_reached_crossing()
+  if is_coming { state.entered - 1 } else { state.entered }
 }
 
 pub const monday = Shift { seed: 7, weekday: :monday }
