@@ -8,7 +8,7 @@ import ./palette { bold, ink }
 import ./records { Records, Verdict }
 import ./report { Report }
 import ./schedule { Shift, Weekday }
-import ./week { Row }
+import ./week { Figures }
 
 // Returns a frame that's filled with the background color.
 pub fn blank(columns: Size, rows: Size) -> Frame {
@@ -93,7 +93,7 @@ pub fn draw_help(edit frame: Frame, app: App) {
   put_choices(edit frame, 23, "Space to play   q to quit", app.is_asking_to_quit)
 }
 
-table verdict(stars: Int) -> Str {
+table remark(stars: Int) -> Str {
   5    => "Slow and steady, and right on time."
   4    => "A good day's work. Hardly anyone grumbled."
   3    => "The stationmaster sighs, and so do the tortoises."
@@ -110,7 +110,7 @@ pub fn draw_report(edit frame: Frame, app: App) {
   put_centered(edit frame, 2, heading, bold(palette.shell))
   rating = "★".repeat(stars) + "☆".repeat(report.most_stars - stars)
   put_centered(edit frame, 4, rating, bold(palette.yellow))
-  put_centered(edit frame, 5, verdict(stars), ink(palette.white))
+  put_centered(edit frame, 5, remark(stars), ink(palette.white))
 
   lost = clock.as_minutes(totals.late_ticks)
   lateness = "{totals.late_trains} of {totals.trains} trains late"
@@ -125,7 +125,7 @@ pub fn draw_report(edit frame: Frame, app: App) {
 
   put_total(edit frame, 15, "This try's score", clock.as_minutes(totals.score()))
   if app.logbook is some(book) {
-    today = book.week.row(shift.weekday)
+    today = book.week.figures(shift.weekday)
     tries = "after {today.tries.with_noun("try", "tries")}"
     put_total(edit frame, 16, "Standing score", clock.as_minutes(today.score), tries)
     put_total(edit frame, 17, "Week's total so far", clock.as_minutes(book.week.total().score))
@@ -175,7 +175,13 @@ pub fn draw_week(edit frame: Frame, friday: Shift, book: Logbook, is_asking_to_q
   }
 
   for index, weekday in Weekday.all {
-    put_week_row(edit frame, 5 + index, weekday.title, book.week.row(weekday), ink(palette.white))
+    put_week_row(
+      edit frame,
+      5 + index,
+      weekday.title,
+      book.week.figures(weekday),
+      ink(palette.white),
+    )
   }
 
   put_week_row(edit frame, 10, "Total", book.week.total(), bold(palette.white))
@@ -196,15 +202,15 @@ const week_columns: List<(Text, Int)> = [
   ("Tries", 75),
 ]
 
-fn put_week_row(edit frame: Frame, y: Int, label: Str, row: Row, style: Style) {
+fn put_week_row(edit frame: Frame, y: Int, label: Str, figures: Figures, style: Style) {
   frame.put(5, y, label, style)
   cells = [
-    "{row.stars} ★",
-    clock.as_minutes(row.late_ticks),
-    "{row.gave_up}",
-    "{row.stranded}",
-    clock.as_minutes(row.score),
-    "{row.tries}",
+    "{figures.stars} ★",
+    clock.as_minutes(figures.late_ticks),
+    "{figures.gave_up}",
+    "{figures.stranded}",
+    clock.as_minutes(figures.score),
+    "{figures.tries}",
   ]
   for index, (_, end) in week_columns { put_before(edit frame, end, y, cells[index], style) }
 }

@@ -59,8 +59,8 @@ test "nightfall brings the report, which stays as it is" {
   expect player.wait(10) == shown
 }
 
-test "the report page writes the lost minutes, and the stars and verdict that they earn" {
-  (late_ticks, minutes, stars, verdict) = each(
+test "the report page writes the lost minutes, and the stars and remark that they earn" {
+  (late_ticks, minutes, stars, remark) = each(
     (80, "20", "★★★★★", "Slow and steady"),
     (81, "20¼", "★★★★☆", "A good day's work"),
     (242, "60½", "★★★☆☆", "The stationmaster sighs"),
@@ -74,7 +74,7 @@ test "the report page writes the lost minutes, and the stars and verdict that th
   var player = Player.new(playing(day))
   shown = player.screen()
   expect shown.contains(" {minutes}   1 of 1 trains late")
-  expect shown.contains(stars) and shown.contains(verdict)
+  expect shown.contains(stars) and shown.contains(remark)
 }
 
 test "the report says when every train ran on time, and names the first three who gave up" {

@@ -34,7 +34,7 @@ pub fn Week.standing(self, weekday: Weekday) -> Report? {
 }
 
 // A line of the week's report. The score is in ticks.
-pub data Row {
+pub data Figures {
   stars: Int = 0,
   late_ticks: Int = 0,
   gave_up: Int = 0,
@@ -44,7 +44,7 @@ pub data Row {
 }
 
 // A day that hasn't been tried yet adds nothing to the week.
-pub fn Week.row(self, weekday: Weekday) -> Row {
+pub fn Week.figures(self, weekday: Weekday) -> Figures {
   claim result.tries == @tries[Int(weekday)].size
   claim result.score == result.late_ticks + 4 * 15 * (result.gave_up + result.stranded)
   claim if @standing(weekday) is some(best) {
@@ -53,11 +53,11 @@ pub fn Week.row(self, weekday: Weekday) -> Row {
       and result.gave_up == best.gave_up
       and result.stranded == best.unfinished
   } else {
-    result == Row {}
+    result == Figures {}
   }
 
-  best = @standing(weekday) else return Row {}
-  Row {
+  best = @standing(weekday) else return Figures {}
+  Figures {
     stars: best.stars(),
     late_ticks: best.late_ticks,
     gave_up: best.gave_up,
@@ -67,8 +67,14 @@ pub fn Week.row(self, weekday: Weekday) -> Row {
   }
 }
 
-pub fn Week.total(self) -> Row {
-  spec days = [@row(:monday), @row(:tuesday), @row(:wednesday), @row(:thursday), @row(:friday)]
+pub fn Week.total(self) -> Figures {
+  spec days = [
+    @figures(:monday),
+    @figures(:tuesday),
+    @figures(:wednesday),
+    @figures(:thursday),
+    @figures(:friday),
+  ]
   claim result.stars == days.sum(day => day.stars)
     and result.late_ticks == days.sum(day => day.late_ticks)
     and result.gave_up == days.sum(day => day.gave_up)
@@ -76,13 +82,13 @@ pub fn Week.total(self) -> Row {
     and result.score == days.sum(day => day.score)
     and result.tries == days.sum(day => day.tries)
 
-  rows = Weekday.all.map(weekday => @row(weekday))
-  Row {
-    stars: rows.sum(row => row.stars),
-    late_ticks: rows.sum(row => row.late_ticks),
-    gave_up: rows.sum(row => row.gave_up),
-    stranded: rows.sum(row => row.stranded),
-    score: rows.sum(row => row.score),
-    tries: rows.sum(row => row.tries),
+  each_day = Weekday.all.map(weekday => @figures(weekday))
+  Figures {
+    stars: each_day.sum(day => day.stars),
+    late_ticks: each_day.sum(day => day.late_ticks),
+    gave_up: each_day.sum(day => day.gave_up),
+    stranded: each_day.sum(day => day.stranded),
+    score: each_day.sum(day => day.score),
+    tries: each_day.sum(day => day.tries),
   }
 }

@@ -19,17 +19,17 @@ test "the lowest-scoring try stands, the earlier on a tie" {
     week.add_try(:tuesday, totals)
   }
 
-  expect week.row(:tuesday) == Row { stars: 5, gave_up: 1, score: 60, tries: 4 }
+  expect week.figures(:tuesday) == Figures { stars: 5, gave_up: 1, score: 60, tries: 4 }
 }
 
 test "the total counts each day's standing try, and every try that was made" {
   var week = Week.new()
-  expect week.total() == Row {}
+  expect week.total() == Figures {}
   week.add_try(:monday, try_with(999))
   week.add_try(:monday, try_with(3, gave_up: 2))
   week.add_try(:friday, try_with(100, gave_up: 1, unfinished: 4))
   expect week.total()
-    == Row { stars: 4 + 3, late_ticks: 103, gave_up: 3, stranded: 4, score: 523, tries: 3 }
+    == Figures { stars: 4 + 3, late_ticks: 103, gave_up: 3, stranded: 4, score: 523, tries: 3 }
 }
 
 test "the day's report has this try's score, the standing score and the week's total" {
