@@ -12,49 +12,49 @@ fn game(seed: u64) -> App {
 
 // What another game gets if it opens the logbook.
 fn open_another(path: Path) -> App? {
-  with Held = Hold {} { open(path).1 }
+  with Ownership = OwnershipState {} { open(path).1 }
 }
 
 fn saved_seed() -> u64 { saved().shift.seed }
 
 // Opens the logbook, and saves a game on seed 1.
 fn first_game() -> LogbookFile {
-  (book, _) = open("book")
-  book.save(game(1))
-  book
+  (file, _) = open("book")
+  file.save(game(1))
+  file
 }
 
 test "a missing or empty file is a new logbook, and gives back what's saved in it" {
   if each(false, true) { io.save("book", "") }
   expect open_another("book") is none
-  with Held = Hold {} { _ = first_game() }
+  with Ownership = OwnershipState {} { _ = first_game() }
   expect open("book").1 == App { ..game(1), is_save_due: false }
 }
 
-test "a logbook is held from its opening, by any name, and a link to it stays a link" {
+test "a logbook is locked from its opening, by any name, and a link to it stays a link" {
   file_details.make_symlink("book", "link")
-  (book, _) = open("link")
+  (file, _) = open("link")
   expect open_another("book") fails io.Error { reason: :busy, .. }
-  book.save(game(1))
+  file.save(game(1))
   expect open_another("book") fails io.Error { reason: :busy, .. }
   expect open_another("link") fails io.Error { reason: :busy, .. }
   expect saved_seed() == 1
 }
 
 test "a hard link becomes a separate logbook at the first save" {
-  book = first_game()
+  file = first_game()
   file_details.make_hard_link("book", "link")
-  book.save(game(2))
+  file.save(game(2))
   expect saved_seed() == 2 and open_another("link")?.shift.seed == 1
 }
 
 test "other games can't get in while the first is saving" {
-  book = first_game()
+  file = first_game()
   simulate(() => {
     _ = tasks.map_index(3, player => {
       for _ in 0..6 {
         if player == 0 {
-          book.save(game(2)) catch _ {}
+          file.save(game(2)) catch _ {}
         } else {
           expect open_another("book") fails io.Error { .. }
         }
@@ -65,40 +65,40 @@ test "other games can't get in while the first is saving" {
   })
 }
 
-test "a save that fails at any step leaves the logbook whole and held, and the next one works" {
-  book = first_game()
+test "a save that fails at any step leaves the logbook whole and locked, and the next one works" {
+  file = first_game()
   Fs.failing_changes = [each(0..8)]
-  book.save(game(2)) catch _ {}
+  file.save(game(2)) catch _ {}
   expect saved_seed() is 1 | 2
   Fs.failing_changes = []
   expect open_another("book") fails io.Error { reason: :busy, .. }
-  book.save(game(3))
+  file.save(game(3))
   expect saved_seed() == 3
 }
 
 test "a power cut at any step of a save leaves the last whole one" {
-  book = first_game()
+  file = first_game()
   Disk.power_loss_after = each(0..10)
   var is_saved = true
-  book.save(game(2)) catch _ { is_saved = false }
+  file.save(game(2)) catch _ { is_saved = false }
   Disk.restart(each(0..10))
   seed = saved_seed()
   expect seed == 2 or (seed == 1 and not is_saved)
 }
 
-test "a logbook that's removed, or replaced by a copy, is saved and held again" {
-  book = first_game()
+test "a logbook that's removed, or replaced by a copy, is saved and locked again" {
+  file = first_game()
   if each(false, true) { io.remove("book") } else { io.save("book", io.read("book")) }
-  book.save(game(2))
+  file.save(game(2))
   expect open_another("book") fails io.Error { reason: :busy, .. }
   expect saved_seed() == 2
 }
 
 test "a different file that has taken the logbook's place is left alone" {
-  book = first_game()
+  file = first_game()
   other = each(copy "hello".bytes, saved_game.encode(game(3)), List.filled(99_999, u8(1)))
   io.save("book", other)
-  expect book.save(game(2)) fails io.Error { reason: :changed, .. }
+  expect file.save(game(2)) fails io.Error { reason: :changed, .. }
   expect io.read("book") == other
 }
 
@@ -125,7 +125,7 @@ fn on_disk() -> List<u8> {
 test "a save replaces nothing or its own last save, and never what anything else put there" (
   steps: Steps,
 ) {
-  book = first_game()
+  file = first_game()
   var last_save = on_disk()
   for number, step in steps + [:save] {
     (before, app) = (on_disk(), game(u64(number + 2)))
@@ -134,17 +134,17 @@ test "a save replaces nothing or its own last save, and never what anything else
       :move_in(contents) => io.save("book", contents.as_bytes(last_save))
       :remove => io.remove("book")
       :save if before.is_empty() or before == last_save => {
-        book.save(app)
+        file.save(app)
         last_save = saved_game.encode(app)
         expect on_disk() == last_save
       }
       :save => {
-        expect book.save(app) fails io.Error { reason: :changed, .. }
+        expect file.save(app) fails io.Error { reason: :changed, .. }
         expect on_disk() == before
       }
       :failed_save => {
         Fs.max_file_size = 10
-        expect book.save(app) fails io.Error { .. }
+        expect file.save(app) fails io.Error { .. }
         expect on_disk() == before
         Fs.max_file_size = 1 << 30
       }
@@ -153,14 +153,14 @@ test "a save replaces nothing or its own last save, and never what anything else
 }
 
 test "the last save can be put back after the logbook was removed and a save failed" {
-  book = first_game()
+  file = first_game()
   backup = on_disk()
   io.remove("book")
   Fs.max_file_size = 10
-  expect book.save(game(2)) fails io.Error { .. }
+  expect file.save(game(2)) fails io.Error { .. }
   Fs.max_file_size = 1 << 30
   overwrite_in_place("book", backup)
-  book.save(game(3))
+  file.save(game(3))
   expect saved_seed() == 3
 }
 

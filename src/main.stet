@@ -50,20 +50,20 @@ fn save_if_due(file: LogbookFile, edit app: App) {
 }
 
 // Takes over the terminal, runs the view until it ends, and then puts the terminal back. Returns
-// the exit status. In practice there's no logbook to save in.
-fn play(take app: App, logbook: LogbookFile?) -> u8 {
+// the exit status. In practice there's no file to save in.
+fn play(take app: App, save_file: LogbookFile?) -> u8 {
   var save_failure: io.Error? = none
   (ending, received) = terminal.full_screen(time_to_stop, screen => with ScreenIo = screen.io() {
     how = with ScreenIo = Display { screen } {
       ui.run(edit app, (edit draft, edit provider) => with ui.View = edit provider {
         ask_for_save_at_ctrl_z(edit draft)
-        if logbook is some(file) { save_if_due(file, edit draft) }
+        if save_file is some(file) { save_if_due(file, edit draft) }
         view.show(edit draft, display.lag())
       })
     }
 
     // A signal cancels this task, and only a cleanup can save after that.
-    if logbook is some(file) {
+    if save_file is some(file) {
       as_cleanup(() => file.save(app)) catch e { save_failure = e }
     }
 
