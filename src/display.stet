@@ -1,29 +1,23 @@
 // Stands between the view and a terminal that may stop taking output, as on a stalled link.
 //
-// While a frame waits for the terminal, term_ui reads no keys, but its timers go on. And its other
-// writes block the whole program, so that not even a signal could get the game saved. Here all
-// output goes into a backlog, which is sent by a wait that a signal can cancel.
+// That gives term_ui three troubles:
+// - Some of its writes block the whole program, so that not even a signal could get the game saved.
+//   Here all output goes into a backlog, which is sent by a wait that a signal can cancel.
+// - While a frame waits for the terminal, it reads no keys, but its timers go on. `lag` tells the
+//   view how long that has lasted, so that it can stop the clock.
+// - Keys that piled up behind a frame are read together, however far apart they were typed, so an
+//   Esc would turn the next one into Alt and that key. Just after a hold-up, such an Esc is
+//   dropped.
 import screen_io { ScreenIo }
 import system { Stdout }
 import tasks
 import terminal { Screen }
 
-// term_ui takes an Esc and a key that comes within this time of it for Alt and that key.
-const alt_time = 50ms
-
-// The keys that were typed during a hold-up have all been read by this long after it.
-const catch_up_time = 500ms
-
-// It's shared because the view runs in a task of its own.
-shared port Output = Backlog { add, unsent, drop_first, start_wait, end_wait, lag, is_catching_up }
+// The two ports are shared because the view runs in a task of its own.
+shared port Output = Backlog { add, unsent, drop_first }
 default Output = Backlog {}
 
-type Backlog {
-  bytes: List<u8> = [],
-  waiting_since: MonotonicTime? = none,
-  // When the last wait ended that was long enough for an Esc and a later key to pile up.
-  held_up_until: MonotonicTime? = none,
-}
+type Backlog { bytes: List<u8> = [] }
 
 fn Backlog.add(edit self, bytes: [u8]) { @bytes.extend(bytes) }
 
@@ -31,24 +25,40 @@ fn Backlog.unsent(self) -> List<u8> { @bytes }
 
 fn Backlog.drop_first(edit self, count: Size) { @bytes.remove_range(0, count) }
 
-fn Backlog.start_wait(edit self) { @waiting_since = Clock.monotonic() }
+// How long the terminal keeps the frames waiting.
+shared port HoldUps = Stopwatch { start_wait, end_wait, lag, is_catching_up }
+default HoldUps = Stopwatch {}
 
-fn Backlog.end_wait(edit self) {
+// term_ui takes an Esc and a key that comes within this time of it for Alt and that key.
+const alt_time = 50ms
+
+// The keys that were typed during a hold-up have all been read by this long after it.
+const catch_up_time = 500ms
+
+type Stopwatch {
+  waiting_since: MonotonicTime? = none,
+  // When the last wait ended that was long enough for an Esc and a later key to pile up.
+  held_up_until: MonotonicTime? = none,
+}
+
+fn Stopwatch.start_wait(edit self) { @waiting_since = Clock.monotonic() }
+
+fn Stopwatch.end_wait(edit self) {
   if @lag() >= alt_time { @held_up_until = Clock.monotonic() }
   @waiting_since = none
 }
 
-fn Backlog.lag(self) -> Duration {
+fn Stopwatch.lag(self) -> Duration {
   since = @waiting_since else return 0s
   Clock.monotonic() - since
 }
 
-fn Backlog.is_catching_up(self) -> Bool {
+fn Stopwatch.is_catching_up(self) -> Bool {
   @held_up_until is some(end) and Clock.monotonic() - end < catch_up_time
 }
 
 // How long the frame that's being drawn has waited for the terminal, or 0 if none is waiting.
-pub fn lag() -> Duration { Output.lag() }
+pub fn lag() -> Duration { HoldUps.lag() }
 
 // A pseudo-terminal that has filled up wakes its writer only once it's nearly empty, which makes a
 // slow one look frozen. It has room much sooner, so a write that's waiting is tried afresh.
@@ -56,7 +66,7 @@ const retry_time = 100ms
 
 // Waits until the terminal has taken the backlog, or the task is canceled.
 fn send() {
-  Output.start_wait()
+  HoldUps.start_wait()
   while not tasks.is_canceled() {
     bytes = Output.unsent()
     if bytes.is_empty() { break }
@@ -68,7 +78,7 @@ fn send() {
     }
   }
 
-  Output.end_wait()
+  HoldUps.end_wait()
 }
 
 // Writes what's left of the backlog. That may block for good, so save the game first.
@@ -79,6 +89,9 @@ pub fn flush() {
 }
 
 // Drops each Esc that would make Alt of the key after it. The game has no use for Esc itself.
+//
+// Esc [ and Esc O begin the codes for keys such as the arrows, Delete and F1, so they're spared.
+// Without its Esc, the rest of a code would be read as typing, and Delete's [3~ would work gate 3.
 fn without_alt(typed: [u8]) -> List<u8> {
   var kept = List<u8>()
   for at, byte in typed {
@@ -94,10 +107,9 @@ pub data Display { screen: Screen }
 pub Display is ScreenIo {
   forward size, palette, is_full_screen, hold, release
 
-  // Keys that piled up behind a frame come together, however far apart they were typed.
   fn read(self, max_bytes: Size) -> ScreenIo.read {
     match ScreenIo.read(max_bytes) {
-      :bytes(typed) if Output.is_catching_up() => :bytes(without_alt(typed))
+      :bytes(typed) if HoldUps.is_catching_up() => :bytes(without_alt(typed))
       other => other
     }
   }

@@ -82,6 +82,19 @@ test "an Esc that's typed on a frozen terminal doesn't swallow the next key" {
   })
 }
 
+test "a Delete that's typed on a frozen terminal isn't taken for the 3 in its code" {
+  _ = play(() => {
+    Wire.stall(0)
+    wait(1s)
+    press("\x1b[3~")
+    wait(1s)
+    Wire.flow()
+    wait(1s)
+    expect screen().contains("[3] gate OPEN")
+    press("qy")
+  })
+}
+
 // A pseudo-terminal makes room about 1,800 bytes at a time, and doesn't say when it has.
 test "a terminal that's only slow plays on, and Space still pauses it" {
   _ = play(() => {
