@@ -1,20 +1,70 @@
-// The pages of text that are shown while no trains run.
-import extra/tui { Frame, Style }
+// Draws the game's four pages: the day, the help, the day's report and the week's.
+import extra/tui { Color, Frame, Style }
 import ./app { App }
 import ./clock
 import ./crossing { Crossing }
 import ./logbook { Logbook }
+import ./news { Tone }
 import ./palette { bold, ink }
 import ./records { Records, Verdict }
 import ./report { Report }
+import ./scene
 import ./schedule { Shift, Weekday }
+import ./timeline
 import ./week { Figures }
 
+pub const columns = scene.columns
+pub const rows = 24
+
+// Every page's top row is free here, even between Wednesday's clock and the longest tally.
+const notice_column = 17
+pub const unsaved_notice = "Not saved"
+
+pub const quit_question = "Quit the game?   y to quit   n or Space to stay"
+
+// The line that offers a page's keys. Each page returns its own and doesn't draw it, since the
+// question about quitting may take its place.
+data Choices { y: Int, text: Text, style: Style = bold(palette.green), is_centered: Bool = true }
+
+pub fn draw(app: App) -> Frame {
+  var frame = blank()
+  choices = if app.logbook is some(book) and book.is_week_finished {
+    draw_week(edit frame, app.shift, book)
+  } else if app.day.is_over() {
+    draw_report(edit frame, app)
+  } else if app.phase is :help {
+    draw_help(edit frame, app)
+  } else {
+    draw_day(edit frame, app)
+  }
+
+  if app.is_asking_to_quit {
+    put_choices(edit frame, Choices { ..choices, text: quit_question, style: bold(palette.yellow) })
+  } else {
+    put_choices(edit frame, choices)
+  }
+
+  if app.logbook is none { frame.put(notice_column, 0, "Practice", bold(palette.blue)) }
+  if app.is_unsaved {
+    frame.put(notice_column, 0, unsaved_notice, bold(palette.red))
+  }
+
+  frame
+}
+
 // Returns a frame that's filled with the background color.
-pub fn blank(columns: Size, rows: Size) -> Frame {
+fn blank() -> Frame {
   var frame = Frame.new((columns, rows))
   for y in 0..rows { frame.put(0, y, " ".repeat(columns), ink(palette.gray)) }
   frame
+}
+
+fn put_choices(edit frame: Frame, choices: Choices) {
+  spare = columns - choices.text.char_count()
+
+  // A line on the left has a margin of one column, unless it needs the whole row.
+  x = if choices.is_centered { spare / 2 } else { min(spare, 1) }
+  frame.put(x, choices.y, choices.text, choices.style)
 }
 
 fn put_centered(edit frame: Frame, y: Int, text: Str, style: Style) {
@@ -25,16 +75,37 @@ fn put_before(edit frame: Frame, x: Int, y: Int, text: Str, style: Style) {
   frame.put(x - text.char_count(), y, text, style)
 }
 
-pub const quit_question = "Quit the game?   y to quit   n or Space to stay"
-pub const question_style = bold(palette.yellow)
-
-// The line that offers a page's keys, or the question in its place.
-fn put_choices(edit frame: Frame, y: Int, choices: Str, is_asking_to_quit: Bool) {
-  if is_asking_to_quit {
-    put_centered(edit frame, y, quit_question, question_style)
+fn draw_day(edit frame: Frame, app: App) -> Choices {
+  draw_header(edit frame, app)
+  frame.put_frame(0, 1, scene.draw(app.day))
+  frame.put_frame(0, 1 + scene.rows, timeline.draw(app.day, columns))
+  latest = news.latest(app)
+  frame.put(1, rows - 2, latest.text, ink(tone_color(latest.tone)))
+  if app.phase is :paused {
+    text = "PAUSED   Space to go on   q to quit   ? for help   u to undo"
+    Choices { y: rows - 1, text, is_centered: false }
   } else {
-    put_centered(edit frame, y, choices, bold(palette.green))
+    text = "1 2 3 gates  a s d signals  z x c v lettuce  u undo  Space pause  ? help  q quit"
+    Choices { y: rows - 1, text, style: ink(palette.faint), is_centered: false }
   }
+}
+
+fn draw_header(edit frame: Frame, app: App) {
+  totals = Report.new(app.day)
+  frame.put(1, 0, "{app.shift.weekday.title} {clock.time_of_day(app.day.now)}", bold(palette.white))
+  tally = [
+    "Across {totals.across}",
+    "Gave up {totals.gave_up}",
+    "Lost {clock.as_minutes(totals.late_ticks)} min",
+    "Lettuce {app.day.lettuce.heads_left}",
+  ].join("   ")
+  frame.put(columns - 1 - tally.char_count(), 0, tally, ink(palette.white))
+}
+
+table tone_color(tone: Tone) -> Color {
+  :alarm  => palette.red
+  :advice => palette.yellow
+  :calm   => palette.gray
 }
 
 const controls: List<(Text, Text)> = [
@@ -68,7 +139,7 @@ const about_practice: List<Text> = [
   "Start without --day to play a week, with a record to beat.",
 ]
 
-pub fn draw_help(edit frame: Frame, app: App) {
+fn draw_help(edit frame: Frame, app: App) -> Choices {
   put_centered(edit frame, 1, title, bold(palette.shell))
   for index, text in purpose {
     put_centered(edit frame, 3 + index, text, ink(palette.white))
@@ -90,7 +161,7 @@ pub fn draw_help(edit frame: Frame, app: App) {
     put_centered(edit frame, 20 + index, text, ink(palette.gray))
   }
 
-  put_choices(edit frame, 23, "Space to play   q to quit", app.is_asking_to_quit)
+  Choices { y: 23, text: "Space to play   q to quit" }
 }
 
 table remark(stars: Int) -> Str {
@@ -101,7 +172,7 @@ table remark(stars: Int) -> Str {
   else => "A hare has applied for your job."
 }
 
-pub fn draw_report(edit frame: Frame, app: App) {
+fn draw_report(edit frame: Frame, app: App) -> Choices {
   shift = app.shift
   day = app.day
   totals = Report.new(day)
@@ -131,12 +202,12 @@ pub fn draw_report(edit frame: Frame, app: App) {
     put_total(edit frame, 17, "Week's total so far", clock.as_minutes(book.week.total().score))
   }
 
-  is_end_of_week = app.logbook is not none and shift.weekday is :friday
-  next = if is_end_of_week { "the week's report" } else { shift.next().weekday.title }
-  choices = "Enter for {next}   r to try again   q to quit"
-  put_choices(edit frame, 20, choices, app.is_asking_to_quit)
   recipe = "This day was --day {shift.weekday.name} --seed {shift.seed}"
   put_centered(edit frame, 22, recipe, ink(palette.faint))
+
+  is_end_of_week = app.logbook is not none and shift.weekday is :friday
+  next = if is_end_of_week { "the week's report" } else { shift.next().weekday.title }
+  Choices { y: 20, text: "Enter for {next}   r to try again   q to quit" }
 }
 
 fn put_total(edit frame: Frame, y: Int, label: Str, total: Str, detail: Str = "") {
@@ -167,7 +238,7 @@ fn worst_delay(day: Crossing) -> Text {
   text
 }
 
-pub fn draw_week(edit frame: Frame, friday: Shift, book: Logbook, is_asking_to_quit: Bool) {
+fn draw_week(edit frame: Frame, friday: Shift, book: Logbook) -> Choices {
   heading = "▄▆▄o   THE WEEK'S REPORT FOR SEED {friday.seed}   o▄▆▄"
   put_centered(edit frame, 2, heading, bold(palette.shell))
   for (heading_text, end) in week_columns {
@@ -188,8 +259,8 @@ pub fn draw_week(edit frame: Frame, friday: Shift, book: Logbook, is_asking_to_q
   outcome = book.records.latest_verdict() else panic("a finished week is among the records")
   put_centered(edit frame, 12, record_text(outcome), bold(palette.yellow))
   put_recent_seeds(edit frame, 14, book.records)
-  choices = "Enter for seed {friday.next().seed}   r to play this week again   q to quit"
-  put_choices(edit frame, 22, choices, is_asking_to_quit)
+  text = "Enter for seed {friday.next().seed}   r to play this week again   q to quit"
+  Choices { y: 22, text }
 }
 
 // Each column's heading, and where it ends.

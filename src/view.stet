@@ -1,25 +1,13 @@
 // What the screen shows, and what each key does.
 import extra/term_ui as ui
-import extra/tui { Color, Frame, Key }
+import extra/tui { Key }
 import ./app { Action, App }
 import ./clock
 import ./crossing { Crossing }
 import ./keys
-import ./news { Tone }
-import ./pages
-import ./palette { bold, ink }
+import ./pages { columns, rows }
 import ./records { Records }
-import ./report { Report }
-import ./scene
-import ./timeline
 import ./week { Week }
-
-const columns = scene.columns
-const rows = 24
-
-// Every page's top row is free here, even between Wednesday's clock and the longest tally.
-const notice_column = 17
-const unsaved_notice = "Not saved"
 
 const no_room_message =
   "The game needs {columns} columns and {rows} rows. Enlarge the window, or press q."
@@ -95,11 +83,11 @@ pub fn show(edit app: App, lag: Duration) {
     has_room = width >= columns and height >= rows
     if has_room {
       (left, top) = ((width - columns) / 2, (height - rows) / 2)
-      ui.canvas((edit frame) => frame.put_frame(left, top, draw(app)))
+      ui.canvas((edit frame) => frame.put_frame(left, top, pages.draw(app)))
     } else {
       // These are one paragraph, so that the message has first call on the room.
       message = if app.is_asking_to_quit { pages.quit_question } else { no_room_message }
-      ui.text(if app.is_unsaved { "{message}\n{unsaved_notice}" } else { message })
+      ui.text(if app.is_unsaved { "{message}\n{pages.unsaved_notice}" } else { message })
     }
 
     count_down_report_wait(edit app, lag)
@@ -213,59 +201,4 @@ fn read_controls(edit app: App) {
   }
 
   if ui.is_pressed(:char(keys.take_back)) { app.take_back() }
-}
-
-fn draw(app: App) -> Frame {
-  var frame = pages.blank(columns, rows)
-  if app.logbook is some(book) and book.is_week_finished {
-    pages.draw_week(edit frame, app.shift, book, app.is_asking_to_quit)
-  } else if app.day.is_over() {
-    pages.draw_report(edit frame, app)
-  } else if app.phase is :help {
-    pages.draw_help(edit frame, app)
-  } else {
-    draw_day(edit frame, app)
-  }
-
-  if app.logbook is none { frame.put(notice_column, 0, "Practice", bold(palette.blue)) }
-  if app.is_unsaved {
-    frame.put(notice_column, 0, unsaved_notice, bold(palette.red))
-  }
-
-  frame
-}
-
-fn draw_day(edit frame: Frame, app: App) {
-  draw_header(edit frame, app)
-  frame.put_frame(0, 1, scene.draw(app.day))
-  frame.put_frame(0, 1 + scene.rows, timeline.draw(app.day, columns))
-  latest = news.latest(app)
-  frame.put(1, rows - 2, latest.text, ink(tone_color(latest.tone)))
-  if app.is_asking_to_quit {
-    frame.put(1, rows - 1, pages.quit_question, pages.question_style)
-  } else if app.phase is :paused {
-    help = "PAUSED   Space to go on   q to quit   ? for help   u to undo"
-    frame.put(1, rows - 1, help, bold(palette.green))
-  } else {
-    help = "1 2 3 gates  a s d signals  z x c v lettuce  u undo  Space pause  ? help  q quit"
-    frame.put(0, rows - 1, help, ink(palette.faint))
-  }
-}
-
-fn draw_header(edit frame: Frame, app: App) {
-  totals = Report.new(app.day)
-  frame.put(1, 0, "{app.shift.weekday.title} {clock.time_of_day(app.day.now)}", bold(palette.white))
-  tally = [
-    "Across {totals.across}",
-    "Gave up {totals.gave_up}",
-    "Lost {clock.as_minutes(totals.late_ticks)} min",
-    "Lettuce {app.day.lettuce.heads_left}",
-  ].join("   ")
-  frame.put(columns - 1 - tally.char_count(), 0, tally, ink(palette.white))
-}
-
-table tone_color(tone: Tone) -> Color {
-  :alarm  => palette.red
-  :advice => palette.yellow
-  :calm   => palette.gray
 }
