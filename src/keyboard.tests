@@ -1,5 +1,4 @@
 // The controls, the pause and the help. q is in quitting.tests, and u in undo.tests.
-import ./app { App }
 import ./crossing { Crossing }
 import ./helpers/player { Player, small_game }
 import ./helpers/samples { crossing_with, monday, playing, run_until, visit }

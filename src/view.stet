@@ -1,20 +1,15 @@
-// What the screen shows, and what each key does.
+// Puts the page in the window, and decides which keys and timers are heeded.
 import extra/term_ui as ui
-import extra/tui { Key }
-import ./app { Action, App }
-import ./clock
+import ./app { App }
 import ./crossing { Crossing }
-import ./keys
+import ./keyboard
 import ./pages { columns, rows }
 import ./records { Records }
+import ./timers
 import ./week { Week }
 
 const no_room_message =
   "The game needs {columns} columns and {rows} rows. Enlarge the window, or press q."
-
-// Once a frame has waited this long, the terminal is frozen and not just slow. A running day draws
-// one at least every 0.4 s, so its clock stops within two seconds.
-const frozen_lag = 1.5s
 
 // This runs again after every key or timer, so it changes the state only inside a handler. `lag` is
 // how long the last frame has been waiting for the terminal. No key is heard meanwhile.
@@ -27,7 +22,7 @@ pub fn show(edit app: App, lag: Duration) {
   claim if lag >= 1500ms { App.tick never called }
 
   // Only its own key works a control, and none works behind the help or the report.
-  claim before App.act(_, action) { was_asked_for(action) }
+  claim before App.act(_, action) { keyboard.was_asked_for(action) }
   claim before App.act(current, _) { current.phase is not :help and not current.day.is_over() }
   claim before App.take_back(current) {
     last ui.is_pressed(:char('u')) returned true
@@ -90,17 +85,9 @@ pub fn show(edit app: App, lag: Duration) {
       ui.text(if app.is_unsaved { "{message}\n{pages.unsaved_notice}" } else { message })
     }
 
-    count_down_report_wait(edit app, lag)
+    timers.count_down_report_wait(edit app, lag)
     respond(edit app, has_room, lag)
   })
-}
-
-// It counts beats and doesn't read the time, so that neither a slow save nor a frozen terminal can
-// use the wait up before the report is shown and the keys that were typed meanwhile are heard.
-fn count_down_report_wait(edit app: App, lag: Duration) {
-  if app.report_wait > 0 and ui.every("report", clock.tick_length) and lag == 0s {
-    app.report_wait -= 1
-  }
 }
 
 spec fn was_pressed(key: Char) -> Bool { ui.is_pressed(:char(key)) returned true }
@@ -123,82 +110,11 @@ fn respond(edit app: App, has_room: Bool, lag: Duration) {
   }
 
   if app.is_asking_to_quit {
-    read_answer(edit app)
-  } else if ui.is_pressed(:char('q')) {
+    keyboard.read_answer(edit app)
+  } else if keyboard.wants_to_quit() {
     app.is_asking_to_quit = true
   } else if has_room {
-    if lag >= frozen_lag {
-      _ = ui.every("look for a thaw", clock.tick_length)
-    } else if ui.every("tick", clock.tick_length) {
-      app.tick()
-    }
-
-    if app.day.is_over() { read_report_keys(edit app) } else { read_keys(edit app) }
+    timers.run_station_clock(edit app, lag)
+    keyboard.read_page_keys(edit app)
   }
-}
-
-fn read_answer(edit app: App) {
-  if ui.is_pressed(:char('y')) { ui.quit() }
-  if ui.is_pressed(:char('n')) or ui.is_pressed(:char(' ')) { app.is_asking_to_quit = false }
-}
-
-fn read_report_keys(edit app: App) {
-  if app.report_wait > 0 { return }
-  if ui.is_pressed(:enter) { app.go_on() } else if ui.is_pressed(:char('r')) { app.try_again() }
-}
-
-fn read_keys(edit app: App) {
-  if ui.is_pressed(:char(' ')) { app.play_or_pause() }
-  if ui.is_pressed(:char('?')) { app.phase = :help }
-  if app.phase is not :help { read_controls(edit app) }
-}
-
-// The keys as README.md gives them.
-spec fn action_for(key: Key) -> Action? {
-  match key {
-    :char('1') => :gate(0)
-    :char('2') => :gate(1)
-    :char('3') => :gate(2)
-    :char('a') => :signal(0)
-    :char('s') => :signal(1)
-    :char('d') => :signal(2)
-    :char('z') => :lettuce(0)
-    :char('x') => :lettuce(1)
-    :char('c') => :lettuce(2)
-    :char('v') => :lettuce(3)
-    else => none
-  }
-}
-
-spec fn was_asked_for(action: Action) -> Bool {
-  last ui.is_pressed(key) returned true and action_for(key) == some(action)
-}
-
-fn read_controls(edit app: App) {
-  // Every control's key is listened for, and each press is acted on once.
-  claim App.act.calls.size + App.take_back.calls.size
-    == ui.is_pressed.calls.count(call => call.result == some(true))
-  claim every key in ['1', '2', '3', 'a', 's', 'd', 'z', 'x', 'c', 'v', 'u'] {
-    ui.is_pressed(:char(key)) called
-  }
-
-  for track, key in keys.gates {
-    invariant every asked in keys.gates[..track] { ui.is_pressed(:char(asked)) called }
-
-    if ui.is_pressed(:char(key)) { app.act(:gate(track)) }
-  }
-
-  for track, key in keys.signals {
-    invariant every asked in keys.signals[..track] { ui.is_pressed(:char(asked)) called }
-
-    if ui.is_pressed(:char(key)) { app.act(:signal(track)) }
-  }
-
-  for verge, key in keys.lettuce {
-    invariant every asked in keys.lettuce[..verge] { ui.is_pressed(:char(asked)) called }
-
-    if ui.is_pressed(:char(key)) { app.act(:lettuce(verge)) }
-  }
-
-  if ui.is_pressed(:char(keys.take_back)) { app.take_back() }
 }
