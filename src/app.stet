@@ -214,18 +214,18 @@ pub fn App.act(edit self, action: Action) {
   // A refused action isn't the one to take back.
   claim @last_control == if @last_refusal is none { some(action) } else { old @last_control }
 
-  @last_refusal = none
+  refusal = carry_out(edit @day, action)
+  @note_outcome(refusal, next_to_take_back: action)
+}
+
+fn carry_out(edit day: Crossing, action: Action) -> Refusal? {
   match action {
-    :gate(track) => @day.work_gate(track) catch _ {
-      @last_refusal = (:gate_locked(track), @day.now)
-    }
-    :signal(track) => @day.change_signal(track)
-    :lettuce(verge) => @day.drop_lettuce(verge) catch why {
-      @last_refusal = (:no_lettuce(verge, why), @day.now)
-    }
+    :gate(track) => day.work_gate(track) catch _ { return :gate_locked(track) }
+    :signal(track) => day.change_signal(track)
+    :lettuce(verge) => day.drop_lettuce(verge) catch why { return :no_lettuce(verge, why) }
   }
 
-  if @last_refusal is none { @last_control = action }
+  none
 }
 
 // What u does. A gate that's locked stays shut, as it would for its own key.
@@ -251,19 +251,26 @@ pub fn App.take_back(edit self) {
     }
   }
 
-  @last_refusal = none
-  match @last_control {
-    some(:gate(track)) => @day.work_gate(track) catch _ {
-      @last_refusal = (:gate_locked(track), @day.now)
-    }
-    some(:signal(track)) => @day.change_signal_back(track)
-    some(:lettuce(verge)) => @day.pick_up_lettuce(verge) catch _ {
-      @last_refusal = (:lettuce_spent, @day.now)
-    }
-    none => @last_refusal = (:nothing_to_take_back, @day.now)
+  refusal = undo(edit @day, @last_control)
+  @note_outcome(refusal, next_to_take_back: none)
+}
+
+fn undo(edit day: Crossing, last_control: Action?) -> Refusal? {
+  match last_control {
+    some(:gate(track)) => day.work_gate(track) catch _ { return :gate_locked(track) }
+    some(:signal(track)) => day.change_signal_back(track)
+    some(:lettuce(verge)) => day.pick_up_lettuce(verge) catch _ { return :lettuce_spent }
+    none => return :nothing_to_take_back
   }
 
-  if @last_refusal is none { @last_control = none }
+  none
+}
+
+fn App.note_outcome(edit self, refusal: Refusal?, next_to_take_back: Action?) {
+  match refusal {
+    some(why) => @last_refusal = (why, @day.now)
+    none => (@last_refusal, @last_control) = (none, next_to_take_back)
+  }
 }
 
 // Why the player's last action was refused, if that was a moment ago and is still of use to know.
