@@ -42,6 +42,23 @@ test "a report comes back the same each time, and its try or week isn't counted 
   })
 }
 
+// An earlier release wrote this. It had played a week on seed 7 with no controls, begun that again,
+// and been left at 08:20 just after an s.
+const second_week_logbook: [u8] = embed "helpers/second_week.logbook"
+
+test "an earlier release's logbook comes back with its day, last control and record"
+    with scenarios {
+  on_a_machine(() => {
+    write_file("book", second_week_logbook)
+    var game = GameProcess.new()
+    expect_shown(game.press("", "PAUSED"), ["Monday 08:20", "[s] signal ● YELLOW"])
+    _ = game.press("u", "[s] signal ● GREEN")
+    game.quit()
+    records = saved().logbook?.records else panic("it's not practice")
+    expect records.record(7) == 4 * 2550 and records.weeks_on(7) == 1
+  })
+}
+
 test "a game that's killed comes back at the last whole hour" with scenarios {
   set_time_limit(120s)
   on_a_machine(() => {
