@@ -2,7 +2,7 @@
 import ./clock { Tick }
 import ./crossing { Crossing }
 import ./lettuce
-import ./logbook { Logbook }
+import ./progress { Progress }
 import ./records { FinishedWeek }
 import ./report { Report }
 import ./route { Track, Verge }
@@ -34,7 +34,7 @@ pub data App {
   // This try's last action that wasn't refused, until it's taken back.
   last_control: Action? = none,
   // There's none in practice.
-  logbook: Logbook? = none,
+  progress: Progress? = none,
   // Set when it's time for a save, which main then makes.
   is_save_due: Bool = false,
   // Whether the last save failed.
@@ -44,26 +44,26 @@ pub data App {
 }
 
 // A day begins at 08:00, which is one of the hours for a save.
-pub fn App.new(shift: Shift, phase: Phase = :help, take book: Logbook? = none) -> App {
+pub fn App.new(shift: Shift, phase: Phase = :help, take progress: Progress? = none) -> App {
   claim never panics
 
   App {
     shift,
     day: Crossing.new(schedule.plan(shift.seed, shift.weekday)),
     phase,
-    logbook: book,
+    progress: progress,
     is_save_due: true,
   }
 }
 
 // This week's tries on the day with this number, from 0 for Monday.
 pub spec fn App.tries_on(self, number: Int) -> [Report] {
-  book = @logbook else return []
-  if 0 <= number < 5 { book.week.tries[number] } else { [] }
+  progress = @progress else return []
+  if 0 <= number < 5 { progress.week.tries[number] } else { [] }
 }
 
 pub spec fn App.finished_weeks(self) -> [FinishedWeek] {
-  if @logbook is some(book) { book.records.weeks } else { [] }
+  if @progress is some(progress) { progress.records.weeks } else { [] }
 }
 
 pub fn App.tick(edit self) {
@@ -71,13 +71,13 @@ pub fn App.tick(edit self) {
   claim self == App {
     ..old self,
     day: if old @phase is :playing { (old @day).ticked() } else { old @day },
-    logbook: @logbook,
+    progress: @progress,
     is_save_due: @is_save_due,
   }
 
-  // Each nightfall is one try, of this day, and no other tick touches the logbook.
+  // Each nightfall is one try, of this day, and no other tick touches the week or the records.
   spec is_running = old @phase is :playing and (old @day).now < 2400
-  claim if is_running and @day.now == 2400 and old @logbook is not none {
+  claim if is_running and @day.now == 2400 and old @progress is not none {
     @finished_weeks() == (old self).finished_weeks()
       and @is_week_finished() == (old self).is_week_finished()
       and every number in 0..5 {
@@ -86,7 +86,7 @@ pub fn App.tick(edit self) {
           == if number == Int(@shift.weekday) { before + [Report.new(@day)] } else { before }
       }
   } else {
-    @logbook == old @logbook
+    @progress == old @progress
   }
 
   claim @is_save_due == (old @is_save_due or (is_running and @day.now % 240 == 0))
@@ -94,22 +94,25 @@ pub fn App.tick(edit self) {
   if @phase is not :playing or @day.is_over() { return }
   @day.tick()
   if @day.now % clock.ticks_per_hour == 0 { @is_save_due = true }
-  if @day.is_over() and edit @logbook is some(book) {
-    book.week.add_try(@shift.weekday, Report.new(@day))
+  if @day.is_over() and edit @progress is some(progress) {
+    progress.week.add_try(@shift.weekday, Report.new(@day))
   }
 }
 
-pub fn App.is_week_finished(self) -> Bool { @logbook is some(book) and book.is_week_finished }
+pub fn App.is_week_finished(self) -> Bool {
+  @progress is some(progress) and progress.is_week_finished
+}
 
 // A week is under way from its first tick until it's finished.
 pub fn App.is_week_under_way(self) -> Bool {
   claim result
-    == (@logbook is not none
+    == (@progress is not none
       and not @is_week_finished()
       and (@day.now >= 1 or any number in 0..5 { @tries_on(number).size >= 1 }))
 
-  book = @logbook else return false
-  not book.is_week_finished and (@day.now > 0 or book.week.tries.any(tries => not tries.is_empty()))
+  progress = @progress else return false
+  not progress.is_week_finished
+    and (@day.now > 0 or progress.week.tries.any(tries => not tries.is_empty()))
 }
 
 // Whether this shift has just begun, with no records lost or added. The week's tries are kept,
@@ -118,7 +121,7 @@ spec fn App.has_begun(self, before: App, shift: Shift) -> Bool {
   @shift == shift
     and @day.now == 0
     and @last_control is none
-    and (@logbook is none) == (before.logbook is none)
+    and (@progress is none) == (before.progress is none)
     and not @is_week_finished()
     and @finished_weeks() == before.finished_weeks()
     and every number in 0..5 {
@@ -130,12 +133,12 @@ spec fn App.has_begun(self, before: App, shift: Shift) -> Bool {
 pub fn App.go_on(edit self) {
   // After Friday the week counts, with its own seed and total, unless it already has.
   claim if (old @shift).weekday is :friday
-      and old @logbook is some(was)
+      and old @progress is some(was)
       and not was.is_week_finished {
     counted = FinishedWeek { seed: @shift.seed, score: was.week.total().score }
     @is_week_finished()
       and @finished_weeks() == was.records.weeks + [counted]
-      and @logbook?.week == some(was.week)
+      and @progress?.week == some(was.week)
       and @shift == old @shift
       and @day == old @day
       and @report_wait == 10
@@ -143,8 +146,10 @@ pub fn App.go_on(edit self) {
     @has_begun(old self, (old @shift).next())
   }
 
-  if @shift.weekday is :friday and edit @logbook is some(book) and not book.is_week_finished {
-    book.finish_week(@shift.seed)
+  if @shift.weekday is :friday
+      and edit @progress is some(progress)
+      and not progress.is_week_finished {
+    progress.finish_week(@shift.seed)
     (@is_save_due, @report_wait) = (true, report_wait_ticks)
     return
   }
@@ -161,8 +166,11 @@ pub fn App.try_again(edit self) {
 }
 
 fn App.begin(edit self, shift: Shift) {
-  if edit @logbook is some(book) and book.is_week_finished { book = Logbook.new(book.records) }
-  self = App { ..App.new(shift, :playing, @logbook), is_unsaved: @is_unsaved }
+  if edit @progress is some(progress) and progress.is_week_finished {
+    progress = Progress.new(progress.records)
+  }
+
+  self = App { ..App.new(shift, :playing, @progress), is_unsaved: @is_unsaved }
 }
 
 pub fn App.play_or_pause(edit self) {
@@ -197,7 +205,7 @@ spec fn refusal_to_take_back(last: Action?, day: Crossing) -> Refusal? {
 
 pub fn App.act(edit self, action: Action) {
   claim never panics
-  claim @shift == old @shift and @phase == old @phase and @logbook == old @logbook
+  claim @shift == old @shift and @phase == old @phase and @progress == old @progress
 
   // An action does its own job and no other, or else changes nothing and says why.
   spec before = old @day

@@ -1,13 +1,13 @@
 import system { FakeDisk }
 import tasks
 import ./helpers/logbooks { overwrite_in_place, saved }
-import ./logbook { Logbook }
+import ./progress { Progress }
 import ./schedule { Shift }
 
 with Fs, Disk, FileInfo, FileControl = FakeDisk.new()
 
 fn game(seed: u64) -> App {
-  App.new(Shift { seed, weekday: :monday }, :help, Logbook.new())
+  App.new(Shift { seed, weekday: :monday }, :help, Progress.new())
 }
 
 // What another game gets if it opens the logbook.

@@ -3,9 +3,9 @@ import extra/tui { Color, Frame, Style }
 import ./app { App }
 import ./clock
 import ./crossing { Crossing }
-import ./logbook { Logbook }
 import ./news { Tone }
 import ./palette { bold, ink }
+import ./progress { Progress }
 import ./records { Records, Verdict }
 import ./report { Report }
 import ./scene
@@ -28,8 +28,8 @@ data Choices { y: Int, text: Text, style: Style = bold(palette.green), is_center
 
 pub fn draw(app: App) -> Frame {
   var frame = blank()
-  choices = if app.logbook is some(book) and book.is_week_finished {
-    draw_week(edit frame, app.shift, book)
+  choices = if app.progress is some(progress) and progress.is_week_finished {
+    draw_week(edit frame, app.shift, progress)
   } else if app.day.is_over() {
     draw_report(edit frame, app)
   } else if app.phase is :help {
@@ -44,7 +44,7 @@ pub fn draw(app: App) -> Frame {
     put_choices(edit frame, choices)
   }
 
-  if app.logbook is none { frame.put(notice_column, 0, "Practice", bold(palette.blue)) }
+  if app.progress is none { frame.put(notice_column, 0, "Practice", bold(palette.blue)) }
   if app.is_unsaved {
     frame.put(notice_column, 0, unsaved_notice, bold(palette.red))
   }
@@ -156,7 +156,7 @@ fn draw_help(edit frame: Frame, app: App) -> Choices {
   frame.put(48, 18, "?▄▆▄o restless", ink(palette.yellow))
   frame.put(65, 18, "!▄▆▄o fed up", ink(palette.red))
   put_centered(edit frame, 19, "The timeline at the bottom shows what's due.", ink(palette.white))
-  about = if app.logbook is none { about_practice } else { about_the_week }
+  about = if app.progress is none { about_practice } else { about_the_week }
   for index, text in about {
     put_centered(edit frame, 20 + index, text, ink(palette.gray))
   }
@@ -195,17 +195,17 @@ fn draw_report(edit frame: Frame, app: App) -> Choices {
   put_centered(edit frame, 13, weighing, ink(palette.gray))
 
   put_total(edit frame, 15, "This try's score", clock.as_minutes(totals.score()))
-  if app.logbook is some(book) {
-    today = book.week.figures(shift.weekday)
+  if app.progress is some(progress) {
+    today = progress.week.figures(shift.weekday)
     tries = "after {today.tries.with_noun("try", "tries")}"
     put_total(edit frame, 16, "Standing score", clock.as_minutes(today.score), tries)
-    put_total(edit frame, 17, "Week's total so far", clock.as_minutes(book.week.total().score))
+    put_total(edit frame, 17, "Week's total so far", clock.as_minutes(progress.week.total().score))
   }
 
   recipe = "This day was --day {shift.weekday.name} --seed {shift.seed}"
   put_centered(edit frame, 22, recipe, ink(palette.faint))
 
-  is_end_of_week = app.logbook is not none and shift.weekday is :friday
+  is_end_of_week = app.progress is not none and shift.weekday is :friday
   next = if is_end_of_week { "the week's report" } else { shift.next().weekday.title }
   Choices { y: 20, text: "Enter for {next}   r to try again   q to quit" }
 }
@@ -238,7 +238,7 @@ fn worst_delay(day: Crossing) -> Text {
   text
 }
 
-fn draw_week(edit frame: Frame, friday: Shift, book: Logbook) -> Choices {
+fn draw_week(edit frame: Frame, friday: Shift, progress: Progress) -> Choices {
   heading = "▄▆▄o   THE WEEK'S REPORT FOR SEED {friday.seed}   o▄▆▄"
   put_centered(edit frame, 2, heading, bold(palette.shell))
   for (heading_text, end) in week_columns {
@@ -250,15 +250,15 @@ fn draw_week(edit frame: Frame, friday: Shift, book: Logbook) -> Choices {
       edit frame,
       5 + index,
       weekday.title,
-      book.week.figures(weekday),
+      progress.week.figures(weekday),
       ink(palette.white),
     )
   }
 
-  put_week_row(edit frame, 10, "Total", book.week.total(), bold(palette.white))
-  outcome = book.records.latest_verdict() else panic("a finished week is among the records")
+  put_week_row(edit frame, 10, "Total", progress.week.total(), bold(palette.white))
+  outcome = progress.records.latest_verdict() else panic("a finished week is among the records")
   put_centered(edit frame, 12, record_text(outcome), bold(palette.yellow))
-  put_recent_seeds(edit frame, 14, book.records)
+  put_recent_seeds(edit frame, 14, progress.records)
   text = "Enter for seed {friday.next().seed}   r to play this week again   q to quit"
   Choices { y: 22, text }
 }

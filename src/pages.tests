@@ -65,7 +65,7 @@ fn Player.expect_room_for_not_saved(self) {
 
 test "Not saved hides nothing, on any page or beside the longest header" {
   wednesday = Shift { seed: 7, weekday: :wednesday }
-  var player = Player.new(App.new(wednesday, :help, Logbook.new()))
+  var player = Player.new(App.new(wednesday, :help, Progress.new()))
   player.expect_room_for_not_saved()
 
   // Every train is held all day. The morning's tortoises give up, and the afternoon's get across.

@@ -4,7 +4,7 @@ import crc
 import ./app { Action, App, Refusal }
 import ./clock { Tick }
 import ./crossing { Crossing }
-import ./logbook { Logbook }
+import ./progress { Progress }
 import ./schedule { Shift }
 
 data SavedGame {
@@ -12,11 +12,14 @@ data SavedGame {
   day: Crossing,
   is_in_help: Bool,
   last_refusal: (Refusal, Tick)?,
-  logbook: Logbook,
+  progress: Progress,
   last_control: Action? = none,
 }
 
-SavedGame is Bytes { is_saved = true }
+SavedGame is Bytes {
+  is_saved = true
+  progress as "logbook"
+}
 
 pub const title = "Tortoise Crossing logbook\n"
 const checksum_size = 4
@@ -28,7 +31,7 @@ pub fn encode(app: App) -> List<u8> {
     is_in_help: app.phase is :help,
     last_refusal: app.last_refusal,
     last_control: app.last_control,
-    logbook: app.logbook else panic("practice is never saved"),
+    progress: app.progress else panic("practice is never saved"),
   })
 
   concat([title, body, crc.crc32(0, body).be_bytes()])
@@ -49,13 +52,13 @@ pub fn decode(contents: [u8]) -> App {
     phase: if game.is_in_help { :help } else { :paused },
     last_refusal: game.last_refusal,
     last_control: game.last_control,
-    logbook: game.logbook,
+    progress: game.progress,
   }
 }
 
 // The clock, the trains, the tortoises, the controls, the tries and the records all come back.
 pub fn comes_back_the_same(app: App) -> Bool {
-  require app.logbook is not none
+  require app.progress is not none
 
   claim succeeds and result
 

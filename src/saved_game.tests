@@ -4,7 +4,7 @@ import ./helpers/samples { monday, play_until, random_action }
 
 test "putting the game down changes nothing, at any point of any week" (seed: u64) {
   set_time_limit(120s)
-  var kept = App.new(Shift { seed, weekday: :thursday }, :playing, Logbook.new())
+  var kept = App.new(Shift { seed, weekday: :thursday }, :playing, Progress.new())
   var rng = random.new(seed)
   while kept.shift.seed == seed {
     if kept.day.is_over() { kept.go_on() } else { kept.act(random_action(edit rng)) }
@@ -16,12 +16,12 @@ test "putting the game down changes nothing, at any point of any week" (seed: u6
 }
 
 test "a game that was left in the help comes back in the help" {
-  app = App.new(monday, :help, Logbook.new())
+  app = App.new(monday, :help, Progress.new())
   expect decode(encode(app)) == App { ..app, is_save_due: false }
 }
 
 test "a logbook is refused if any byte is changed, or it's cut short anywhere or added to" {
-  contents = encode(App.new(monday, :help, Logbook.new()))
+  contents = encode(App.new(monday, :help, Progress.new()))
   for at, byte in contents {
     var changed = copy contents
     changed[at] = byte ^ (1 << (at % 8))

@@ -54,7 +54,7 @@ test "an earlier release's logbook comes back with its day, last control and rec
     expect_shown(game.press("", "PAUSED"), ["Monday 08:20", "[s] signal ● YELLOW"])
     _ = game.press("u", "[s] signal ● GREEN")
     game.quit()
-    records = saved().logbook?.records else panic("it's not practice")
+    records = saved().progress?.records else panic("it's not practice")
     expect records.record(7) == 4 * 2550 and records.weeks_on(7) == 1
   })
 }
@@ -152,7 +152,7 @@ test "a signal in the middle of a slow save loses nothing, and counts nothing tw
     game.process.signal(each(:term, :hup))
     expect game.process.wait_for_exit(5s) is not none
     expect not game.process.terminal_output().contains("couldn't save")
-    expect saved().is_week_finished() and saved().logbook?.records.weeks.size == 1
+    expect saved().is_week_finished() and saved().progress?.records.weeks.size == 1
   })
 }
 

@@ -10,7 +10,7 @@ import ./display {
 }
 import ./helpers/logbooks { logbook_at_dusk, saved }
 import ./helpers/samples { monday }
-import ./logbook { Logbook }
+import ./progress { Progress }
 
 with display
 
@@ -59,7 +59,7 @@ test "leaving a terminal that has filled up doesn't play the day out" {
   })
 
   expect status == u8(expected_status) and saved().shift == monday and saved_time() <= "08:50"
-  expect saved().logbook == Logbook.new()
+  expect saved().progress == Progress.new()
 }
 
 test "an Esc that's typed on a frozen terminal doesn't swallow the next key" {
@@ -268,5 +268,5 @@ test "the week's report is on the screen for a second before any key can leave i
   })
 
   expect saved().shift.seed == if is_going_on { 8 } else { 7 }
-  expect saved().logbook?.records.weeks.size == 1
+  expect saved().progress?.records.weeks.size == 1
 }

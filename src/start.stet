@@ -1,6 +1,6 @@
 // Which game the command line asks for, given the one that was put down.
 import ./app { App }
-import ./logbook { Logbook }
+import ./progress { Progress }
 import ./records { Records }
 import ./schedule { Shift }
 
@@ -34,5 +34,5 @@ pub fn choose_game(saved: App?, request: Request) -> App {
   }
 
   monday = Shift { seed: request.seed else request.drawn_seed, weekday: :monday }
-  App.new(monday, :help, Logbook.new(saved?.logbook?.records else Records.new()))
+  App.new(monday, :help, Progress.new(saved?.progress?.records else Records.new()))
 }

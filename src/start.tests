@@ -36,12 +36,12 @@ test "a week isn't under way before its first tick or once it's finished, and re
     _ = game.press(" ", "REPORT")
     _ = game.press("\r", "First week")
     game.quit()
-    records = saved().logbook?.records else panic("it's not practice")
+    records = saved().progress?.records else panic("it's not practice")
     for (options, seed) in [("--seed 7", 7), ("--seed 9", 9), ("", 9), ("--new --seed 3", 3)] {
       game = GameProcess.new(options)
       _ = game.press("", "Space to play")
       game.quit()
-      expect saved().shift.seed == u64(seed) and saved().logbook == Logbook.new(records)
+      expect saved().shift.seed == u64(seed) and saved().progress == Progress.new(records)
     }
   })
 }

@@ -5,7 +5,7 @@ import ./helpers/machine { GameProcess, at_fridays_report, on_a_machine }
 import ./helpers/player { Player, friday_game, new_week }
 import ./helpers/samples { monday }
 import ./helpers/screens { expect_shown, question, squeezed }
-import ./logbook { Logbook }
+import ./progress { Progress }
 import ./records { FinishedWeek }
 import ./schedule { Shift }
 
@@ -104,13 +104,13 @@ test "r plays the seed's week afresh against its record, and Enter goes on to th
 }
 
 test "the week's report has room for five of the longest seeds" {
-  var book = Logbook.new()
+  var progress = Progress.new()
   last = u64.max_value() - 1
   for back in reverse 1..=5 {
-    book.records.add(FinishedWeek { seed: last - u64(back), score: 399_999 })
+    progress.records.add(FinishedWeek { seed: last - u64(back), score: 399_999 })
   }
 
-  var player = Player.new(App.new(Shift { ..monday, seed: last }, :playing, book))
+  var player = Player.new(App.new(Shift { ..monday, seed: last }, :playing, progress))
   shown = player.play_week("123")
   expect shown.count("\nSeed ") == 5 and shown.contains("SEED {last} o▄▆▄")
   expect shown.ends_with(

@@ -2,14 +2,14 @@
 import io
 import ../app { App }
 import ../clock
-import ../logbook { Logbook }
+import ../progress { Progress }
 import ../saved_game
 import ../schedule { Shift }
 import ./samples { play_until }
 
 // A week with no controls, a tick before night falls on this many days.
 fn idle_week(seed: u64, days: Int) -> App {
-  var app = App.new(Shift { seed, weekday: :monday }, :playing, Logbook.new())
+  var app = App.new(Shift { seed, weekday: :monday }, :playing, Progress.new())
   for _ in 1..days {
     play_until(edit app, clock.nightfall)
     app.go_on()

@@ -2,7 +2,7 @@
 import extra/term_ui as ui
 import ../app { App }
 import ../clock
-import ../logbook { Logbook }
+import ../progress { Progress }
 import ../view
 import ./samples { crossing_with, friday, monday, play_until, playing, run_until, visit }
 import ./screens { squeezed }
@@ -25,7 +25,7 @@ pub fn game_at_dusk() -> Player {
 
 pub fn friday_game() -> Player { Player.new(App.new(friday)) }
 
-pub fn new_week() -> Player { Player.new(App.new(monday, :playing, Logbook.new())) }
+pub fn new_week() -> Player { Player.new(App.new(monday, :playing, Progress.new())) }
 
 pub fn Player.screen(edit self) -> Text {
   @session
