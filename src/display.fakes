@@ -5,8 +5,8 @@ import sockets { FakeSignals }
 import system { FakeDisk, FakeEnv, FakeLog, FakeStdin, FakeStdout }
 import unix { FakeTerminal }
 import extra/tui
-import ./app { App }
 import ./clock
+import ./game { Game }
 import ./helpers/logbooks { saved }
 import ./main as program
 import ./saved_game
@@ -139,6 +139,6 @@ pub fn wait_until(time: Str) {
 }
 
 // The game that's left in the logbook if the wire never flows again.
-pub fn saved_for_good() -> App {
+pub fn saved_for_good() -> Game {
   saved_game.decode(Wire.logbook_when_blocked() else io.read("book"))
 }

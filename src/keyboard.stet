@@ -1,31 +1,31 @@
 // What each key does.
 import extra/term_ui as ui
 import extra/tui { Key }
-import ./app { Action, App }
+import ./game { Action, Game }
 import ./keys
 
 pub fn wants_to_quit() -> Bool { ui.is_pressed(:char('q')) }
 
 // Reads the answer to the question about quitting.
-pub fn read_answer(edit app: App) {
+pub fn read_answer(edit game: Game) {
   if ui.is_pressed(:char('y')) { ui.quit() }
-  if ui.is_pressed(:char('n')) or ui.is_pressed(:char(' ')) { app.is_asking_to_quit = false }
+  if ui.is_pressed(:char('n')) or ui.is_pressed(:char(' ')) { game.is_asking_to_quit = false }
 }
 
 // Reads the keys of whichever page is shown.
-pub fn read_page_keys(edit app: App) {
-  if app.day.is_over() { read_report_keys(edit app) } else { read_day_keys(edit app) }
+pub fn read_page_keys(edit game: Game) {
+  if game.day.is_over() { read_report_keys(edit game) } else { read_day_keys(edit game) }
 }
 
-fn read_report_keys(edit app: App) {
-  if app.report_wait > 0 { return }
-  if ui.is_pressed(:enter) { app.go_on() } else if ui.is_pressed(:char('r')) { app.try_again() }
+fn read_report_keys(edit game: Game) {
+  if game.report_wait > 0 { return }
+  if ui.is_pressed(:enter) { game.go_on() } else if ui.is_pressed(:char('r')) { game.try_again() }
 }
 
-fn read_day_keys(edit app: App) {
-  if ui.is_pressed(:char(' ')) { app.play_or_pause() }
-  if ui.is_pressed(:char('?')) { app.phase = :help }
-  if app.phase is not :help { read_controls(edit app) }
+fn read_day_keys(edit game: Game) {
+  if ui.is_pressed(:char(' ')) { game.play_or_pause() }
+  if ui.is_pressed(:char('?')) { game.phase = :help }
+  if game.phase is not :help { read_controls(edit game) }
 }
 
 // The keys as README.md gives them.
@@ -49,9 +49,9 @@ pub spec fn was_asked_for(action: Action) -> Bool {
   last ui.is_pressed(key) returned true and action_for(key) == some(action)
 }
 
-fn read_controls(edit app: App) {
+fn read_controls(edit game: Game) {
   // Every control's key is listened for, and each press is acted on once.
-  claim App.act.calls.size + App.take_back.calls.size
+  claim Game.act.calls.size + Game.take_back.calls.size
     == ui.is_pressed.calls.count(call => call.result == some(true))
   claim every key in ['1', '2', '3', 'a', 's', 'd', 'z', 'x', 'c', 'v', 'u'] {
     ui.is_pressed(:char(key)) called
@@ -60,20 +60,20 @@ fn read_controls(edit app: App) {
   for track, key in keys.gates {
     invariant every asked in keys.gates[..track] { ui.is_pressed(:char(asked)) called }
 
-    if ui.is_pressed(:char(key)) { app.act(:gate(track)) }
+    if ui.is_pressed(:char(key)) { game.act(:gate(track)) }
   }
 
   for track, key in keys.signals {
     invariant every asked in keys.signals[..track] { ui.is_pressed(:char(asked)) called }
 
-    if ui.is_pressed(:char(key)) { app.act(:signal(track)) }
+    if ui.is_pressed(:char(key)) { game.act(:signal(track)) }
   }
 
   for verge, key in keys.lettuce {
     invariant every asked in keys.lettuce[..verge] { ui.is_pressed(:char(asked)) called }
 
-    if ui.is_pressed(:char(key)) { app.act(:lettuce(verge)) }
+    if ui.is_pressed(:char(key)) { game.act(:lettuce(verge)) }
   }
 
-  if ui.is_pressed(:char(keys.take_back)) { app.take_back() }
+  if ui.is_pressed(:char(keys.take_back)) { game.take_back() }
 }

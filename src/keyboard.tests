@@ -22,7 +22,7 @@ test "each key works its own gate, signal or verge" {
 }
 
 test "the help comes first, and neither time nor the controls work behind it" {
-  var player = Player.new(App.new(monday))
+  var player = Player.new(Game.new(monday))
   expect player.press("1z").contains("Space to play")
   _ = player.wait(20)
   shown = player.press(" ")
@@ -68,7 +68,7 @@ fn undo(edit day: Crossing, control: Input) -> Bool {
   true
 }
 
-// The model has no App, and works a crossing of its own as README.md says that the keys do.
+// The model has no Game, and works a crossing of its own as README.md says that the keys do.
 test "any run of keys, pauses and resizes has just the effect that's described" (inputs: Inputs) {
   set_time_limit(120s)
   var day = crossing_with(
@@ -144,7 +144,7 @@ test "any run of keys, pauses and resizes has just the effect that's described" 
     }
 
     shown = player.screen()
-    expect player.app.day == day and not player.session.has_quit()
+    expect player.game.day == day and not player.session.has_quit()
     expect shown.contains(question) == is_asked
     expect shown.contains("T O R T O I S E") == (has_room and is_help_shown)
     expect shown.contains("PAUSED") == (has_room and not (is_asked or is_running or is_help_shown))

@@ -8,7 +8,7 @@ import file_changes { SaveOptions }
 import file_details
 import io
 import system { Lock, OpenFile }
-import ./app { App }
+import ./game { Game }
 import ./saved_game
 
 // Only `open` makes one, so there's no way to save over a file that it refused.
@@ -45,7 +45,7 @@ fn OwnershipState.is_own_save(self, contents: [u8]) -> Bool {
 
 // Also returns the game that was saved, or none if the logbook is new. Fails with :busy if another
 // game has locked it.
-pub fn open(path: Path) -> (LogbookFile, App?) {
+pub fn open(path: Path) -> (LogbookFile, Game?) {
   // It may make a missing file, but changes none that's there.
   claim never uses files except [files.read, io.open_to_write, Disk.lock]
 
@@ -57,10 +57,10 @@ pub fn open(path: Path) -> (LogbookFile, App?) {
 }
 
 // Whatever happens, the logbook is left with this game or with what it had before.
-pub fn LogbookFile.save(self, app: App) {
+pub fn LogbookFile.save(self, game: Game) {
   path = @path
   check_and_relock(path)
-  contents = saved_game.encode(app)
+  contents = saved_game.encode(game)
   Ownership.note_attempt(contents)
   file_details.with_parent(file_details.resolve_link(path), (folder, name) => {
     file_changes.with_uncommitted_file_in(folder, name, SaveOptions {}, pending => {

@@ -1,6 +1,6 @@
 // The one line that tells the player what most needs their attention.
-import ./app { App, Refusal }
 import ./crossing { Crossing }
+import ./game { Game, Refusal }
 import ./keys
 import ./route { Track }
 import ./tortoise { Tortoise }
@@ -14,9 +14,9 @@ const farewell_ticks = 30
 
 const standing_advice = "Open a gate when its track is free. Shut it well before the next train."
 
-pub fn latest(app: App) -> News {
-  day = app.day
-  alarm = app.refusal().map(why => refusal_text(why)) else farewell(day) else train_trouble(day)
+pub fn latest(game: Game) -> News {
+  day = game.day
+  alarm = game.refusal().map(why => refusal_text(why)) else farewell(day) else train_trouble(day)
   if alarm is some(text) { return News { tone: :alarm, text } }
   if (tortoise_trouble(day) else hiders(day)) is some(text) { return News { tone: :advice, text } }
   News { tone: :calm, text: standing_advice }

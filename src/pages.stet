@@ -1,8 +1,8 @@
 // Draws the game's four pages: the day, the help, the day's report and the week's.
 import extra/tui { Color, Frame, Style }
-import ./app { App }
 import ./clock
 import ./crossing { Crossing }
+import ./game { Game }
 import ./news { Tone }
 import ./palette { bold, ink }
 import ./progress { Progress }
@@ -26,26 +26,26 @@ pub const quit_question = "Quit the game?   y to quit   n or Space to stay"
 // question about quitting may take its place.
 data Choices { y: Int, text: Text, style: Style = bold(palette.green), is_centered: Bool = true }
 
-pub fn draw(app: App) -> Frame {
+pub fn draw(game: Game) -> Frame {
   var frame = blank()
-  choices = if app.progress is some(progress) and progress.is_week_finished {
-    draw_week(edit frame, app.shift, progress)
-  } else if app.day.is_over() {
-    draw_report(edit frame, app)
-  } else if app.phase is :help {
-    draw_help(edit frame, app)
+  choices = if game.progress is some(progress) and progress.is_week_finished {
+    draw_week(edit frame, game.shift, progress)
+  } else if game.day.is_over() {
+    draw_report(edit frame, game)
+  } else if game.phase is :help {
+    draw_help(edit frame, game)
   } else {
-    draw_day(edit frame, app)
+    draw_day(edit frame, game)
   }
 
-  if app.is_asking_to_quit {
+  if game.is_asking_to_quit {
     put_choices(edit frame, Choices { ..choices, text: quit_question, style: bold(palette.yellow) })
   } else {
     put_choices(edit frame, choices)
   }
 
-  if app.progress is none { frame.put(notice_column, 0, "Practice", bold(palette.blue)) }
-  if app.is_unsaved {
+  if game.progress is none { frame.put(notice_column, 0, "Practice", bold(palette.blue)) }
+  if game.is_unsaved {
     frame.put(notice_column, 0, unsaved_notice, bold(palette.red))
   }
 
@@ -75,13 +75,13 @@ fn put_before(edit frame: Frame, x: Int, y: Int, text: Str, style: Style) {
   frame.put(x - text.char_count(), y, text, style)
 }
 
-fn draw_day(edit frame: Frame, app: App) -> Choices {
-  draw_header(edit frame, app)
-  frame.put_frame(0, 1, scene.draw(app.day))
-  frame.put_frame(0, 1 + scene.rows, timeline.draw(app.day, columns))
-  latest = news.latest(app)
+fn draw_day(edit frame: Frame, game: Game) -> Choices {
+  draw_header(edit frame, game)
+  frame.put_frame(0, 1, scene.draw(game.day))
+  frame.put_frame(0, 1 + scene.rows, timeline.draw(game.day, columns))
+  latest = news.latest(game)
   frame.put(1, rows - 2, latest.text, ink(tone_color(latest.tone)))
-  if app.phase is :paused {
+  if game.phase is :paused {
     text = "PAUSED   Space to go on   q to quit   ? for help   u to undo"
     Choices { y: rows - 1, text, is_centered: false }
   } else {
@@ -90,14 +90,19 @@ fn draw_day(edit frame: Frame, app: App) -> Choices {
   }
 }
 
-fn draw_header(edit frame: Frame, app: App) {
-  totals = Report.new(app.day)
-  frame.put(1, 0, "{app.shift.weekday.title} {clock.time_of_day(app.day.now)}", bold(palette.white))
+fn draw_header(edit frame: Frame, game: Game) {
+  totals = Report.new(game.day)
+  frame.put(
+    1,
+    0,
+    "{game.shift.weekday.title} {clock.time_of_day(game.day.now)}",
+    bold(palette.white),
+  )
   tally = [
     "Across {totals.across}",
     "Gave up {totals.gave_up}",
     "Lost {clock.as_minutes(totals.late_ticks)} min",
-    "Lettuce {app.day.lettuce.heads_left}",
+    "Lettuce {game.day.lettuce.heads_left}",
   ].join("   ")
   frame.put(columns - 1 - tally.char_count(), 0, tally, ink(palette.white))
 }
@@ -139,7 +144,7 @@ const about_practice: List<Text> = [
   "Start without --day to play a week, with a record to beat.",
 ]
 
-fn draw_help(edit frame: Frame, app: App) -> Choices {
+fn draw_help(edit frame: Frame, game: Game) -> Choices {
   put_centered(edit frame, 1, title, bold(palette.shell))
   for index, text in purpose {
     put_centered(edit frame, 3 + index, text, ink(palette.white))
@@ -156,7 +161,7 @@ fn draw_help(edit frame: Frame, app: App) -> Choices {
   frame.put(48, 18, "?▄▆▄o restless", ink(palette.yellow))
   frame.put(65, 18, "!▄▆▄o fed up", ink(palette.red))
   put_centered(edit frame, 19, "The timeline at the bottom shows what's due.", ink(palette.white))
-  about = if app.progress is none { about_practice } else { about_the_week }
+  about = if game.progress is none { about_practice } else { about_the_week }
   for index, text in about {
     put_centered(edit frame, 20 + index, text, ink(palette.gray))
   }
@@ -172,9 +177,9 @@ table remark(stars: Int) -> Str {
   else => "A hare has applied for your job."
 }
 
-fn draw_report(edit frame: Frame, app: App) -> Choices {
-  shift = app.shift
-  day = app.day
+fn draw_report(edit frame: Frame, game: Game) -> Choices {
+  shift = game.shift
+  day = game.day
   totals = Report.new(day)
   stars = totals.stars()
   heading = "▄▆▄o   THE KEEPER'S REPORT FOR {shift.weekday.title.upper_ascii()}   o▄▆▄"
@@ -195,7 +200,7 @@ fn draw_report(edit frame: Frame, app: App) -> Choices {
   put_centered(edit frame, 13, weighing, ink(palette.gray))
 
   put_total(edit frame, 15, "This try's score", clock.as_minutes(totals.score()))
-  if app.progress is some(progress) {
+  if game.progress is some(progress) {
     today = progress.week.figures(shift.weekday)
     tries = "after {today.tries.with_noun("try", "tries")}"
     put_total(edit frame, 16, "Standing score", clock.as_minutes(today.score), tries)
@@ -205,7 +210,7 @@ fn draw_report(edit frame: Frame, app: App) -> Choices {
   recipe = "This day was --day {shift.weekday.name} --seed {shift.seed}"
   put_centered(edit frame, 22, recipe, ink(palette.faint))
 
-  is_end_of_week = app.progress is not none and shift.weekday is :friday
+  is_end_of_week = game.progress is not none and shift.weekday is :friday
   next = if is_end_of_week { "the week's report" } else { shift.next().weekday.title }
   Choices { y: 20, text: "Enter for {next}   r to try again   q to quit" }
 }

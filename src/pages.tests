@@ -1,6 +1,6 @@
 import colors { ColorSupport }
 import random
-import ./app { Phase }
+import ./game { Phase }
 import ./helpers/player { Player, friday_game, new_week, small_game }
 import ./helpers/samples { play_until, random_action }
 import ./helpers/screens { invisible_text, squeezed }
@@ -19,60 +19,60 @@ test "the help says whether the game is saved" {
 
 test "every frame of a day can be drawn, and no news is cut off, whatever is pressed" {
   set_time_limit(120s)
-  var player = Player.new(App.new(Shift { seed: 3, weekday: :friday }, :playing))
+  var player = Player.new(Game.new(Shift { seed: 3, weekday: :friday }, :playing))
   var rng = random.new(each(1, 2))
-  while not player.app.day.is_over() {
+  while not player.game.day.is_over() {
     at = rng.below(100)
     if at < 11 { _ = player.press("123asdzxcvu"[at..at + 1]) }
     _ = player.wait(1)
-    expect news.latest(player.app).text.char_count() < columns
+    expect news.latest(player.game).text.char_count() < columns
   }
 
   expect player.screen().contains("REPORT FOR FRIDAY")
 }
 
-fn expect_all_visible(app: App) {
+fn expect_all_visible(game: Game) {
   for is_asking_to_quit in [false, true] {
-    frame = draw(App { ..app, is_asking_to_quit })
+    frame = draw(Game { ..game, is_asking_to_quit })
     for support in [ColorSupport.ansi16, :ansi256] { expect invisible_text(frame, support) == [] }
   }
 }
 
 test "all that's drawn stands out from its background, in 16 colors or 256" (shift: Shift) {
   set_time_limit(120s)
-  var app = App.new(shift), rng = random.new(shift.seed)
+  var game = Game.new(shift), rng = random.new(shift.seed)
   for phase in [Phase.help, :paused, :playing] {
-    app.phase = phase
-    expect_all_visible(app)
+    game.phase = phase
+    expect_all_visible(game)
   }
 
-  while not app.day.is_over() {
-    app.act(random_action(edit rng))
-    play_until(edit app, app.day.now + 60)
-    expect_all_visible(app)
+  while not game.day.is_over() {
+    game.act(random_action(edit rng))
+    play_until(edit game, game.day.now + 60)
+    expect_all_visible(game)
   }
 }
 
 fn Player.expect_room_for_not_saved(self) {
   var other = copy self
   saved = other.screen()
-  other.app.is_unsaved = true
+  other.game.is_unsaved = true
   unsaved = other.screen()
   expect unsaved.contains("Not saved")
   expect squeezed(unsaved.replace("Not saved", "")) == squeezed(saved)
-  expect_all_visible(other.app)
+  expect_all_visible(other.game)
 }
 
 test "Not saved hides nothing, on any page or beside the longest header" {
   wednesday = Shift { seed: 7, weekday: :wednesday }
-  var player = Player.new(App.new(wednesday, :help, Progress.new()))
+  var player = Player.new(Game.new(wednesday, :help, Progress.new()))
   player.expect_room_for_not_saved()
 
   // Every train is held all day. The morning's tortoises give up, and the afternoon's get across.
   _ = player.press(" aassdd")
-  play_until(edit player.app, clock.nightfall / 2)
+  play_until(edit player.game, clock.nightfall / 2)
   _ = player.press("123")
-  play_until(edit player.app, clock.nightfall - 1)
+  play_until(edit player.game, clock.nightfall - 1)
   player.expect_room_for_not_saved()
   _ = player.wait(1)
   player.expect_room_for_not_saved()

@@ -1,9 +1,9 @@
 // A game that has been put down, as the bytes of a logbook: a title line, the game and a checksum.
 import bytes { Bytes }
 import crc
-import ./app { Action, App, Refusal }
 import ./clock { Tick }
 import ./crossing { Crossing }
+import ./game { Action, Game, Refusal }
 import ./progress { Progress }
 import ./schedule { Shift }
 
@@ -24,14 +24,14 @@ SavedGame is Bytes {
 pub const title = "Tortoise Crossing logbook\n"
 const checksum_size = 4
 
-pub fn encode(app: App) -> List<u8> {
+pub fn encode(game: Game) -> List<u8> {
   body = bytes.encode(SavedGame {
-    shift: app.shift,
-    day: app.day,
-    is_in_help: app.phase is :help,
-    last_refusal: app.last_refusal,
-    last_control: app.last_control,
-    progress: app.progress else panic("practice is never saved"),
+    shift: game.shift,
+    day: game.day,
+    is_in_help: game.phase is :help,
+    last_refusal: game.last_refusal,
+    last_control: game.last_control,
+    progress: game.progress else panic("practice is never saved"),
   })
 
   concat([title, body, crc.crc32(0, body).be_bytes()])
@@ -40,31 +40,31 @@ pub fn encode(app: App) -> List<u8> {
 pub type Flaw = not_a_logbook | damaged
 
 // A day that was running comes back paused, and the question about quitting isn't up.
-pub fn decode(contents: [u8]) -> App {
+pub fn decode(contents: [u8]) -> Game {
   rest = contents.strip_prefix(title) else fail Flaw.not_a_logbook
   if rest.size < checksum_size { fail Flaw.damaged }
   body = rest[..rest.size - checksum_size]
   if rest.be32(body.size) != some(crc.crc32(0, body)) { fail Flaw.damaged }
-  game = bytes.try_decode<SavedGame>(body) else fail Flaw.damaged
-  App {
-    shift: game.shift,
-    day: game.day,
-    phase: if game.is_in_help { :help } else { :paused },
-    last_refusal: game.last_refusal,
-    last_control: game.last_control,
-    progress: game.progress,
+  saved = bytes.try_decode<SavedGame>(body) else fail Flaw.damaged
+  Game {
+    shift: saved.shift,
+    day: saved.day,
+    phase: if saved.is_in_help { :help } else { :paused },
+    last_refusal: saved.last_refusal,
+    last_control: saved.last_control,
+    progress: saved.progress,
   }
 }
 
 // The clock, the trains, the tortoises, the controls, the tries and the records all come back.
-pub fn comes_back_the_same(app: App) -> Bool {
-  require app.progress is not none
+pub fn comes_back_the_same(game: Game) -> Bool {
+  require game.progress is not none
 
   claim succeeds and result
 
-  decode(encode(app)) == App {
-    ..app,
-    phase: if app.phase is :help { :help } else { :paused },
+  decode(encode(game)) == Game {
+    ..game,
+    phase: if game.phase is :help { :help } else { :paused },
     is_asking_to_quit: false,
     is_save_due: false,
     is_unsaved: false,

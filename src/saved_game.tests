@@ -4,24 +4,24 @@ import ./helpers/samples { monday, play_until, random_action }
 
 test "putting the game down changes nothing, at any point of any week" (seed: u64) {
   set_time_limit(120s)
-  var kept = App.new(Shift { seed, weekday: :thursday }, :playing, Progress.new())
+  var kept = Game.new(Shift { seed, weekday: :thursday }, :playing, Progress.new())
   var rng = random.new(seed)
   while kept.shift.seed == seed {
     if kept.day.is_over() { kept.go_on() } else { kept.act(random_action(edit rng)) }
     if not kept.day.is_over() and rng.chance(0.3) { kept.take_back() }
     play_until(edit kept, kept.day.now + rng.below(400))
-    expect decode(encode(App { ..kept, is_asking_to_quit: rng.chance(0.5) }))
-      == App { ..kept, phase: :paused, is_save_due: false, report_wait: 0 }
+    expect decode(encode(Game { ..kept, is_asking_to_quit: rng.chance(0.5) }))
+      == Game { ..kept, phase: :paused, is_save_due: false, report_wait: 0 }
   }
 }
 
 test "a game that was left in the help comes back in the help" {
-  app = App.new(monday, :help, Progress.new())
-  expect decode(encode(app)) == App { ..app, is_save_due: false }
+  game = Game.new(monday, :help, Progress.new())
+  expect decode(encode(game)) == Game { ..game, is_save_due: false }
 }
 
 test "a logbook is refused if any byte is changed, or it's cut short anywhere or added to" {
-  contents = encode(App.new(monday, :help, Progress.new()))
+  contents = encode(Game.new(monday, :help, Progress.new()))
   for at, byte in contents {
     var changed = copy contents
     changed[at] = byte ^ (1 << (at % 8))
@@ -46,19 +46,19 @@ const first_release_logbook: List<Text> = [
   "GDyCCFePpAdEbgAAAILp7E/0B8DDW4ObQ5yQtpKBO7ZlYGBgYGAAgfTfYBsZ9p0=",
 ]
 
-fn first_release_game() -> App {
+fn first_release_game() -> Game {
   decode(codec.from_base64(first_release_logbook.join("")) else panic("it's not base64"))
 }
 
 test "a logbook that the first release wrote still opens" {
-  app = first_release_game()
-  expect app.shift == monday and app.day.now == 60 and app.day.tortoises[0].visit.name == "Doris"
-  expect app.day.lettuce.heads_left == 7 and app.day.lettuce.ticks_left == [110, 0, 0, 0]
-  expect app.refusal() == :no_lettuce(0, :already_there)
+  game = first_release_game()
+  expect game.shift == monday and game.day.now == 60 and game.day.tortoises[0].visit.name == "Doris"
+  expect game.day.lettuce.heads_left == 7 and game.day.lettuce.ticks_left == [110, 0, 0, 0]
+  expect game.refusal() == :no_lettuce(0, :already_there)
 }
 
 test "a game from the first release has nothing to take back, so its lettuce stays spent" {
-  var app = first_release_game()
-  app.take_back()
-  expect app.refusal() == :nothing_to_take_back and app.day == first_release_game().day
+  var game = first_release_game()
+  game.take_back()
+  expect game.refusal() == :nothing_to_take_back and game.day == first_release_game().day
 }

@@ -3,11 +3,11 @@
 import io
 import sim
 import unix { SignalKind }
-import ./app { Action, App }
 import ./clock
 import ./display {
   Wire, play, press, saved_for_good, saved_time, screen, time_shown, wait, wait_until,
 }
+import ./game { Action, Game }
 import ./helpers/logbooks { logbook_at_dusk, saved }
 import ./helpers/samples { monday }
 import ./progress { Progress }
@@ -140,7 +140,7 @@ test "no stall costs more than two seconds of the day, or loses, repeats or reor
   typing: Typing,
 ) {
   set_time_limit(120s)
-  var expected = App.new(monday, :playing)
+  var expected = Game.new(monday, :playing)
 
   // The last control is a signal, since it may be too late to take the lettuce back.
   for action in [Action.gate(0), :signal(1)] { expected.act(action) }

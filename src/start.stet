@@ -1,5 +1,5 @@
 // Which game the command line asks for, given the one that was put down.
-import ./app { App }
+import ./game { Game }
 import ./progress { Progress }
 import ./records { Records }
 import ./schedule { Shift }
@@ -9,7 +9,7 @@ pub data Request { seed: u64?, is_new: Bool, drawn_seed: u64 }
 
 pub data OtherWeekUnderWay { seed: u64 }
 
-pub fn choose_game(saved: App?, request: Request) -> App {
+pub fn choose_game(saved: Game?, request: Request) -> Game {
   claim fails
     == (saved is some(left)
       and left.is_week_under_way()
@@ -34,5 +34,5 @@ pub fn choose_game(saved: App?, request: Request) -> App {
   }
 
   monday = Shift { seed: request.seed else request.drawn_seed, weekday: :monday }
-  App.new(monday, :help, Progress.new(saved?.progress?.records else Records.new()))
+  Game.new(monday, :help, Progress.new(saved?.progress?.records else Records.new()))
 }

@@ -1,8 +1,8 @@
 // Taking a control back with u.
 import random
 import server/scenarios
-import ./app { App }
 import ./clock
+import ./game { Game }
 import ./helpers/machine { GameProcess, on_a_machine }
 import ./helpers/player { new_week }
 import ./helpers/samples { monday, play_until, random_action, tick_at }
@@ -50,7 +50,7 @@ test "u passes over a refused control, and takes lettuce back until its 30 minut
   (time, basket, is_too_late) = each(("08:29", "Lettuce 8", false), ("08:30", "Lettuce 7", true))
   var player = new_week()
   expect player.press("axx").contains("There's still lettuce there.")
-  play_until(edit player.app, tick_at(time))
+  play_until(edit player.game, tick_at(time))
   shown = player.press("u")
   expect_shown(shown, [basket, "[a] signal ● YELLOW"])
   expect shown.contains(too_late) == is_too_late and not shown.contains("@@@@")
@@ -58,34 +58,34 @@ test "u passes over a refused control, and takes lettuce back until its 30 minut
 
 test "lettuce can be taken back from waiting tortoises only before they've had any" {
   var player = new_week()
-  play_until(edit player.app, tick_at("08:20"))
-  waiting = copy player.app.day
+  play_until(edit player.game, tick_at("08:20"))
+  waiting = copy player.game.day
   expect waiting.tortoises.count(walker => walker.place == :at(15)) == 2
-  expect player.press(" vu").contains("Lettuce 8") and player.app.day == waiting
+  expect player.press(" vu").contains("Lettuce 8") and player.game.day == waiting
   _ = player.press("v ")
-  play_until(edit player.app, tick_at("08:21"))
+  play_until(edit player.game, tick_at("08:21"))
   expect_shown(player.press("u"), [too_late, "@@@@", "Lettuce 7"])
 }
 
 test "lettuce that has lured a basking tortoise can't be taken back" {
   var player = new_week()
   _ = player.press("123")
-  play_until(edit player.app, tick_at("08:32"))
-  expect player.app.day.tortoises.any(walker => walker.track() == 0 and walker.basking > 0)
+  play_until(edit player.game, tick_at("08:32"))
+  expect player.game.day.tortoises.any(walker => walker.track() == 0 and walker.basking > 0)
   _ = player.press("z")
-  play_until(edit player.app, tick_at("08:33"))
+  play_until(edit player.game, tick_at("08:33"))
   expect_shown(player.press("u"), [too_late, "Lettuce 7"])
 }
 
 test "u shuts a gate long afterward, but doesn't call off the emergency stop for it" {
   var player = new_week()
   _ = player.press("2")
-  play_until(edit player.app, tick_at("09:17"))
+  play_until(edit player.game, tick_at("09:17"))
   stopping = "The local train on track 2 is making an emergency stop!"
   expect player.screen().contains(stopping)
   expect_shown(player.press("u"), ["[2] gate SHUT", stopping])
   expect player.wait(20).contains("The local train on track 2 is recharging its brakes.")
-  play_until(edit player.app, tick_at("18:00"))
+  play_until(edit player.game, tick_at("18:00"))
   expect_shown(squeezed(player.screen()), ["lost by trains 11 ", "This try's score 461\n"])
 }
 
@@ -96,24 +96,24 @@ test "u does nothing in the help, the question or the report, and a new try has 
   expect player.press("qun").contains("[d] signal ● YELLOW")
   expect player.press("u").contains("[d] signal ● GREEN")
   ending = player.play_day("d")
-  at_nightfall = copy player.app
-  expect player.press("u") == ending and player.app == at_nightfall
+  at_nightfall = copy player.game
+  expect player.press("u") == ending and player.game == at_nightfall
   expect_shown(player.press("ru"), ["Monday 08:00", nothing_to_take_back])
 }
 
 test "taking back at once leaves the crossing as it was, at any point of any day" (shift: Shift) {
   set_time_limit(120s)
-  var app = App.new(shift, :playing), rng = random.new(shift.seed)
-  while not app.day.is_over() {
-    var slipped = copy app
+  var game = Game.new(shift, :playing), rng = random.new(shift.seed)
+  while not game.day.is_over() {
+    var slipped = copy game
     slipped.act(random_action(edit rng))
     if slipped.refusal() is none {
       slipped.take_back()
-      expect slipped.day == app.day and slipped.refusal() is none
+      expect slipped.day == game.day and slipped.refusal() is none
     }
 
-    app.act(random_action(edit rng))
-    play_until(edit app, app.day.now + rng.below(80))
+    game.act(random_action(edit rng))
+    play_until(edit game, game.day.now + rng.below(80))
   }
 }
 
@@ -123,15 +123,15 @@ test "a head can be taken back until it makes a difference to a tortoise, or run
   shift: Shift,
 ) {
   set_time_limit(120s)
-  var app = App.new(shift, :playing), rng = random.new(shift.seed)
-  while not app.day.is_over() {
-    var fed = copy app, has_done_good = false
+  var game = Game.new(shift, :playing), rng = random.new(shift.seed)
+  while not game.day.is_over() {
+    var fed = copy game, has_done_good = false
     fed.act(:lettuce(rng.below(4)))
     if fed.refusal() is none {
-      for age in 1..=min(120, clock.nightfall - app.day.now) {
-        app.tick()
+      for age in 1..=min(120, clock.nightfall - game.day.now) {
+        game.tick()
         fed.tick()
-        if fed.day.tortoises != app.day.tortoises { has_done_good = true }
+        if fed.day.tortoises != game.day.tortoises { has_done_good = true }
         var regretful = copy fed
         regretful.take_back()
         if has_done_good or age == 120 {
@@ -139,25 +139,25 @@ test "a head can be taken back until it makes a difference to a tortoise, or run
           break
         }
 
-        expect regretful.day == app.day
+        expect regretful.day == game.day
       }
     }
 
-    app.act(random_action(edit rng))
-    play_until(edit app, app.day.now + rng.below(40))
+    game.act(random_action(edit rng))
+    play_until(edit game, game.day.now + rng.below(40))
   }
 }
 
 test "a keeper who tries to take back every head gets the good of only eight" {
-  var app = App.new(monday, :playing), heads_spent = 0, heads_returned = 0
-  while not app.day.is_over() {
-    app.act(:lettuce(app.day.now / 10 % 4))
-    is_dropped = app.refusal() is none
-    play_until(edit app, app.day.now + 10)
+  var game = Game.new(monday, :playing), heads_spent = 0, heads_returned = 0
+  while not game.day.is_over() {
+    game.act(:lettuce(game.day.now / 10 % 4))
+    is_dropped = game.refusal() is none
+    play_until(edit game, game.day.now + 10)
     if not is_dropped { continue }
-    app.take_back()
-    if app.refusal() is none { heads_returned += 1 } else { heads_spent += 1 }
-    expect app.day.lettuce.heads_left == 8 - heads_spent
+    game.take_back()
+    if game.refusal() is none { heads_returned += 1 } else { heads_spent += 1 }
+    expect game.day.lettuce.heads_left == 8 - heads_spent
   }
 
   expect heads_spent == 8 and heads_returned > 8

@@ -1,7 +1,7 @@
 // Puts the page in the window, and decides which keys and timers are heeded.
 import extra/term_ui as ui
-import ./app { App }
 import ./crossing { Crossing }
+import ./game { Game }
 import ./keyboard
 import ./pages { columns, rows }
 import ./records { Records }
@@ -13,80 +13,84 @@ const no_room_message =
 
 // This runs again after every key or timer, so it changes the state only inside a handler. `lag` is
 // how long the last frame has been waiting for the terminal. No key is heard meanwhile.
-pub fn show(edit app: App, lag: Duration) {
+pub fn show(edit game: Game, lag: Duration) {
   // Only the timer moves the clock on, by one tick.
-  claim before App.tick(_) {
-    App.tick never called and last ui.every("tick", _) returned true
+  claim before Game.tick(_) {
+    Game.tick never called and last ui.every("tick", _) returned true
   }
 
-  claim if lag >= 1500ms { App.tick never called }
+  claim if lag >= 1500ms { Game.tick never called }
 
   // Only its own key works a control, and none works behind the help or the report.
-  claim before App.act(_, action) { keyboard.was_asked_for(action) }
-  claim before App.act(current, _) { current.phase is not :help and not current.day.is_over() }
-  claim before App.take_back(current) {
+  claim before Game.act(_, action) { keyboard.was_asked_for(action) }
+  claim before Game.act(current, _) { current.phase is not :help and not current.day.is_over() }
+  claim before Game.take_back(current) {
     last ui.is_pressed(:char('u')) returned true
       and current.phase is not :help
       and not current.day.is_over()
   }
 
   // A day isn't thrown away for a new one until it's over.
-  claim before App.new(_, _) { last Crossing.is_over returned true }
+  claim before Game.new(_, _) { last Crossing.is_over returned true }
 
   // The view quits only for a y, and only if the question was already up.
   claim before ui.quit() {
-    (old app).is_asking_to_quit and last ui.is_pressed(:char('y')) returned true
+    (old game).is_asking_to_quit and last ui.is_pressed(:char('y')) returned true
   }
 
   // Nothing else changes as the question goes up, while it's up or as it comes down. But the wait
   // on the week's report isn't part of the game, and goes on.
-  claim if (old app).is_asking_to_quit or app.is_asking_to_quit {
-    app == App { ..old app, is_asking_to_quit: app.is_asking_to_quit, report_wait: app.report_wait }
+  claim if (old game).is_asking_to_quit or game.is_asking_to_quit {
+    game == Game {
+      ..old game,
+      is_asking_to_quit: game.is_asking_to_quit,
+      report_wait: game.report_wait,
+    }
   }
 
   // Only Enter or r, on a report whose wait is over, leaves it. Only the first can finish a week.
-  claim before App.go_on(current) {
+  claim before Game.go_on(current) {
     current.day.is_over() and current.report_wait == 0 and last ui.is_pressed(:enter) returned true
   }
 
-  claim before App.try_again(current) {
+  claim before Game.try_again(current) {
     current.day.is_over()
       and current.report_wait == 0
       and last ui.is_pressed(:char('r')) returned true
   }
 
-  claim never uses Records.add except [App.go_on]
-  claim never uses Week.add_try except [App.tick]
+  claim never uses Records.add except [Game.go_on]
+  claim never uses Week.add_try except [Game.tick]
 
   // Whatever happens, every finished week is kept, and one is added only as its report comes up.
-  spec weeks = (old app).finished_weeks()
-  claim app.finished_weeks().first_items(weeks.size) == weeks
-  claim app.finished_weeks().size
+  spec weeks = (old game).finished_weeks()
+  claim game.finished_weeks().first_items(weeks.size) == weeks
+  claim game.finished_weeks().size
     == weeks.size
-      + (if app.is_week_finished() and not (old app).is_week_finished() { 1 } else { 0 })
+      + (if game.is_week_finished() and not (old game).is_week_finished() { 1 } else { 0 })
 
-  // There's no way around the App, which is what knows about pauses.
-  claim never uses Crossing.new except [App.new]
-  claim never uses Crossing.tick except [App.tick]
-  claim never uses Crossing.work_gate except [App.act, App.take_back]
-  claim never uses Crossing.change_signal except [App.act]
-  claim never uses Crossing.drop_lettuce except [App.act]
-  claim never uses Crossing.change_signal_back except [App.take_back]
-  claim never uses Crossing.pick_up_lettuce except [App.take_back]
+  // There's no way around the Game, which is what knows about pauses.
+  claim never uses Crossing.new except [Game.new]
+  claim never uses Crossing.tick except [Game.tick]
+  claim never uses Crossing.work_gate except [Game.act, Game.take_back]
+  claim never uses Crossing.change_signal except [Game.act]
+  claim never uses Crossing.drop_lettuce except [Game.act]
+  claim never uses Crossing.change_signal_back except [Game.take_back]
+  claim never uses Crossing.pick_up_lettuce except [Game.take_back]
 
   ui.with_size((width, height) => {
     has_room = width >= columns and height >= rows
     if has_room {
       (left, top) = ((width - columns) / 2, (height - rows) / 2)
-      ui.canvas((edit frame) => frame.put_frame(left, top, pages.draw(app)))
+      ui.canvas((edit frame) => frame.put_frame(left, top, pages.draw(game)))
     } else {
       // These are one paragraph, so that the message has first call on the room.
-      message = if app.is_asking_to_quit { pages.quit_question } else { no_room_message }
-      ui.text(if app.is_unsaved { "{message}\n{pages.unsaved_notice}" } else { message })
+      message = if game.is_asking_to_quit { pages.quit_question } else { no_room_message }
+      ui.text(if game.is_unsaved { "{message}\n{pages.unsaved_notice}" } else { message })
     }
 
-    timers.count_down_report_wait(edit app, lag)
-    respond(edit app, has_room, lag)
+    timers.count_down_report_wait(edit game, lag)
+    respond(edit game, has_room, lag)
   })
 }
 
@@ -94,27 +98,27 @@ spec fn was_pressed(key: Char) -> Bool { ui.is_pressed(:char(key)) returned true
 
 // No time passes while the player is being asked, or can't see the crossing. The timer isn't kept
 // then, so it has no tick waiting for them afterward.
-fn respond(edit app: App, has_room: Bool, lag: Duration) {
+fn respond(edit game: Game, has_room: Bool, lag: Duration) {
   // On any screen q puts the question up, and nothing else does.
-  claim if not (old app).is_asking_to_quit {
-    ui.is_pressed(:char('q')) called and app.is_asking_to_quit == was_pressed('q')
+  claim if not (old game).is_asking_to_quit {
+    ui.is_pressed(:char('q')) called and game.is_asking_to_quit == was_pressed('q')
   }
 
   // Once it's up, y quits. n or Space takes it down, and nothing else does.
-  claim if (old app).is_asking_to_quit {
+  claim if (old game).is_asking_to_quit {
     ui.is_pressed(:char('y')) called
       and (ui.quit called) == was_pressed('y')
-      and app.is_asking_to_quit != (was_pressed('n') or was_pressed(' '))
+      and game.is_asking_to_quit != (was_pressed('n') or was_pressed(' '))
       and (was_pressed('n')
         or (ui.is_pressed(:char('n')) called and ui.is_pressed(:char(' ')) called))
   }
 
-  if app.is_asking_to_quit {
-    keyboard.read_answer(edit app)
+  if game.is_asking_to_quit {
+    keyboard.read_answer(edit game)
   } else if keyboard.wants_to_quit() {
-    app.is_asking_to_quit = true
+    game.is_asking_to_quit = true
   } else if has_room {
-    timers.run_station_clock(edit app, lag)
-    keyboard.read_page_keys(edit app)
+    timers.run_station_clock(edit game, lag)
+    keyboard.read_page_keys(edit game)
   }
 }

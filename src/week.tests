@@ -1,5 +1,5 @@
 import server/scenarios { set_disk_fault }
-import ./app { App }
+import ./game { Game }
 import ./helpers/logbooks { saved }
 import ./helpers/machine { GameProcess, at_fridays_report, on_a_machine }
 import ./helpers/player { Player, friday_game, new_week }
@@ -53,7 +53,7 @@ test "practice says so on every page, has a score but no week, and goes on after
   expect player.screen().contains("Practice") and player.press(" ").contains("Practice")
   shown = squeezed(player.play_day(""))
   expect shown.contains("Practice") and shown.contains("This try's score 645\nEnter for Monday")
-  expect player.press("\r").contains("Monday 08:00    Practice") and player.app.shift.seed == 8
+  expect player.press("\r").contains("Monday 08:00    Practice") and player.game.shift.seed == 8
 }
 
 test "Enter on Friday's report shows the week's, with each day's standing try and the totals" {
@@ -110,7 +110,7 @@ test "the week's report has room for five of the longest seeds" {
     progress.records.add(FinishedWeek { seed: last - u64(back), score: 399_999 })
   }
 
-  var player = Player.new(App.new(Shift { ..monday, seed: last }, :playing, progress))
+  var player = Player.new(Game.new(Shift { ..monday, seed: last }, :playing, progress))
   shown = player.play_week("123")
   expect shown.count("\nSeed ") == 5 and shown.contains("SEED {last} o▄▆▄")
   expect shown.ends_with(

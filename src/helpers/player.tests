@@ -1,15 +1,15 @@
 // Plays the view with no terminal, disk or main, on a ui.Session.
 import extra/term_ui as ui
-import ../app { App }
 import ../clock
+import ../game { Game }
 import ../progress { Progress }
 import ../view
 import ./samples { crossing_with, friday, monday, play_until, playing, run_until, visit }
 import ./screens { squeezed }
 
-pub data Player { app: App, session: ui.Session }
+pub data Player { game: Game, session: ui.Session }
 
-pub fn Player.new(app: App) -> Player { Player { app, session: ui.Session.new((80, 24)) } }
+pub fn Player.new(game: Game) -> Player { Player { game, session: ui.Session.new((80, 24)) } }
 
 pub fn small_game() -> Player {
   Player.new(playing(crossing_with([(1, :express, 200)], [visit(1)])))
@@ -23,13 +23,13 @@ pub fn game_at_dusk() -> Player {
   Player.new(playing(day))
 }
 
-pub fn friday_game() -> Player { Player.new(App.new(friday)) }
+pub fn friday_game() -> Player { Player.new(Game.new(friday)) }
 
-pub fn new_week() -> Player { Player.new(App.new(monday, :playing, Progress.new())) }
+pub fn new_week() -> Player { Player.new(Game.new(monday, :playing, Progress.new())) }
 
 pub fn Player.screen(edit self) -> Text {
   @session
-    .render((edit provider) => with ui.View = edit provider { view.show(edit @app, 0s) })
+    .render((edit provider) => with ui.View = edit provider { view.show(edit @game, 0s) })
     .text()
 }
 
@@ -52,7 +52,7 @@ pub fn Player.wait(edit self, ticks: Int) -> Text {
 // Presses these keys and then does nothing until nightfall. Returns the report.
 pub fn Player.play_day(edit self, typed: Str) -> Text {
   _ = @press(typed)
-  play_until(edit @app, clock.nightfall - 1)
+  play_until(edit @game, clock.nightfall - 1)
   @wait(1)
 }
 

@@ -1,8 +1,8 @@
 // Small, hand-made days, and ways to play them.
 import random { Rng }
-import ../app { Action, App }
 import ../clock { Tick }
 import ../crossing { Crossing, Plan }
+import ../game { Action, Game }
 import ../line { Booking, Line }
 import ../route { Heading, Track }
 import ../schedule { Shift }
@@ -32,13 +32,13 @@ pub fn arrivals(state: Line) -> Int {
 pub const monday = Shift { seed: 7, weekday: :monday }
 pub const friday = Shift { seed: 7, weekday: :friday }
 
-pub fn playing(day: Crossing) -> App { App { shift: monday, day, phase: :playing } }
+pub fn playing(day: Crossing) -> Game { Game { shift: monday, day, phase: :playing } }
 
 // Lets a running game go on until this tick, or until nightfall if that's sooner.
-pub fn play_until(edit app: App, until: Int) {
-  require app.phase is :playing, until >= app.day.now
+pub fn play_until(edit game: Game, until: Int) {
+  require game.phase is :playing, until >= game.day.now
 
-  while app.day.now < until and not app.day.is_over() { app.tick() }
+  while game.day.now < until and not game.day.is_over() { game.tick() }
 }
 
 // The first tick at which the station clock shows this time.

@@ -24,7 +24,7 @@ const refusal_ticks = 25
 // A second, so that a key that was meant for Friday's report can't skip the week's.
 const report_wait_ticks = 10
 
-pub data App {
+pub data Game {
   shift: Shift,
   day: Crossing,
   phase: Phase = :help,
@@ -44,10 +44,10 @@ pub data App {
 }
 
 // A day begins at 08:00, which is one of the hours for a save.
-pub fn App.new(shift: Shift, phase: Phase = :help, take progress: Progress? = none) -> App {
+pub fn Game.new(shift: Shift, phase: Phase = :help, take progress: Progress? = none) -> Game {
   claim never panics
 
-  App {
+  Game {
     shift,
     day: Crossing.new(schedule.plan(shift.seed, shift.weekday)),
     phase,
@@ -57,18 +57,18 @@ pub fn App.new(shift: Shift, phase: Phase = :help, take progress: Progress? = no
 }
 
 // This week's tries on the day with this number, from 0 for Monday.
-pub spec fn App.tries_on(self, number: Int) -> [Report] {
+pub spec fn Game.tries_on(self, number: Int) -> [Report] {
   progress = @progress else return []
   if 0 <= number < 5 { progress.week.tries[number] } else { [] }
 }
 
-pub spec fn App.finished_weeks(self) -> [FinishedWeek] {
+pub spec fn Game.finished_weeks(self) -> [FinishedWeek] {
   if @progress is some(progress) { progress.records.weeks } else { [] }
 }
 
-pub fn App.tick(edit self) {
+pub fn Game.tick(edit self) {
   claim never panics
-  claim self == App {
+  claim self == Game {
     ..old self,
     day: if old @phase is :playing { (old @day).ticked() } else { old @day },
     progress: @progress,
@@ -99,12 +99,12 @@ pub fn App.tick(edit self) {
   }
 }
 
-pub fn App.is_week_finished(self) -> Bool {
+pub fn Game.is_week_finished(self) -> Bool {
   @progress is some(progress) and progress.is_week_finished
 }
 
 // A week is under way from its first tick until it's finished.
-pub fn App.is_week_under_way(self) -> Bool {
+pub fn Game.is_week_under_way(self) -> Bool {
   claim result
     == (@progress is not none
       and not @is_week_finished()
@@ -117,7 +117,7 @@ pub fn App.is_week_under_way(self) -> Bool {
 
 // Whether this shift has just begun, with no records lost or added. The week's tries are kept,
 // unless it had been finished.
-spec fn App.has_begun(self, before: App, shift: Shift) -> Bool {
+spec fn Game.has_begun(self, before: Game, shift: Shift) -> Bool {
   @shift == shift
     and @day.now == 0
     and @last_control is none
@@ -130,7 +130,7 @@ spec fn App.has_begun(self, before: App, shift: Shift) -> Bool {
 }
 
 // What Enter does on a report.
-pub fn App.go_on(edit self) {
+pub fn Game.go_on(edit self) {
   // After Friday the week counts, with its own seed and total, unless it already has.
   claim if (old @shift).weekday is :friday
       and old @progress is some(was)
@@ -158,23 +158,23 @@ pub fn App.go_on(edit self) {
 }
 
 // What r does on a report.
-pub fn App.try_again(edit self) {
+pub fn Game.try_again(edit self) {
   spec weekday = if (old self).is_week_finished() { Weekday.monday } else { (old @shift).weekday }
   claim @has_begun(old self, Shift { seed: (old @shift).seed, weekday })
 
   @begin(if @is_week_finished() { Shift { ..@shift, weekday: :monday } } else { @shift })
 }
 
-fn App.begin(edit self, shift: Shift) {
+fn Game.begin(edit self, shift: Shift) {
   if edit @progress is some(progress) and progress.is_week_finished {
     progress = Progress.new(progress.records)
   }
 
-  self = App { ..App.new(shift, :playing, @progress), is_unsaved: @is_unsaved }
+  self = Game { ..Game.new(shift, :playing, @progress), is_unsaved: @is_unsaved }
 }
 
-pub fn App.play_or_pause(edit self) {
-  claim self == App {
+pub fn Game.play_or_pause(edit self) {
+  claim self == Game {
     ..old self,
     phase: if old @phase is :playing { :paused } else { :playing },
     is_save_due: @is_save_due,
@@ -203,7 +203,7 @@ spec fn refusal_to_take_back(last: Action?, day: Crossing) -> Refusal? {
   }
 }
 
-pub fn App.act(edit self, action: Action) {
+pub fn Game.act(edit self, action: Action) {
   claim never panics
   claim @shift == old @shift and @phase == old @phase and @progress == old @progress
 
@@ -237,10 +237,10 @@ fn carry_out(edit day: Crossing, action: Action) -> Refusal? {
 }
 
 // What u does. A gate that's locked stays shut, as it would for its own key.
-pub fn App.take_back(edit self) {
+pub fn Game.take_back(edit self) {
   claim never panics
   claim self
-    == App { ..old self, day: @day, last_refusal: @last_refusal, last_control: @last_control }
+    == Game { ..old self, day: @day, last_refusal: @last_refusal, last_control: @last_control }
 
   // It undoes the last control and no other, once, or else changes nothing and says why.
   spec before = old @day
@@ -274,7 +274,7 @@ fn undo(edit day: Crossing, last_control: Action?) -> Refusal? {
   none
 }
 
-fn App.note_outcome(edit self, refusal: Refusal?, next_to_take_back: Action?) {
+fn Game.note_outcome(edit self, refusal: Refusal?, next_to_take_back: Action?) {
   match refusal {
     some(why) => @last_refusal = (why, @day.now)
     none => (@last_refusal, @last_control) = (none, next_to_take_back)
@@ -282,7 +282,7 @@ fn App.note_outcome(edit self, refusal: Refusal?, next_to_take_back: Action?) {
 }
 
 // Why the player's last action was refused, if that was a moment ago and is still of use to know.
-pub fn App.refusal(self) -> Refusal? {
+pub fn Game.refusal(self) -> Refusal? {
   // The same action would be refused now, for the same reason.
   claim match result {
     some(:gate_locked(track)) => refusal_of(:gate(track), @day) == result
