@@ -1,4 +1,5 @@
-// What the player is doing, apart from how it's drawn.
+// The game that's being played, apart from how it's drawn. All of it is saved, and outlasts a
+// sitting.
 import ./clock { Tick }
 import ./crossing { Crossing }
 import ./lettuce
@@ -21,39 +22,21 @@ pub type Phase = help | playing | paused
 
 const refusal_ticks = 25
 
-// A second, so that a key that was meant for Friday's report can't skip the week's.
-const report_wait_ticks = 10
-
 pub data Game {
   shift: Shift,
   day: Crossing,
   phase: Phase = :help,
-  // This isn't a phase, so that a player who stays is back in the one that they were in.
-  is_asking_to_quit: Bool = false,
   last_refusal: (Refusal, Tick)? = none,
   // This try's last action that wasn't refused, until it's taken back.
   last_control: Action? = none,
   // There's none in practice.
   progress: Progress? = none,
-  // Set when it's time for a save, which main then makes.
-  is_save_due: Bool = false,
-  // Whether the last save failed.
-  is_unsaved: Bool = false,
-  // How many ticks of the timer the week's report has still to be shown before it can be left.
-  report_wait: Size = 0,
 }
 
-// A day begins at 08:00, which is one of the hours for a save.
 pub fn Game.new(shift: Shift, phase: Phase = :help, take progress: Progress? = none) -> Game {
   claim never panics
 
-  Game {
-    shift,
-    day: Crossing.new(schedule.plan(shift.seed, shift.weekday)),
-    phase,
-    progress: progress,
-    is_save_due: true,
-  }
+  Game { shift, day: Crossing.new(schedule.plan(shift.seed, shift.weekday)), phase, progress }
 }
 
 // This week's tries on the day with this number, from 0 for Monday.
@@ -72,7 +55,6 @@ pub fn Game.tick(edit self) {
     ..old self,
     day: if old @phase is :playing { (old @day).ticked() } else { old @day },
     progress: @progress,
-    is_save_due: @is_save_due,
   }
 
   // Each nightfall is one try, of this day, and no other tick touches the week or the records.
@@ -89,11 +71,8 @@ pub fn Game.tick(edit self) {
     @progress == old @progress
   }
 
-  claim @is_save_due == (old @is_save_due or (is_running and @day.now % 240 == 0))
-
   if @phase is not :playing or @day.is_over() { return }
   @day.tick()
-  if @day.now % clock.ticks_per_hour == 0 { @is_save_due = true }
   if @day.is_over() and edit @progress is some(progress) {
     progress.week.add_try(@shift.weekday, Report.new(@day))
   }
@@ -141,7 +120,6 @@ pub fn Game.go_on(edit self) {
       and @progress?.week == some(was.week)
       and @shift == old @shift
       and @day == old @day
-      and @report_wait == 10
   } else {
     @has_begun(old self, (old @shift).next())
   }
@@ -150,7 +128,6 @@ pub fn Game.go_on(edit self) {
       and edit @progress is some(progress)
       and not progress.is_week_finished {
     progress.finish_week(@shift.seed)
-    (@is_save_due, @report_wait) = (true, report_wait_ticks)
     return
   }
 
@@ -170,18 +147,12 @@ fn Game.begin(edit self, shift: Shift) {
     progress = Progress.new(progress.records)
   }
 
-  self = Game { ..Game.new(shift, :playing, @progress), is_unsaved: @is_unsaved }
+  self = Game.new(shift, :playing, @progress)
 }
 
 pub fn Game.play_or_pause(edit self) {
-  claim self == Game {
-    ..old self,
-    phase: if old @phase is :playing { :paused } else { :playing },
-    is_save_due: @is_save_due,
-  }
+  claim self == Game { ..old self, phase: if old @phase is :playing { :paused } else { :playing } }
 
-  // A game that's killed in its first hour should come back to the day, and not to the help.
-  if @phase is :help and @day.now == 0 { @is_save_due = true }
   @phase = if @phase is :playing { :paused } else { :playing }
 }
 

@@ -3,29 +3,38 @@ import extra/term_ui as ui
 import extra/tui { Key }
 import ./game { Action, Game }
 import ./keys
+import ./sitting { Sitting }
 
 pub fn wants_to_quit() -> Bool { ui.is_pressed(:char('q')) }
 
 // Reads the answer to the question about quitting.
-pub fn read_answer(edit game: Game) {
+pub fn read_answer(edit sitting: Sitting) {
   if ui.is_pressed(:char('y')) { ui.quit() }
-  if ui.is_pressed(:char('n')) or ui.is_pressed(:char(' ')) { game.is_asking_to_quit = false }
+  if ui.is_pressed(:char('n')) or ui.is_pressed(:char(' ')) { sitting.stay() }
 }
 
 // Reads the keys of whichever page is shown.
-pub fn read_page_keys(edit game: Game) {
-  if game.day.is_over() { read_report_keys(edit game) } else { read_day_keys(edit game) }
+pub fn read_page_keys(edit sitting: Sitting) {
+  if sitting.game.day.is_over() {
+    read_report_keys(edit sitting)
+  } else {
+    read_day_keys(edit sitting)
+  }
 }
 
-fn read_report_keys(edit game: Game) {
-  if game.report_wait > 0 { return }
-  if ui.is_pressed(:enter) { game.go_on() } else if ui.is_pressed(:char('r')) { game.try_again() }
+fn read_report_keys(edit sitting: Sitting) {
+  if sitting.report_wait > 0 { return }
+  if ui.is_pressed(:enter) {
+    sitting.go_on()
+  } else if ui.is_pressed(:char('r')) {
+    sitting.try_again()
+  }
 }
 
-fn read_day_keys(edit game: Game) {
-  if ui.is_pressed(:char(' ')) { game.play_or_pause() }
-  if ui.is_pressed(:char('?')) { game.phase = :help }
-  if game.phase is not :help { read_controls(edit game) }
+fn read_day_keys(edit sitting: Sitting) {
+  if ui.is_pressed(:char(' ')) { sitting.play_or_pause() }
+  if ui.is_pressed(:char('?')) { sitting.game.phase = :help }
+  if sitting.game.phase is not :help { read_controls(edit sitting.game) }
 }
 
 // The keys as README.md gives them.

@@ -144,7 +144,7 @@ test "any run of keys, pauses and resizes has just the effect that's described" 
     }
 
     shown = player.screen()
-    expect player.game.day == day and not player.session.has_quit()
+    expect player.sitting.game.day == day and not player.session.has_quit()
     expect shown.contains(question) == is_asked
     expect shown.contains("T O R T O I S E") == (has_room and is_help_shown)
     expect shown.contains("PAUSED") == (has_room and not (is_asked or is_running or is_help_shown))

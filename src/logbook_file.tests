@@ -28,7 +28,7 @@ test "a missing or empty file is a new logbook, and gives back what's saved in i
   if each(false, true) { io.save("book", "") }
   expect open_another("book") is none
   with Ownership = OwnershipState {} { _ = first_game() }
-  expect open("book").1 == Game { ..new_game(1), is_save_due: false }
+  expect open("book").1 == new_game(1)
 }
 
 test "a logbook is locked from its opening, by any name, and a link to it stays a link" {

@@ -13,6 +13,7 @@ import ./game { Game }
 import ./logbook_file { LogbookFile }
 import ./saved_game
 import ./schedule { Shift, Weekday }
+import ./sitting { Sitting }
 import ./start
 import ./view
 
@@ -34,28 +35,28 @@ const random_seeds = 1_000_000
 // How long the program has to finish after a signal such as SIGTERM.
 const time_to_stop = 5s
 
-// The key goes on to the library, where suspending or resuming can block on a frozen terminal.
-fn ask_for_save_at_ctrl_z(edit game: Game) {
+// The key goes on to the library, which suspends the program.
+fn ask_for_save_at_ctrl_z(edit sitting: Sitting) {
   ui.intercept_keys(event => {
-    if event is :key(:char('z'), :ctrl) { game.is_save_due = true }
+    if event is :key(:char('z'), :ctrl) { sitting.prepare_to_suspend() }
     false
   })
 }
 
 // The view runs again after every key or tick, so this is called before there can be another.
-fn save_if_due(file: LogbookFile, edit game: Game) {
-  if not game.is_save_due { return }
-  (game.is_save_due, game.is_unsaved) = (false, false)
-  file.save(game) catch _ { game.is_unsaved = true }
+fn save_if_due(file: LogbookFile, edit sitting: Sitting) {
+  if not sitting.is_save_due { return }
+  file.save(sitting.game) catch _ { return sitting.note_save(has_failed: true) }
+  sitting.note_save(has_failed: false)
 }
 
 // Takes over the terminal, runs the view until it ends, and then puts the terminal back. Returns
 // the exit status. In practice there's no file to save in.
-fn play(take game: Game, save_file: LogbookFile?) -> u8 {
+fn play(take sitting: Sitting, save_file: LogbookFile?) -> u8 {
   var save_failure: io.Error? = none
   (ending, received) = terminal.full_screen(time_to_stop, screen => with ScreenIo = screen.io() {
     how = with ScreenIo = Display { screen } {
-      ui.run(edit game, (edit draft, edit provider) => with ui.View = edit provider {
+      ui.run(edit sitting, (edit draft, edit provider) => with ui.View = edit provider {
         ask_for_save_at_ctrl_z(edit draft)
         if save_file is some(file) { save_if_due(file, edit draft) }
         view.show(edit draft, display.lag())
@@ -64,7 +65,7 @@ fn play(take game: Game, save_file: LogbookFile?) -> u8 {
 
     // A signal cancels this task, and only a cleanup can save after that.
     if save_file is some(file) {
-      as_cleanup(() => file.save(game)) catch e { save_failure = e }
+      as_cleanup(() => file.save(sitting.game)) catch e { save_failure = e }
     }
 
     display.flush()
@@ -91,7 +92,8 @@ fn main() -> u8 {
   options = cli.read<Options>("tortoise-crossing") catch e { return cli.report(e) }
   drawn_seed = u64(Random.below(random_seeds))
   if options.day is some(weekday) {
-    return play(Game.new(Shift { seed: options.seed else drawn_seed, weekday }), none)
+    practice = Game.new(Shift { seed: options.seed else drawn_seed, weekday })
+    return play(Sitting.begin(practice), none)
   }
 
   path = options.logbook?.path()
@@ -107,12 +109,12 @@ fn main() -> u8 {
   }
 
   request = start.Request { seed: options.seed, is_new: options.new, drawn_seed }
-  game = start.choose_game(saved, request) catch other {
+  sitting = start.choose_game(saved, request) catch other {
     return io.report(
       2,
       "tortoise-crossing: a week on seed {other.seed} is under way. Leave out --seed to go on with it, or add --new to drop it.",
     )
   }
 
-  play(game, file)
+  play(sitting, file)
 }

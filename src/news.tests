@@ -29,11 +29,11 @@ test "a refused head of lettuce is explained, until the last one is gone" {
 test "an empty basket is the reason for a refusal only once the lettuce that's there has gone" {
   var player = new_week()
   _ = player.press("zxcv")
-  play_until(edit player.game, tick_at("08:30"))
+  play_until(edit player.sitting.game, tick_at("08:30"))
   expect player.press("zxcv").lines()[0].contains("Lettuce 0")
-  play_until(edit player.game, tick_at("08:59"))
+  play_until(edit player.sitting.game, tick_at("08:59"))
   expect player.press("z").contains("There's still lettuce there.")
-  play_until(edit player.game, tick_at("09:00"))
+  play_until(edit player.sitting.game, tick_at("09:00"))
   expect player.press("z").contains("There's no lettuce left today.")
 }
 
@@ -89,13 +89,13 @@ test "a train that stopped gently isn't said to be recharging when its signal tu
 test "the news counts those who are hiding on the tracks, and says when a train waits for one" {
   var player = new_week()
   _ = player.press("123")
-  play_until(edit player.game, tick_at("08:20"))
+  play_until(edit player.sitting.game, tick_at("08:20"))
   _ = player.press("3")
-  play_until(edit player.game, tick_at("09:14"))
+  play_until(edit player.sitting.game, tick_at("09:14"))
   hiding = "3 tortoises are hiding on the tracks. Trains on yellow are less alarming."
   expect player.screen().contains(hiding)
   _ = player.press("2")
-  play_until(edit player.game, tick_at("09:20"))
+  play_until(edit player.sitting.game, tick_at("09:20"))
   expect player.screen().contains("The local train on track 2 is waiting for a tortoise.")
 }
 

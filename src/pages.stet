@@ -10,6 +10,7 @@ import ./records { Records, Verdict }
 import ./report { Report }
 import ./scene
 import ./schedule { Shift, Weekday }
+import ./sitting { Sitting }
 import ./timeline
 import ./week { Figures }
 
@@ -26,7 +27,8 @@ pub const quit_question = "Quit the game?   y to quit   n or Space to stay"
 // question about quitting may take its place.
 data Choices { y: Int, text: Text, style: Style = bold(palette.green), is_centered: Bool = true }
 
-pub fn draw(game: Game) -> Frame {
+pub fn draw(sitting: Sitting) -> Frame {
+  game = sitting.game
   var frame = blank()
   choices = if game.progress is some(progress) and progress.is_week_finished {
     draw_week(edit frame, game.shift, progress)
@@ -38,14 +40,14 @@ pub fn draw(game: Game) -> Frame {
     draw_day(edit frame, game)
   }
 
-  if game.is_asking_to_quit {
+  if sitting.is_asking_to_quit {
     put_choices(edit frame, Choices { ..choices, text: quit_question, style: bold(palette.yellow) })
   } else {
     put_choices(edit frame, choices)
   }
 
   if game.progress is none { frame.put(notice_column, 0, "Practice", bold(palette.blue)) }
-  if game.is_unsaved {
+  if sitting.has_save_failed {
     frame.put(notice_column, 0, unsaved_notice, bold(palette.red))
   }
 

@@ -21,19 +21,20 @@ test "every frame of a day can be drawn, and no news is cut off, whatever is pre
   set_time_limit(120s)
   var player = Player.new(Game.new(Shift { seed: 3, weekday: :friday }, :playing))
   var rng = random.new(each(1, 2))
-  while not player.game.day.is_over() {
+  while not player.sitting.game.day.is_over() {
     at = rng.below(100)
     if at < 11 { _ = player.press("123asdzxcvu"[at..at + 1]) }
     _ = player.wait(1)
-    expect news.latest(player.game).text.char_count() < columns
+    expect news.latest(player.sitting.game).text.char_count() < columns
   }
 
   expect player.screen().contains("REPORT FOR FRIDAY")
 }
 
-fn expect_all_visible(game: Game) {
-  for is_asking_to_quit in [false, true] {
-    frame = draw(Game { ..game, is_asking_to_quit })
+fn expect_all_visible(sitting: Sitting) {
+  var asking = copy sitting
+  asking.ask_to_quit()
+  for frame in [draw(sitting), draw(asking)] {
     for support in [ColorSupport.ansi16, :ansi256] { expect invisible_text(frame, support) == [] }
   }
 }
@@ -43,24 +44,24 @@ test "all that's drawn stands out from its background, in 16 colors or 256" (shi
   var game = Game.new(shift), rng = random.new(shift.seed)
   for phase in [Phase.help, :paused, :playing] {
     game.phase = phase
-    expect_all_visible(game)
+    expect_all_visible(Sitting.begin(game))
   }
 
   while not game.day.is_over() {
     game.act(random_action(edit rng))
     play_until(edit game, game.day.now + 60)
-    expect_all_visible(game)
+    expect_all_visible(Sitting.begin(game))
   }
 }
 
 fn Player.expect_room_for_not_saved(self) {
   var other = copy self
   saved = other.screen()
-  other.game.is_unsaved = true
+  other.sitting.note_save(has_failed: true)
   unsaved = other.screen()
   expect unsaved.contains("Not saved")
   expect squeezed(unsaved.replace("Not saved", "")) == squeezed(saved)
-  expect_all_visible(other.game)
+  expect_all_visible(other.sitting)
 }
 
 test "Not saved hides nothing, on any page or beside the longest header" {
@@ -70,9 +71,9 @@ test "Not saved hides nothing, on any page or beside the longest header" {
 
   // Every train is held all day. The morning's tortoises give up, and the afternoon's get across.
   _ = player.press(" aassdd")
-  play_until(edit player.game, clock.nightfall / 2)
+  play_until(edit player.sitting.game, clock.nightfall / 2)
   _ = player.press("123")
-  play_until(edit player.game, clock.nightfall - 1)
+  play_until(edit player.sitting.game, clock.nightfall - 1)
   player.expect_room_for_not_saved()
   _ = player.wait(1)
   player.expect_room_for_not_saved()

@@ -26,8 +26,8 @@ test "no number of qs quits, and the clock runs on from the first with no ticks 
 
   // The ten seconds pass with the screen drawn at every tick, or not at all.
   if each(true, false) { expect player.wait(100) == asking } else { player.session.advance(10s) }
-  expect not player.press(" ").contains(question) and player.game.day.now == 8
-  expect player.wait(4).contains("08:03") and player.game.day.now == 12
+  expect not player.press(" ").contains(question) and player.sitting.game.day.now == 8
+  expect player.wait(4).contains("08:03") and player.sitting.game.day.now == 12
 }
 
 test "the other keys do nothing while the question is up" {
@@ -50,7 +50,7 @@ test "at the opening help, y quits only in answer to the question, and Space onl
 
 test "a q just as night falls doesn't lose the report" {
   var player = Player.new(Game.new(friday, :playing))
-  play_until(edit player.game, clock.nightfall - 1)
+  play_until(edit player.sitting.game, clock.nightfall - 1)
   ending = player.wait(1)
   asking = player.press("q")
   expect_shown(asking, [
@@ -73,7 +73,9 @@ test "the question takes the place of a small window's message, and outlasts a r
   expect player.press("q").trim() == question
   player.session.resize((80, 24))
   shown = player.wait(20)
-  expect shown.contains(question) and shown.contains("Friday 08:00") and player.game.day.now == 0
+  expect shown.contains(question)
+    and shown.contains("Friday 08:00")
+    and player.sitting.game.day.now == 0
   _ = player.press("n")
   expect player.wait(4).contains("Friday 08:01")
 }
@@ -97,7 +99,7 @@ test "on every page, the question takes the place of the line that offers the ke
   )
 
   var player = game_at_dusk()
-  player.game.phase = phase
+  player.sitting.game.phase = phase
   offering = player.wait(ticks).lines().map(text => "{text}")
   asking = player.press("q").lines().map(text => "{text}")
   expect offering.count(text => text.contains(offer)) == 1 and asking.size == offering.size

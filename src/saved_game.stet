@@ -39,7 +39,7 @@ pub fn encode(game: Game) -> List<u8> {
 
 pub type Flaw = not_a_logbook | damaged
 
-// A day that was running comes back paused, and the question about quitting isn't up.
+// A day that was running comes back paused.
 pub fn decode(contents: [u8]) -> Game {
   rest = contents.strip_prefix(title) else fail Flaw.not_a_logbook
   if rest.size < checksum_size { fail Flaw.damaged }
@@ -62,12 +62,5 @@ pub fn comes_back_the_same(game: Game) -> Bool {
 
   claim succeeds and result
 
-  decode(encode(game)) == Game {
-    ..game,
-    phase: if game.phase is :help { :help } else { :paused },
-    is_asking_to_quit: false,
-    is_save_due: false,
-    is_unsaved: false,
-    report_wait: 0,
-  }
+  decode(encode(game)) == Game { ..game, phase: if game.phase is :help { :help } else { :paused } }
 }

@@ -10,14 +10,13 @@ test "putting the game down changes nothing, at any point of any week" (seed: u6
     if kept.day.is_over() { kept.go_on() } else { kept.act(random_action(edit rng)) }
     if not kept.day.is_over() and rng.chance(0.3) { kept.take_back() }
     play_until(edit kept, kept.day.now + rng.below(400))
-    expect decode(encode(Game { ..kept, is_asking_to_quit: rng.chance(0.5) }))
-      == Game { ..kept, phase: :paused, is_save_due: false, report_wait: 0 }
+    expect decode(encode(kept)) == Game { ..kept, phase: :paused }
   }
 }
 
 test "a game that was left in the help comes back in the help" {
   game = Game.new(monday, :help, Progress.new())
-  expect decode(encode(game)) == Game { ..game, is_save_due: false }
+  expect decode(encode(game)) == game
 }
 
 test "a logbook is refused if any byte is changed, or it's cut short anywhere or added to" {

@@ -40,7 +40,7 @@ test "a restless tortoise has a ?, until there's lettuce on its own strip" {
     ("09:12", 1, 1, "v"),
     ("09:13", 1, 0, ""),
   ] {
-    play_until(edit player.game, tick_at(time))
+    play_until(edit player.sitting.game, tick_at(time))
     marks = player.screen().lines().map(text => text.count("?"))
     expect marks[2] == on_top and marks[17] == at_bottom
     expect marks[..23].sum() == on_top + at_bottom

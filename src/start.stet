@@ -3,13 +3,14 @@ import ./game { Game }
 import ./progress { Progress }
 import ./records { Records }
 import ./schedule { Shift }
+import ./sitting { Sitting }
 
 // `drawn_seed` is for a week that has to be started without a seed from the player.
 pub data Request { seed: u64?, is_new: Bool, drawn_seed: u64 }
 
 pub data OtherWeekUnderWay { seed: u64 }
 
-pub fn choose_game(saved: Game?, request: Request) -> Game {
+pub fn choose_game(saved: Game?, request: Request) -> Sitting {
   claim fails
     == (saved is some(left)
       and left.is_week_under_way()
@@ -19,20 +20,21 @@ pub fn choose_game(saved: Game?, request: Request) -> Game {
 
   // Only --new drops a week that's under way, and nothing drops a record.
   claim if succeeds and saved is some(left) {
-    result.finished_weeks() == left.finished_weeks()
+    result.game.finished_weeks() == left.finished_weeks()
       and if not request.is_new and (request.seed is none or left.is_week_under_way()) {
-        result == left
+        result == Sitting.resume(left)
       }
   }
 
   if saved is some(left) and not request.is_new {
-    seed = request.seed else return left
+    seed = request.seed else return Sitting.resume(left)
     if left.is_week_under_way() {
       if seed != left.shift.seed { fail OtherWeekUnderWay { seed: left.shift.seed } }
-      return left
+      return Sitting.resume(left)
     }
   }
 
   monday = Shift { seed: request.seed else request.drawn_seed, weekday: :monday }
-  Game.new(monday, :help, Progress.new(saved?.progress?.records else Records.new()))
+  progress = Progress.new(saved?.progress?.records else Records.new())
+  Sitting.begin(Game.new(monday, :help, progress))
 }

@@ -96,13 +96,13 @@ test "a train overruns a signal that turns red too late, and slows to a crawl wi
 
 test "an express that overruns a red signal crawls over the crossing, and keeps its gate locked" {
   var player = new_week()
-  play_until(edit player.game, tick_at("08:38"))
+  play_until(edit player.sitting.game, tick_at("08:38"))
   _ = player.press(" dd ")
   var reached: Text? = none, crawling: Text? = none
   loop {
-    player.game.tick()
-    express = player.game.day.lines[2].train else panic("it's gone")
-    time = clock.time_of_day(player.game.day.now)
+    player.sitting.game.tick()
+    express = player.sitting.game.day.lines[2].train else panic("it's gone")
+    time = clock.time_of_day(player.sitting.game.day.now)
     if express.has_passed() { break }
     if express.has_reached_crossing() and reached is none { reached = time }
     if express.speed == 16 and crawling is none { crawling = time }
@@ -111,7 +111,7 @@ test "an express that overruns a red signal crawls over the crossing, and keeps 
   }
 
   expect reached == "08:39" and crawling == "08:46"
-  play_until(edit player.game, tick_at("08:55"))
+  play_until(edit player.sitting.game, tick_at("08:55"))
   expect player.press("3").contains("[3] gate OPEN")
 }
 

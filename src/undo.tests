@@ -50,7 +50,7 @@ test "u passes over a refused control, and takes lettuce back until its 30 minut
   (time, basket, is_too_late) = each(("08:29", "Lettuce 8", false), ("08:30", "Lettuce 7", true))
   var player = new_week()
   expect player.press("axx").contains("There's still lettuce there.")
-  play_until(edit player.game, tick_at(time))
+  play_until(edit player.sitting.game, tick_at(time))
   shown = player.press("u")
   expect_shown(shown, [basket, "[a] signal ● YELLOW"])
   expect shown.contains(too_late) == is_too_late and not shown.contains("@@@@")
@@ -58,34 +58,34 @@ test "u passes over a refused control, and takes lettuce back until its 30 minut
 
 test "lettuce can be taken back from waiting tortoises only before they've had any" {
   var player = new_week()
-  play_until(edit player.game, tick_at("08:20"))
-  waiting = copy player.game.day
+  play_until(edit player.sitting.game, tick_at("08:20"))
+  waiting = copy player.sitting.game.day
   expect waiting.tortoises.count(walker => walker.place == :at(15)) == 2
-  expect player.press(" vu").contains("Lettuce 8") and player.game.day == waiting
+  expect player.press(" vu").contains("Lettuce 8") and player.sitting.game.day == waiting
   _ = player.press("v ")
-  play_until(edit player.game, tick_at("08:21"))
+  play_until(edit player.sitting.game, tick_at("08:21"))
   expect_shown(player.press("u"), [too_late, "@@@@", "Lettuce 7"])
 }
 
 test "lettuce that has lured a basking tortoise can't be taken back" {
   var player = new_week()
   _ = player.press("123")
-  play_until(edit player.game, tick_at("08:32"))
-  expect player.game.day.tortoises.any(walker => walker.track() == 0 and walker.basking > 0)
+  play_until(edit player.sitting.game, tick_at("08:32"))
+  expect player.sitting.game.day.tortoises.any(walker => walker.track() == 0 and walker.basking > 0)
   _ = player.press("z")
-  play_until(edit player.game, tick_at("08:33"))
+  play_until(edit player.sitting.game, tick_at("08:33"))
   expect_shown(player.press("u"), [too_late, "Lettuce 7"])
 }
 
 test "u shuts a gate long afterward, but doesn't call off the emergency stop for it" {
   var player = new_week()
   _ = player.press("2")
-  play_until(edit player.game, tick_at("09:17"))
+  play_until(edit player.sitting.game, tick_at("09:17"))
   stopping = "The local train on track 2 is making an emergency stop!"
   expect player.screen().contains(stopping)
   expect_shown(player.press("u"), ["[2] gate SHUT", stopping])
   expect player.wait(20).contains("The local train on track 2 is recharging its brakes.")
-  play_until(edit player.game, tick_at("18:00"))
+  play_until(edit player.sitting.game, tick_at("18:00"))
   expect_shown(squeezed(player.screen()), ["lost by trains 11 ", "This try's score 461\n"])
 }
 
@@ -96,8 +96,8 @@ test "u does nothing in the help, the question or the report, and a new try has 
   expect player.press("qun").contains("[d] signal ● YELLOW")
   expect player.press("u").contains("[d] signal ● GREEN")
   ending = player.play_day("d")
-  at_nightfall = copy player.game
-  expect player.press("u") == ending and player.game == at_nightfall
+  at_nightfall = copy player.sitting
+  expect player.press("u") == ending and player.sitting == at_nightfall
   expect_shown(player.press("ru"), ["Monday 08:00", nothing_to_take_back])
 }
 

@@ -9,7 +9,7 @@ test "the clock runs" {
 test "the game waits while the window is too small, and is centered in a large one" {
   var player = small_game()
   player.session.resize(each((79, 24), (80, 23)))
-  expect player.wait(20).contains("needs 80 columns") and player.game.day.now == 0
+  expect player.wait(20).contains("needs 80 columns") and player.sitting.game.day.now == 0
   player.session.resize((100, 30))
   expect player.wait(4).lines()[3].starts_with("           Monday 08:01")
 }
@@ -22,7 +22,7 @@ test "a window of any size can be drawn" (width: u8, height: u8) {
 
 test "Not saved doesn't crowd the question out of a tiny window" {
   var player = new_week()
-  player.game.is_unsaved = true
+  player.sitting.note_save(has_failed: true)
   player.session.resize((40, 2))
   expect player.press("q").words().list().join(" ").starts_with(squeezed(question))
 }

@@ -53,7 +53,8 @@ test "practice says so on every page, has a score but no week, and goes on after
   expect player.screen().contains("Practice") and player.press(" ").contains("Practice")
   shown = squeezed(player.play_day(""))
   expect shown.contains("Practice") and shown.contains("This try's score 645\nEnter for Monday")
-  expect player.press("\r").contains("Monday 08:00    Practice") and player.game.shift.seed == 8
+  expect player.press("\r").contains("Monday 08:00    Practice")
+    and player.sitting.game.shift.seed == 8
 }
 
 test "Enter on Friday's report shows the week's, with each day's standing try and the totals" {

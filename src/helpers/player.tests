@@ -3,13 +3,16 @@ import extra/term_ui as ui
 import ../clock
 import ../game { Game }
 import ../progress { Progress }
+import ../sitting { Sitting }
 import ../view
 import ./samples { crossing_with, friday, monday, play_until, playing, run_until, visit }
 import ./screens { squeezed }
 
-pub data Player { game: Game, session: ui.Session }
+pub data Player { sitting: Sitting, session: ui.Session }
 
-pub fn Player.new(game: Game) -> Player { Player { game, session: ui.Session.new((80, 24)) } }
+pub fn Player.new(game: Game) -> Player {
+  Player { sitting: Sitting.begin(game), session: ui.Session.new((80, 24)) }
+}
 
 pub fn small_game() -> Player {
   Player.new(playing(crossing_with([(1, :express, 200)], [visit(1)])))
@@ -29,7 +32,7 @@ pub fn new_week() -> Player { Player.new(Game.new(monday, :playing, Progress.new
 
 pub fn Player.screen(edit self) -> Text {
   @session
-    .render((edit provider) => with ui.View = edit provider { view.show(edit @game, 0s) })
+    .render((edit provider) => with ui.View = edit provider { view.show(edit @sitting, 0s) })
     .text()
 }
 
@@ -52,7 +55,7 @@ pub fn Player.wait(edit self, ticks: Int) -> Text {
 // Presses these keys and then does nothing until nightfall. Returns the report.
 pub fn Player.play_day(edit self, typed: Str) -> Text {
   _ = @press(typed)
-  play_until(edit @game, clock.nightfall - 1)
+  play_until(edit @sitting.game, clock.nightfall - 1)
   @wait(1)
 }
 
