@@ -77,8 +77,8 @@ If the terminal stops taking output, the clock stops within two seconds, and a s
 - `u` undoes this try's last control that wasn't refused, once, and changes nothing else. It's refused exactly when there's nothing to take back, the lettuce is spent or the gate is locked.
 - Lettuce that can still be taken back has made no difference to any tortoise. No control, `u` or tick adds to the day's eight heads.
 - Only the timer brings a tick. There's none in a pause, or once the game is told that a frame has waited 1½ seconds for the terminal. No new day starts until this one is over.
-- Finishing a week sets a wait of ten ticks, and Enter and `r` do nothing while any of it is left.
-- `q` asks whether to quit. Apart from Ctrl-C, the only key that quits is `y` in answer. Asking and then staying changes nothing in the game.
+- Finishing a week sets a wait of ten beats of the timer, and Enter and `r` do nothing while any of it is left.
+- `q` asks whether to quit. Of the game's own keys, only `y` in answer quits, and only `n` or Space takes the question down. Asking and then staying changes nothing in the game.
 
 **Scores**
 - A report's lost time is exactly the ticks from when each train was due until it reached the crossing, or until nightfall if it never did. The report counts every tortoise once, and its score and stars are as given above.

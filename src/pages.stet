@@ -253,13 +253,8 @@ fn draw_week(edit frame: Frame, friday: Shift, progress: Progress) -> Choices {
   }
 
   for index, weekday in Weekday.all {
-    put_week_row(
-      edit frame,
-      5 + index,
-      weekday.title,
-      progress.week.figures(weekday),
-      ink(palette.white),
-    )
+    figures = progress.week.figures(weekday)
+    put_week_row(edit frame, 5 + index, weekday.title, figures, ink(palette.white))
   }
 
   put_week_row(edit frame, 10, "Total", progress.week.total(), bold(palette.white))

@@ -18,7 +18,7 @@ data SavedGame {
 
 SavedGame is Bytes {
   is_saved = true
-  progress as "logbook"
+  progress as "logbook"  // Earlier releases saved it under this name.
 }
 
 pub const title = "Tortoise Crossing logbook\n"
